@@ -1,0 +1,13 @@
+// Reads one word of a request as a value, or says what the word should have been.
+import ./units { Boxes, BoxYield, Name }
+
+pub data SyntaxError { expected: Text }
+
+pub fn name(word: Str) -> Name {
+  Name.of(word) else fail SyntaxError { expected: "a name of 1 to 32 of a-z, 0-9, - and _" }
+}
+
+pub fn box_yield(word: Str) -> BoxYield {
+  if Boxes.read(word) is some(boxes) and BoxYield.of(boxes) is some(valid) { return valid }
+  fail SyntaxError { expected: "boxes per bunch, from 0.01 to 100" }
+}

@@ -1,0 +1,28 @@
+// Helpers for tests that run the real main on a simulated network, disk and clock.
+import server/scenarios { write_bytes }
+import ./main
+
+pub fn with_server(scenario: fn()) {
+  scenarios.run(main.main, settings: ["--listen", "127.0.0.1:8090"], scenario)
+}
+
+// Sends a request on the named connection, which stays open. The reply is empty if there was none.
+pub fn send(connection: Str, request: Str) -> Text {
+  write_bytes(connection, "{request}\n", 10s).bytes().utf8_lossy().trim_end()
+}
+
+// Sends requests that have to succeed.
+pub fn load(connection: Str, requests: [Str]) {
+  for request in requests {
+    expect (request, outcome(connection, request)) == (request, "OK")
+  }
+}
+
+// Returns "OK", or the word that follows "ERR".
+pub fn outcome(connection: Str, request: Str) -> Text {
+  match send(connection, request).words().list()[..] {
+    ["OK", ..] => "OK"
+    ["ERR", word, ..] => word
+    else => "no reply"
+  }
+}

@@ -1,0 +1,28 @@
+// The plantation's saved records, and the rules that every change to them has to follow.
+import server/saved_state
+import server/store
+import ./rejection { Rejection }
+import ./units { BoxYield, Name }
+
+const max_fields = 1_000
+
+pub data Field { box_yield: BoxYield }
+
+pub type State { pub readonly fields: store.Table<Name, Field> = store.Table() }
+
+pub State is store.Tables
+
+pub const database = saved_state.Database<State>.new()
+
+pub fn State.new() -> State { State {} }
+
+pub State is saved_state.Stored {
+  fn rules(_before: State, _after: State, edit _tx: saved_state.Tx) {}
+}
+
+// ## The grower's settings
+
+pub fn State.set_field(edit self, name: Name, box_yield: BoxYield) {
+  if @fields.size() >= max_fields and not @fields.has(name) { fail Rejection.too_many_fields }
+  @fields.put(name, Field { box_yield })
+}

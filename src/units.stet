@@ -1,0 +1,13 @@
+// Names and amounts. Each range is part of its type, so it's checked where the value comes in.
+
+// The name of a field, a color, a shipment or a cursor.
+pub type Name = Text where is_name(it)
+
+fn is_name(text: Str) -> Bool {
+  1 <= text.size <= 32 and text.bytes.all(c => c is 'a'..='z' | '0'..='9' | '-' | '_')
+}
+
+pub type Boxes = Decimal(2)
+
+// The boxes that one bunch is expected to fill.
+pub type BoxYield = Boxes where 0.01 <= it <= 100
