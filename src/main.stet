@@ -1,27 +1,31 @@
-// ribbons --listen HOST:PORT [--data DIR]
+// ribbons --listen HOST:PORT --managers NAMES [--data DIR]
 //
 // A plantation server that drafts banana harvests. README.md describes its protocol.
+// TOKENS holds the staff's tokens, as in ana:TOKEN,luis:TOKEN.
 import cli
 import net
 import system
 import tasks
+import server/config
 import server/listener
 import server/saved_state
+import ./access { Staff }
 import ./state { database }
 import ./talk
 
 data Options is cli.Cli {
   listen: net.Address,  // where clients connect
+  managers: Text,       // the managers' names in TOKENS, separated by commas
   data: cli.File?,      // the folder for the plantation's records (data by default)
 }
 
-fn serve(address: net.Address) {
+fn serve(address: net.Address, staff: Staff) {
   has_listened = listener.serve(
     address.host,
     address.port,
     talk.options,
     port => Console.line("listening on {address.line_with_port(port)}"),
-    connection => talk.handle_connection(edit connection),
+    connection => talk.handle_connection(edit connection, staff),
     talk.send_goodbye,
   )
   if not has_listened { tasks.quit(1) }
@@ -30,8 +34,9 @@ fn serve(address: net.Address) {
 pub fn main() {
   system.private_file_modes()  // so that this machine's other users can't read what it saves
   options = cli.read<Options>("ribbons")
+  staff = Staff(config.tokens_from_env("TOKENS"), options.managers)
   folder: Path = options.data?.path() else "data"
   with saved_state.Store = database.open_in(folder, saved_state.Options {}) {
-    database.upkeep().run(() => serve(options.listen))
+    database.upkeep().run(() => serve(options.listen, staff))
   }
 }

@@ -1,15 +1,25 @@
 // Parses a line into a request. README.md describes the commands.
+import ./access { Role }
 import ./arguments { SyntaxError }
 import ./units { BoxYield, Name }
 
-pub table Verb | usage: Str {
-  field        | "FIELD name boxes-per-bunch"
+// Each command, who may send it, and how it's written.
+pub table Verb | role: Role | usage: Str {
+  field        | :manager   | "FIELD name boxes-per-bunch"
+  help         | :clerk     | "HELP"
+  quit         | :clerk     | "QUIT"
 }
 
 // A request that changes the saved records.
 pub type Command = set_field(name: Name, box_yield: BoxYield)
 
-pub type Request = change(Command)
+pub type Request = change(Command) | help | quit
+
+// Returns the token in a connection's first line, which has to be "LOGIN token".
+pub fn parse_login(line: [u8]) -> Str? {
+  [verb, token] = (try line.utf8()).words().list()[..] else return none
+  if verb.equals_no_case_ascii("LOGIN") { token } else { none }
+}
 
 // Splits a line into its verb and its arguments. Returns none if it doesn't begin with a verb.
 pub fn split(line: [u8]) -> (Verb, List<Str>)? {
@@ -21,6 +31,8 @@ pub fn split(line: [u8]) -> (Verb, List<Str>)? {
 pub fn parse(verb: Verb, words: [Str]) -> Request {
   match (verb, words) {
     (:field, [name, boxes]) => :change(:set_field(arguments.name(name), arguments.box_yield(boxes)))
+    (:help, []) => :help
+    (:quit, []) => :quit
     else => fail SyntaxError { expected: verb.usage }
   }
 }

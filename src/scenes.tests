@@ -2,9 +2,24 @@
 import server/scenarios { write_bytes }
 import ./main
 
+pub const manager_token = "manager-token-for-tests"
+pub const clerk_token = "clerk-token-for-tests"
+
+// Starts the server, and signs in the connections "manager" and "clerk".
 pub fn with_server(scenario: fn()) {
-  scenarios.run(main.main, settings: ["--listen", "127.0.0.1:8090"], scenario)
+  tokens = "TOKENS=ana:{manager_token},luis:{clerk_token}"
+  scenarios.run(
+    main.main,
+    settings: ["--listen", "127.0.0.1:8090", "--managers", "ana", tokens],
+    () => {
+      sign_in("manager", manager_token)
+      sign_in("clerk", clerk_token)
+      scenario()
+    },
+  )
 }
+
+pub fn sign_in(connection: Str, token: Str) { load(connection, ["LOGIN {token}"]) }
 
 // Sends a request on the named connection, which stays open. The reply is empty if there was none.
 pub fn send(connection: Str, request: Str) -> Text {

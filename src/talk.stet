@@ -1,13 +1,9 @@
-// Handles one connection. A write gets its reply only once it's on disk.
-import error
+// Handles one connection: signs its client in, and then replies to each line.
 import net
 import server/listener
-import server/rules
-import ./arguments { SyntaxError }
-import ./commands
-import ./protocol { Verb }
-import ./rejection { Rejection }
-import ./state { database }
+import ./access { Role, Staff }
+import ./protocol
+import ./session { Session }
 
 const max_line_size = 4_096
 
@@ -18,36 +14,23 @@ pub const options: listener.Options = listener.Options {
   files_per_connection: 0,
 }
 
-pub fn handle_connection(edit connection: listener.Connection) {
-  loop {
+pub fn handle_connection(edit connection: listener.Connection, staff: Staff) {
+  role = sign_in(edit connection, staff)
+    else return connection.send("ERR denied begin with LOGIN and a valid token\n")
+  connection.send("OK role={role.name}\n")
+
+  var session = Session(role)
+  while not session.has_quit {
     connection.mark_idle()  // A shutdown doesn't wait for a connection that is between requests.
     line = connection.read_line(max_line_size)
-    (verb, words) = protocol.split(line) else return connection.send("ERR unknown command\n")
-    reply = respond(verb, words) catch e {
-      match e {
-        SyntaxError(syntax) => "ERR syntax expected {syntax.expected}"
-        Rejection(reason) => "ERR {reason.name} {reason.explanation}"
-        error.Error(failure) => describe_failed_save(failure)
-      }
-    }
-
-    connection.send("{reply}\n")
+    connection.send("{session.respond(line)}\n")
   }
 }
 
-fn respond(verb: Verb, words: [Str]) -> Text {
-  match protocol.parse(verb, words) {
-    :change(command) => {
-      database.change(rules.no_caller(), (state, _) => commands.run(edit state, command))
-      "OK"
-    }
-  }
-}
-
-fn describe_failed_save(failure: error.Error) -> Text {
-  Log.line("can't save a change: {failure}")
-  if failure.had_no_effect() { return "ERR not_saved the server couldn't save that" }
-  "ERR maybe_saved check the records before you send that again"
+fn sign_in(edit connection: listener.Connection, staff: Staff) -> Role? {
+  connection.mark_idle()
+  line = connection.read_line(max_line_size)
+  staff.role_of(connection.socket, try protocol.parse_login(line))
 }
 
 pub fn send_goodbye(socket: net.Conn, reason: listener.EndReason) {

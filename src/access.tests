@@ -1,0 +1,38 @@
+import server/scenarios { write_bytes }
+import ./scenes { clerk_token, manager_token, outcome, send, with_server }
+
+with scenarios
+
+test "a token gives its role" {
+  with_server(() => {
+    expect send("ana", "LOGIN {manager_token}") == "OK role=manager"
+    expect send("luis", "login {clerk_token}\r") == "OK role=clerk"
+  })
+}
+
+test "any other first line closes the connection, and the lines after it aren't run" {
+  with_server(() => {
+    first = each("LOGIN wrong", "LOGIN", "", "FIELD north 1")
+    reply = write_bytes("stranger", "{first}\nLOGIN {manager_token}\n", 1s)
+    expect reply.bytes() == "ERR denied begin with LOGIN and a valid token\n"
+    expect reply.is_closed()
+  })
+}
+
+test "a clerk can't do a manager's work" {
+  with_server(() => {
+    for request in ["FIELD north 1"] { expect outcome("clerk", request) == "forbidden" }
+
+    expect send("manager", "HELP").contains("\nFIELD ")
+    expect not send("clerk", "HELP").contains("\nFIELD ")
+  })
+}
+
+test "a session outlives a typing mistake, and ends at QUIT" {
+  with_server(() => {
+    expect outcome("clerk", "HLEP") == "unknown_command"
+    reply = write_bytes("clerk", "QUIT\nHELP\n", 1s)
+    expect reply.bytes() == "OK\n"
+    expect reply.is_closed()
+  })
+}
