@@ -21,7 +21,9 @@ test "any other first line closes the connection, and the lines after it aren't 
 
 test "a clerk can't do a manager's work" {
   with_server(() => {
-    for request in ["FIELD north 1"] { expect outcome("clerk", request) == "forbidden" }
+    for request in ["FIELD north 1", "RIBBONS 2027-W01 red"] {
+      expect outcome("clerk", request) == "forbidden"
+    }
 
     expect send("manager", "HELP").contains("\nFIELD ")
     expect not send("clerk", "HELP").contains("\nFIELD ")

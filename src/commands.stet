@@ -6,5 +6,6 @@ import ./state { State }
 pub fn run(edit state: State, command: Command) {
   match command {
     :set_field(name, box_yield) => state.set_field(name, box_yield)
+    :set_rotation(rotation) => state.set_rotation(rotation)
   }
 }

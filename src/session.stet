@@ -41,6 +41,7 @@ fn Session.run(edit self, request: Request) -> Text {
       database.change(rules.no_caller(), (state, _) => commands.run(edit state, command))
       "OK"
     }
+    :color(week) => "OK color={database.state().color_of(week)}"
     :help => listing(Verb.all.filter(verb => @role.includes(verb.role)).map(verb => "{verb.usage}"))
     :quit => {
       @has_quit = true
