@@ -5,8 +5,8 @@ with scenarios
 
 test "a token gives its role" {
   with_server(() => {
-    expect send("ana", "LOGIN {manager_token}") == "OK role=manager"
-    expect send("luis", "login {clerk_token}\r") == "OK role=clerk"
+    expect send("ana", "LOGIN {manager_token}") == "OK role=manager today=2027-01-07"
+    expect send("luis", "login {clerk_token}\r") == "OK role=clerk today=2027-01-07"
   })
 }
 

@@ -1,7 +1,9 @@
 // Reads one word of a request as a value, or says what the word should have been.
 import ./calendar { Week }
+import ./groups { Label }
+import ./queries { Filter }
 import ./ribbons { Colors }
-import ./units { Boxes, BoxYield, Name }
+import ./units { Boxes, BoxYield, Bunches, Name }
 
 pub data SyntaxError { expected: Text }
 
@@ -21,4 +23,34 @@ pub fn week(word: Str) -> Week {
 pub fn colors(words: [Str]) -> Colors {
   Colors.of(words.map(word => name(word)))
     else fail SyntaxError { expected: "1 to 53 different colors" }
+}
+
+fn whole_number(word: Str, least: Int, most: Int, unit: Str) -> Int {
+  claim if succeeds { least <= result <= most }
+
+  if word.parse_digits(10) is some(number) and least <= number <= most { return number }
+  fail SyntaxError { expected: "{least} to {most} {unit}" }
+}
+
+pub fn bunches(word: Str, least: Bunches = 1) -> Bunches {
+  whole_number(word, least, units.max_bunches, "bunches")
+}
+
+pub fn label(field: Str, week_word: Str, color: Str) -> Label {
+  Label { field: name(field), week: week(week_word), color: name(color) }
+}
+
+pub fn filter(words: [Str]) -> Filter {
+  var parts = Filter {}
+  for word in words {
+    match word.cut('=') {
+      ("color", some(value)) if parts.color is none => parts.color = name(value)
+      ("field", some(value)) if parts.field is none => parts.field = name(value)
+      ("from", some(value)) if parts.first_week is none => parts.first_week = week(value)
+      ("through", some(value)) if parts.last_week is none => parts.last_week = week(value)
+      else => fail SyntaxError { expected: "color=, field=, from= or through=, once each" }
+    }
+  }
+
+  parts
 }

@@ -1,11 +1,16 @@
 // Carries out the requests that write. Each edits a copy of the State that's discarded if the
 // request is rejected, so none has to undo its earlier edits.
+import ./calendar { Day }
 import ./protocol { Command }
 import ./state { State }
 
-pub fn run(edit state: State, command: Command) {
+pub fn run(edit state: State, command: Command, today: Day) {
   match command {
     :set_field(name, box_yield) => state.set_field(name, box_yield)
     :set_rotation(rotation) => state.set_rotation(rotation)
+    :tag(label, count) => state.tag(label, count, today)
+    :recount(label, count) => state.recount(label, count)
+    :lose(label, count) => state.lose(label, count)
+    :find(label, count) => state.find(label, count)
   }
 }

@@ -2,22 +2,35 @@
 import ./access { Role }
 import ./arguments { SyntaxError }
 import ./calendar { Week }
+import ./groups { Label }
+import ./queries { Filter }
 import ./ribbons { Rotation }
-import ./units { BoxYield, Name }
+import ./units { BoxYield, Bunches, Name }
 
 // Each command, who may send it, and how it's written.
 pub table Verb | role: Role | usage: Str {
   field        | :manager   | "FIELD name boxes-per-bunch"
   ribbons      | :manager   | "RIBBONS first-week color..."
   color        | :clerk     | "COLOR week"
+  tag          | :clerk     | "TAG field week color bunches"
+  recount      | :clerk     | "RECOUNT field week color bunches"
+  loss         | :clerk     | "LOSS field week color bunches"
+  found        | :clerk     | "FOUND field week color bunches"
+  count        | :clerk     | "COUNT [color=name] [field=name] [from=week] [through=week]"
   help         | :clerk     | "HELP"
   quit         | :clerk     | "QUIT"
 }
 
 // A request that changes the saved records.
-pub type Command = set_field(name: Name, box_yield: BoxYield) | set_rotation(Rotation)
+pub type Command =
+  | set_field(name: Name, box_yield: BoxYield)
+  | set_rotation(Rotation)
+  | tag(label: Label, count: Bunches)
+  | recount(label: Label, count: Bunches)
+  | lose(label: Label, count: Bunches)
+  | find(label: Label, count: Bunches)
 
-pub type Request = change(Command) | color(Week) | help | quit
+pub type Request = change(Command) | color(Week) | count(Filter) | help | quit
 
 // Returns the token in a connection's first line, which has to be "LOGIN token".
 pub fn parse_login(line: [u8]) -> Str? {
@@ -37,6 +50,15 @@ pub fn parse(verb: Verb, words: [Str]) -> Request {
     (:field, [name, boxes]) => :change(:set_field(arguments.name(name), arguments.box_yield(boxes)))
     (:ribbons, [week, ..]) => :change(:set_rotation(parse_rotation(week, words[1..])))
     (:color, [week]) => :color(arguments.week(week))
+    (:tag, [field, week, color, count]) =>
+      :change(:tag(arguments.label(field, week, color), arguments.bunches(count)))
+    (:recount, [field, week, color, count]) =>
+      :change(:recount(arguments.label(field, week, color), arguments.bunches(count, least: 0)))
+    (:loss, [field, week, color, count]) =>
+      :change(:lose(arguments.label(field, week, color), arguments.bunches(count)))
+    (:found, [field, week, color, count]) =>
+      :change(:find(arguments.label(field, week, color), arguments.bunches(count)))
+    (:count, _) => :count(arguments.filter(words))
     (:help, []) => :help
     (:quit, []) => :quit
     else => fail SyntaxError { expected: verb.usage }

@@ -3,5 +3,13 @@ pub table Rejection | explanation: Str {
   unknown_command   | "HELP lists the commands"
   forbidden         | "only a manager may do that"
   no_rotation       | "no RIBBONS cover that week"
+  no_field          | "there's no such field"
+  no_group          | "nothing was tagged in that field in that week"
+  wrong_color       | "that isn't the color of that week"
+  future            | "that's still in the future"
+  group_exists      | "that group is loaded already, and RECOUNT corrects it"
+  already_tagged    | "that would change the color of a week that has been tagged"
+  already_used      | "more bunches than that are already assigned, harvested or lost"
+  too_few           | "there aren't that many such bunches"
   too_many_fields   | "the plantation has as many fields as it may"
 }

@@ -1,22 +1,36 @@
 // Helpers for tests that run the real main on a simulated network, disk and clock.
-import server/scenarios { write_bytes }
+import time
+import server/scenarios { move_clock, write_bytes }
 import ./main
 
 pub const manager_token = "manager-token-for-tests"
 pub const clerk_token = "clerk-token-for-tests"
 
-// Starts the server, and signs in the connections "manager" and "clerk".
+// Starts the server on Thursday, 2027-01-07, and signs in the connections "manager" and "clerk".
 pub fn with_server(scenario: fn()) {
   tokens = "TOKENS=ana:{manager_token},luis:{clerk_token}"
   scenarios.run(
     main.main,
     settings: ["--listen", "127.0.0.1:8090", "--managers", "ana", tokens],
     () => {
+      set_clock("2027-01-07T12:00:00Z")
       sign_in("manager", manager_token)
       sign_in("clerk", clerk_token)
       scenario()
     },
   )
+}
+
+pub fn set_clock(timestamp: Str) {
+  move_clock((time.parse(timestamp) else panic("that's a timestamp")) - Clock.now())
+}
+
+// Sets up two fields and four colors. Red is on 2026-W41, W45, W49 and W53.
+pub fn with_plantation(scenario: fn()) {
+  with_server(() => {
+    load("manager", ["FIELD north 1.25", "FIELD south 1", "RIBBONS 2026-W37 red blue white green"])
+    scenario()
+  })
 }
 
 pub fn sign_in(connection: Str, token: Str) { load(connection, ["LOGIN {token}"]) }

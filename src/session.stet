@@ -3,8 +3,10 @@ import error
 import server/rules
 import ./access { Role }
 import ./arguments { SyntaxError }
+import ./calendar { Day }
 import ./commands
 import ./protocol { Request, Verb }
+import ./queries
 import ./rejection { Rejection }
 import ./state { database }
 
@@ -13,8 +15,8 @@ pub type Session { role: Role, pub readonly has_quit: Bool = false }
 pub fn Session.new(role: Role) -> Session { Session { role } }
 
 // Returns the reply to a line, without its last line break.
-pub fn Session.respond(edit self, line: [u8]) -> Text {
-  @run_line(line) catch e {
+pub fn Session.respond(edit self, line: [u8], today: Day) -> Text {
+  @run_line(line, today) catch e {
     match e {
       SyntaxError(syntax) => "ERR syntax expected {syntax.expected}"
       Rejection(reason) => "ERR {reason.name} {reason.explanation}"
@@ -29,19 +31,20 @@ fn describe_failed_save(failure: error.Error) -> Text {
   "ERR maybe_saved check the records before you send that again"
 }
 
-fn Session.run_line(edit self, line: [u8]) -> Text {
+fn Session.run_line(edit self, line: [u8], today: Day) -> Text {
   (verb, words) = protocol.split(line) else fail Rejection.unknown_command
   if not @role.includes(verb.role) { fail Rejection.forbidden }
-  @run(protocol.parse(verb, words))
+  @run(protocol.parse(verb, words), today)
 }
 
-fn Session.run(edit self, request: Request) -> Text {
+fn Session.run(edit self, request: Request, today: Day) -> Text {
   match request {
     :change(command) => {
-      database.change(rules.no_caller(), (state, _) => commands.run(edit state, command))
+      database.change(rules.no_caller(), (state, _) => commands.run(edit state, command, today))
       "OK"
     }
     :color(week) => "OK color={database.state().color_of(week)}"
+    :count(filter) => "OK {queries.count(database.state(), filter)}"
     :help => listing(Verb.all.filter(verb => @role.includes(verb.role)).map(verb => "{verb.usage}"))
     :quit => {
       @has_quit = true

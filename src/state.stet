@@ -1,10 +1,11 @@
 // The plantation's saved records, and the rules that every change to them has to follow.
 import server/saved_state
 import server/store
-import ./calendar { Week }
+import ./calendar { Day, Week }
+import ./groups { Group, GroupId, Label }
 import ./rejection { Rejection }
 import ./ribbons { Colors, Rotation }
-import ./units { BoxYield, Name }
+import ./units { BoxYield, Bunches, Name }
 
 const max_fields = 1_000
 
@@ -15,6 +16,7 @@ pub type State {
 
   // Each rotation's colors, by its first week. It lasts until the next one begins.
   pub readonly rotations: store.Table<Week, Colors> = store.Table(),
+  pub readonly groups: store.Table<GroupId, Group> = store.Table(),
 }
 
 pub State is store.Tables
@@ -24,10 +26,19 @@ pub const database = saved_state.Database<State>.new()
 pub fn State.new() -> State { State {} }
 
 pub State is saved_state.Stored {
-  fn rules(_before: State, _after: State, edit _tx: saved_state.Tx) {}
+  // This runs after every change, and nothing is saved if a rule is broken.
+  fn rules(before: State, after: State, edit tx: saved_state.Tx) {
+    colors_are_fixed = after.groups.all_changes(before.groups, (_, was, now) => {
+      was is none or now is none or was?.color == now?.color
+    })
+
+    tx.guard_rule("a group never changes color", colors_are_fixed)
+  }
 }
 
 // ## The grower's settings
+
+pub fn State.field(self, name: Name) -> Field { @fields.get(name) else fail Rejection.no_field }
 
 pub fn State.set_field(edit self, name: Name, box_yield: BoxYield) {
   if @fields.size() >= max_fields and not @fields.has(name) { fail Rejection.too_many_fields }
@@ -36,6 +47,11 @@ pub fn State.set_field(edit self, name: Name, box_yield: BoxYield) {
 
 // Replaces the colors of the weeks from `first_week` on.
 pub fn State.set_rotation(edit self, rotation: Rotation) {
+  for row in @groups.all().from(rotation.first_week) {
+    (week, _) = row.key()
+    if row.value().color != rotation.color_of(week) { fail Rejection.already_tagged }
+  }
+
   for week in @rotations.all().from(rotation.first_week).keys() { @rotations.remove(week) }
 
   @rotations.insert(rotation.first_week, rotation.colors)
@@ -45,4 +61,48 @@ pub fn State.color_of(self, week: Week) -> Name {
   var earlier = @rotations.all().through(week).reversed()
   latest = earlier.next() else fail Rejection.no_rotation
   Rotation { first_week: latest.key(), colors: latest.value() }.color_of(week)
+}
+
+// ## Counts
+
+pub fn State.tag(edit self, label: Label, count: Bunches, today: Day) {
+  // No other group changes, whatever its color.
+  claim @groups.differs_only_at(old @groups, label.id())
+
+  _ = @field(label.field)
+  if label.week > today.week() { fail Rejection.future }
+  if label.color != @color_of(label.week) { fail Rejection.wrong_color }
+  if @groups.has(label.id()) { fail Rejection.group_exists }
+  @groups.insert(label.id(), Group(label.color, count))
+}
+
+fn State.group(self, label: Label) -> Group {
+  group = @groups.get(label.id()) else fail Rejection.no_group
+  if group.color != label.color { fail Rejection.wrong_color }
+  group
+}
+
+// A count of 0 removes a group that was loaded by mistake.
+pub fn State.recount(edit self, label: Label, count: Bunches) {
+  claim @groups.differs_only_at(old @groups, label.id())
+
+  var group = @group(label)
+  group.recount(count)
+  if count == 0 { @groups.remove(label.id()) } else { @groups.put(label.id(), group) }
+}
+
+pub fn State.lose(edit self, label: Label, count: Bunches) {
+  claim @groups.differs_only_at(old @groups, label.id())
+
+  var group = @group(label)
+  group.lose(count)
+  @groups.put(label.id(), group)
+}
+
+pub fn State.find(edit self, label: Label, count: Bunches) {
+  claim @groups.differs_only_at(old @groups, label.id())
+
+  var group = @group(label)
+  group.find(count)
+  @groups.put(label.id(), group)
 }

@@ -4,6 +4,7 @@ import server/listener
 import ./access { Role, Staff }
 import ./protocol
 import ./session { Session }
+import ./today { DateSource }
 
 const max_line_size = 4_096
 
@@ -14,16 +15,16 @@ pub const options: listener.Options = listener.Options {
   files_per_connection: 0,
 }
 
-pub fn handle_connection(edit connection: listener.Connection, staff: Staff) {
+pub fn handle_connection(edit connection: listener.Connection, staff: Staff, dates: DateSource) {
   role = sign_in(edit connection, staff)
     else return connection.send("ERR denied begin with LOGIN and a valid token\n")
-  connection.send("OK role={role.name}\n")
+  connection.send("OK role={role.name} today={dates.today()}\n")
 
   var session = Session(role)
   while not session.has_quit {
     connection.mark_idle()  // A shutdown doesn't wait for a connection that is between requests.
     line = connection.read_line(max_line_size)
-    connection.send("{session.respond(line)}\n")
+    connection.send("{session.respond(line, dates.today())}\n")
   }
 }
 

@@ -7,6 +7,11 @@ fn is_name(text: Str) -> Bool {
   1 <= text.size <= 32 and text.bytes.all(c => c is 'a'..='z' | '0'..='9' | '-' | '_')
 }
 
+pub const max_bunches = 10_000_000
+
+// A number of bunches in one group.
+pub type Bunches = Int where 0 <= it <= max_bunches
+
 pub type Boxes = Decimal(2)
 
 // The boxes that one bunch is expected to fill.

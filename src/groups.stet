@@ -1,0 +1,64 @@
+// A group is the bunches that were tagged in one field in one week. Only this module can change its
+// counts.
+import bytes { Bytes }
+import ./calendar { Week }
+import ./rejection { Rejection }
+import ./units { Bunches, Name }
+
+// The color is no part of a group's identity, since it comes round again. Older groups sort first.
+pub type GroupId = (Week, Name)  // The name is the field's.
+
+// How a request names a group. The color has to be the week's, which catches a mistyped week.
+pub data Label { field: Name, week: Week, color: Name }
+
+pub fn Label.id(self) -> GroupId { (@week, @field) }
+
+pub type Group {
+  pub readonly color: Name,
+  pub readonly tagged: Bunches,
+  pub readonly standing: Bunches,      // on the plants, and not promised to a shipment
+  pub readonly assigned: Bunches = 0,  // on the plants, and promised to a shipment
+  pub readonly harvested: Bunches = 0,
+  pub readonly lost: Bunches = 0,
+}
+  // Every bunch that was tagged is accounted for, once.
+  claim @tagged == @standing + @assigned + @harvested + @lost
+
+pub Group is Bytes
+
+pub fn Group.new(color: Name, tagged: Bunches) -> Group {
+  Group { color, tagged, standing: tagged }
+}
+
+// Corrects the number that was tagged. The difference comes out of the standing bunches.
+pub fn Group.recount(edit self, tagged: Bunches) {
+  claim succeeds == (tagged >= old @assigned + old @harvested + old @lost)
+  claim if succeeds { self == Group { ..old self, tagged, standing: @standing } }
+
+  standing = Bunches.of(@standing + tagged - @tagged) else fail Rejection.already_used
+  @standing = standing
+  @tagged = tagged
+}
+
+pub fn Group.lose(edit self, count: Bunches) {
+  claim succeeds == (count <= old @standing)
+  claim if succeeds {
+    self == Group { ..old self, standing: @standing, lost: old @lost + count }
+  }
+
+  if count > @standing { fail Rejection.too_few }
+  @standing -= count
+  @lost += count
+}
+
+// Takes back a loss that was reported by mistake.
+pub fn Group.find(edit self, count: Bunches) {
+  claim succeeds == (count <= old @lost)
+  claim if succeeds {
+    self == Group { ..old self, standing: @standing, lost: old @lost - count }
+  }
+
+  if count > @lost { fail Rejection.too_few }
+  @lost -= count
+  @standing += count
+}
