@@ -1,9 +1,10 @@
 // Reads one word of a request as a value, or says what the word should have been.
-import ./calendar { Week }
+import ./calendar { Day, Week }
 import ./groups { Label }
 import ./queries { Filter }
 import ./ribbons { Colors }
 import ./units { Boxes, BoxYield, Bunches, Name }
+import ./warmth { Celsius, DegreeDays, Degrees, Maturity, Reading, TargetWarmth }
 
 pub data SyntaxError { expected: Text }
 
@@ -14,6 +15,10 @@ pub fn name(word: Str) -> Name {
 pub fn box_yield(word: Str) -> BoxYield {
   if Boxes.read(word) is some(boxes) and BoxYield.of(boxes) is some(valid) { return valid }
   fail SyntaxError { expected: "boxes per bunch, from 0.01 to 100" }
+}
+
+pub fn day(word: Str) -> Day {
+  Day.parse(word) else fail SyntaxError { expected: "a date, such as 2027-01-31" }
 }
 
 pub fn week(word: Str) -> Week {
@@ -53,4 +58,25 @@ pub fn filter(words: [Str]) -> Filter {
   }
 
   parts
+}
+
+fn celsius(word: Str) -> Celsius {
+  if Degrees.read(word) is some(degrees) and Celsius.of(degrees) is some(valid) { return valid }
+  fail SyntaxError { expected: "degrees Celsius, from -50.0 to 60.0" }
+}
+
+pub fn reading(low_word: Str, high_word: Str) -> Reading {
+  low = celsius(low_word)
+  high = celsius(high_word)
+  if low > high { fail SyntaxError { expected: "the low, and then the high" } }
+  Reading { low, high }
+}
+
+fn target_warmth(word: Str) -> TargetWarmth {
+  if DegreeDays.read(word) is some(sum) and TargetWarmth.of(sum) is some(valid) { return valid }
+  fail SyntaxError { expected: "degree-days, from 0.01 to 50000" }
+}
+
+pub fn maturity(base: Str, target: Str, usual: Str) -> Maturity {
+  Maturity { base: celsius(base), target: target_warmth(target), usual: celsius(usual) }
 }

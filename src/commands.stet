@@ -8,6 +8,8 @@ pub fn run(edit state: State, command: Command, today: Day) {
   match command {
     :set_field(name, box_yield) => state.set_field(name, box_yield)
     :set_rotation(rotation) => state.set_rotation(rotation)
+    :set_maturity(maturity) => state.maturity = maturity
+    :set_reading(day, reading) => state.set_reading(day, reading, today)
     :tag(label, count) => state.tag(label, count, today)
     :recount(label, count) => state.recount(label, count)
     :lose(label, count) => state.lose(label, count)

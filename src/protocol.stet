@@ -1,17 +1,21 @@
 // Parses a line into a request. README.md describes the commands.
 import ./access { Role }
 import ./arguments { SyntaxError }
-import ./calendar { Week }
+import ./calendar { Day, Week }
 import ./groups { Label }
 import ./queries { Filter }
 import ./ribbons { Rotation }
 import ./units { BoxYield, Bunches, Name }
+import ./warmth { Maturity, Reading }
 
 // Each command, who may send it, and how it's written.
 pub table Verb | role: Role | usage: Str {
   field        | :manager   | "FIELD name boxes-per-bunch"
   ribbons      | :manager   | "RIBBONS first-week color..."
   color        | :clerk     | "COLOR week"
+  maturity     | :manager   | "MATURITY base-celsius degree-days usual-celsius"
+  temp         | :clerk     | "TEMP date low-celsius high-celsius"
+  warmth       | :clerk     | "WARMTH week"
   tag          | :clerk     | "TAG field week color bunches"
   recount      | :clerk     | "RECOUNT field week color bunches"
   loss         | :clerk     | "LOSS field week color bunches"
@@ -25,12 +29,14 @@ pub table Verb | role: Role | usage: Str {
 pub type Command =
   | set_field(name: Name, box_yield: BoxYield)
   | set_rotation(Rotation)
+  | set_maturity(Maturity)
+  | set_reading(day: Day, reading: Reading)
   | tag(label: Label, count: Bunches)
   | recount(label: Label, count: Bunches)
   | lose(label: Label, count: Bunches)
   | find(label: Label, count: Bunches)
 
-pub type Request = change(Command) | color(Week) | count(Filter) | help | quit
+pub type Request = change(Command) | color(Week) | warmth(Week) | count(Filter) | help | quit
 
 // Returns the token in a connection's first line, which has to be "LOGIN token".
 pub fn parse_login(line: [u8]) -> Str? {
@@ -50,6 +56,11 @@ pub fn parse(verb: Verb, words: [Str]) -> Request {
     (:field, [name, boxes]) => :change(:set_field(arguments.name(name), arguments.box_yield(boxes)))
     (:ribbons, [week, ..]) => :change(:set_rotation(parse_rotation(week, words[1..])))
     (:color, [week]) => :color(arguments.week(week))
+    (:maturity, [base, target, usual]) =>
+      :change(:set_maturity(arguments.maturity(base, target, usual)))
+    (:temp, [day, low, high]) =>
+      :change(:set_reading(arguments.day(day), arguments.reading(low, high)))
+    (:warmth, [week]) => :warmth(arguments.week(week))
     (:tag, [field, week, color, count]) =>
       :change(:tag(arguments.label(field, week, color), arguments.bunches(count)))
     (:recount, [field, week, color, count]) =>

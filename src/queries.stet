@@ -1,6 +1,7 @@
 // Answers questions about the saved records.
-import ./calendar { Week }
+import ./calendar { Day, Week }
 import ./groups { Group, GroupId }
+import ./rejection { Rejection }
 import ./state { State }
 import ./units { Name }
 
@@ -40,4 +41,10 @@ pub fn count(state: State, filter: Filter) -> Text {
 
   "groups={groups} tagged={tagged} standing={standing} assigned={assigned} "
     + "harvested={harvested} lost={lost}"
+}
+
+pub fn warmth(state: State, week: Week, today: Day) -> Text {
+  if week > today.week() { fail Rejection.future }
+  total = state.warmth_on(today, week).of(week)
+  "age={week.age_on(today)} warmth={total} unread_days={state.unread_days(week, today)}"
 }

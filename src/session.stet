@@ -44,6 +44,7 @@ fn Session.run(edit self, request: Request, today: Day) -> Text {
       "OK"
     }
     :color(week) => "OK color={database.state().color_of(week)}"
+    :warmth(week) => "OK {queries.warmth(database.state(), week, today)}"
     :count(filter) => "OK {queries.count(database.state(), filter)}"
     :help => listing(Verb.all.filter(verb => @role.includes(verb.role)).map(verb => "{verb.usage}"))
     :quit => {

@@ -6,6 +6,7 @@ import ./groups { Group, GroupId, Label }
 import ./rejection { Rejection }
 import ./ribbons { Colors, Rotation }
 import ./units { BoxYield, Bunches, Name }
+import ./warmth { Maturity, Reading, WarmthByWeek }
 
 const max_fields = 1_000
 
@@ -17,6 +18,8 @@ pub type State {
   // Each rotation's colors, by its first week. It lasts until the next one begins.
   pub readonly rotations: store.Table<Week, Colors> = store.Table(),
   pub readonly groups: store.Table<GroupId, Group> = store.Table(),
+  pub readonly readings: store.Table<Day, Reading> = store.Table(),
+  pub maturity: Maturity = Maturity {},
 }
 
 pub State is store.Tables
@@ -61,6 +64,23 @@ pub fn State.color_of(self, week: Week) -> Name {
   var earlier = @rotations.all().through(week).reversed()
   latest = earlier.next() else fail Rejection.no_rotation
   Rotation { first_week: latest.key(), colors: latest.value() }.color_of(week)
+}
+
+// ## Temperatures
+
+// Replaces any earlier reading for that day.
+pub fn State.set_reading(edit self, day: Day, reading: Reading, today: Day) {
+  if day > today { fail Rejection.future }
+  @readings.put(day, reading)
+}
+
+pub fn State.warmth_on(self, day: Day, oldest: Week) -> WarmthByWeek {
+  WarmthByWeek(@readings, @maturity, oldest, day)
+}
+
+// Counts the days from the start of a week through yesterday that have no reading.
+pub fn State.unread_days(self, week: Week, today: Day) -> Int {
+  week.age_on(today) - @readings.all().from(week.monday()).before(today).count()
 }
 
 // ## Counts
