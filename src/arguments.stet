@@ -30,7 +30,7 @@ pub fn colors(words: [Str]) -> Colors {
     else fail SyntaxError { expected: "1 to 53 different colors" }
 }
 
-fn whole_number(word: Str, least: Int, most: Int, unit: Str) -> Int {
+pub fn whole_number(word: Str, least: Int, most: Int, unit: Str) -> Int {
   claim if succeeds { least <= result <= most }
 
   if word.parse_digits(10) is some(number) and least <= number <= most { return number }

@@ -30,6 +30,8 @@ pub fn Group.new(color: Name, tagged: Bunches) -> Group {
   Group { color, tagged, standing: tagged }
 }
 
+pub fn Group.is_on_plants(self) -> Bool { @standing > 0 or @assigned > 0 }
+
 // Corrects the number that was tagged. The difference comes out of the standing bunches.
 pub fn Group.recount(edit self, tagged: Bunches) {
   claim succeeds == (tagged >= old @assigned + old @harvested + old @lost)

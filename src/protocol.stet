@@ -2,6 +2,7 @@
 import ./access { Role }
 import ./arguments { SyntaxError }
 import ./calendar { Day, Week }
+import ./cursors
 import ./groups { Label }
 import ./queries { Filter }
 import ./ribbons { Rotation }
@@ -21,6 +22,9 @@ pub table Verb | role: Role | usage: Str {
   loss         | :clerk     | "LOSS field week color bunches"
   found        | :clerk     | "FOUND field week color bunches"
   count        | :clerk     | "COUNT [color=name] [field=name] [from=week] [through=week]"
+  open         | :clerk     | "OPEN cursor query"
+  fetch        | :clerk     | "FETCH cursor rows"
+  close        | :clerk     | "CLOSE cursor"
   help         | :clerk     | "HELP"
   quit         | :clerk     | "QUIT"
 }
@@ -36,7 +40,21 @@ pub type Command =
   | lose(label: Label, count: Bunches)
   | find(label: Label, count: Bunches)
 
-pub type Request = change(Command) | color(Week) | warmth(Week) | count(Filter) | help | quit
+// What a cursor lists.
+pub type Query = bunches(Filter) | history(Filter) | fields | temperatures(first: Day, last: Day)
+
+const query_usage = "BUNCHES [filters], HISTORY [filters], FIELDS or TEMPS first-date last-date"
+
+pub type Request =
+  | change(Command)
+  | color(Week)
+  | warmth(Week)
+  | count(Filter)
+  | open(cursor: Name, query: Query)
+  | fetch(cursor: Name, count: Size)
+  | close(cursor: Name)
+  | help
+  | quit
 
 // Returns the token in a connection's first line, which has to be "LOGIN token".
 pub fn parse_login(line: [u8]) -> Str? {
@@ -70,6 +88,10 @@ pub fn parse(verb: Verb, words: [Str]) -> Request {
     (:found, [field, week, color, count]) =>
       :change(:find(arguments.label(field, week, color), arguments.bunches(count)))
     (:count, _) => :count(arguments.filter(words))
+    (:open, [cursor, kind, ..]) => :open(arguments.name(cursor), parse_query(kind, words[2..]))
+    (:fetch, [cursor, count]) =>
+      :fetch(arguments.name(cursor), arguments.whole_number(count, 1, cursors.max_fetch, "rows"))
+    (:close, [cursor]) => :close(arguments.name(cursor))
     (:help, []) => :help
     (:quit, []) => :quit
     else => fail SyntaxError { expected: verb.usage }
@@ -78,4 +100,14 @@ pub fn parse(verb: Verb, words: [Str]) -> Request {
 
 fn parse_rotation(week: Str, colors: [Str]) -> Rotation {
   Rotation { first_week: arguments.week(week), colors: arguments.colors(colors) }
+}
+
+fn parse_query(kind: Str, words: [Str]) -> Query {
+  match (kind.upper_ascii()[..], words) {
+    ("BUNCHES", _) => :bunches(arguments.filter(words))
+    ("HISTORY", _) => :history(arguments.filter(words))
+    ("FIELDS", []) => :fields
+    ("TEMPS", [first, last]) => :temperatures(arguments.day(first), arguments.day(last))
+    else => fail SyntaxError { expected: query_usage }
+  }
 }

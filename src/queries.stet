@@ -1,5 +1,6 @@
 // Answers questions about the saved records.
 import ./calendar { Day, Week }
+import ./cursors { Sheet }
 import ./groups { Group, GroupId }
 import ./rejection { Rejection }
 import ./state { State }
@@ -14,7 +15,7 @@ pub data Filter {
 }
 
 // Visits the groups that match, oldest first.
-fn for_each_group(state: State, filter: Filter, visit: fn(GroupId, Group)) {
+fn for_each_group(state: State, filter: Filter, visit: fn(GroupId, Group) fails Rejection) {
   if filter.field is some(field) { _ = state.field(field) }
   var rows = state.groups.all()
   if filter.first_week is some(week) { rows = rows.from(week) }
@@ -47,4 +48,49 @@ pub fn warmth(state: State, week: Week, today: Day) -> Text {
   if week > today.week() { fail Rejection.future }
   total = state.warmth_on(today, week).of(week)
   "age={week.age_on(today)} warmth={total} unread_days={state.unread_days(week, today)}"
+}
+
+// Lists the groups that still have bunches on the plants.
+pub fn bunches(state: State, filter: Filter, today: Day) -> Sheet {
+  var sheet = Sheet("week,color,field,age,warmth,standing,assigned")
+  var all_groups = state.groups.all()
+  oldest = all_groups.next() else return sheet
+  by_week = state.warmth_on(today, oldest.key().0)
+  for_each_group(state, filter, ((week, field), group) => {
+    if not group.is_on_plants() { return }
+
+    // A tagged week can only be in the future if the date has been set back.
+    growth = if week > today.week() { "- -" } else { "{week.age_on(today)} {by_week.of(week)}" }
+    sheet.add("{week} {group.color} {field} {growth} {group.standing} {group.assigned}")
+  })
+
+  sheet
+}
+
+// Lists what has become of each group.
+pub fn history(state: State, filter: Filter) -> Sheet {
+  var sheet = Sheet("week,color,field,tagged,standing,assigned,harvested,lost")
+  for_each_group(state, filter, ((week, field), group) => {
+    fates = "{group.standing} {group.assigned} {group.harvested} {group.lost}"
+    sheet.add("{week} {group.color} {field} {group.tagged} {fates}")
+  })
+
+  sheet
+}
+
+pub fn fields(state: State) -> Sheet {
+  var sheet = Sheet("field,boxes_per_bunch")
+  for row in state.fields.all() { sheet.add("{row.key()} {row.value().box_yield}") }
+
+  sheet
+}
+
+pub fn temperatures(state: State, first: Day, last: Day) -> Sheet {
+  var sheet = Sheet("date,low,high,warmth")
+  for row in state.readings.all().from(first).through(last) {
+    reading = row.value()
+    sheet.add("{row.key()} {reading.low} {reading.high} {state.maturity.warmth_of_day(reading)}")
+  }
+
+  sheet
 }

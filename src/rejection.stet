@@ -11,5 +11,9 @@ pub table Rejection | explanation: Str {
   already_tagged    | "that would change the color of a week that has been tagged"
   already_used      | "more bunches than that are already assigned, harvested or lost"
   too_few           | "there aren't that many such bunches"
+  no_cursor         | "there's no such cursor"
+  cursor_exists     | "that cursor is open already"
+  too_many_cursors  | "CLOSE a cursor first"
+  too_many_rows     | "narrow the query, or CLOSE a cursor"
   too_many_fields   | "the plantation has as many fields as it may"
 }

@@ -55,3 +55,11 @@ pub fn outcome(connection: Str, request: Str) -> Text {
     else => "no reply"
   }
 }
+
+// Returns all of a query's rows.
+pub fn rows(connection: Str, query: Str) -> List<Text> {
+  load(connection, ["OPEN all {query}"])
+  reply = send(connection, "FETCH all 10000")
+  load(connection, ["CLOSE all"])
+  reply.lines()[1..].map(line => "{line}")
+}

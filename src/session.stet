@@ -5,12 +5,13 @@ import ./access { Role }
 import ./arguments { SyntaxError }
 import ./calendar { Day }
 import ./commands
-import ./protocol { Request, Verb }
+import ./cursors { Cursors, Sheet }
+import ./protocol { Query, Request, Verb }
 import ./queries
 import ./rejection { Rejection }
 import ./state { database }
 
-pub type Session { role: Role, pub readonly has_quit: Bool = false }
+pub type Session { role: Role, cursors: Cursors = Cursors(), pub readonly has_quit: Bool = false }
 
 pub fn Session.new(role: Role) -> Session { Session { role } }
 
@@ -46,7 +47,24 @@ fn Session.run(edit self, request: Request, today: Day) -> Text {
     :color(week) => "OK color={database.state().color_of(week)}"
     :warmth(week) => "OK {queries.warmth(database.state(), week, today)}"
     :count(filter) => "OK {queries.count(database.state(), filter)}"
-    :help => listing(Verb.all.filter(verb => @role.includes(verb.role)).map(verb => "{verb.usage}"))
+    :open(cursor, query) => {
+      sheet = answer(query, today)
+      reply = "OK total={sheet.rows.size} columns={sheet.columns}"
+      @cursors.open(cursor, sheet)
+      reply
+    }
+    :fetch(cursor, count) => {
+      page = @cursors.fetch(cursor, count)
+      with_rows("OK rows={page.rows.size} left={page.left}", page.rows)
+    }
+    :close(cursor) => {
+      @cursors.close(cursor)
+      "OK"
+    }
+    :help => {
+      usages = Verb.all.filter(verb => @role.includes(verb.role)).map(verb => "{verb.usage}")
+      with_rows("OK rows={usages.size}", usages)
+    }
     :quit => {
       @has_quit = true
       "OK"
@@ -54,9 +72,17 @@ fn Session.run(edit self, request: Request, today: Day) -> Text {
   }
 }
 
-// The first line says how many more lines follow.
-fn listing(rows: [Text]) -> Text {
-  var reply = "OK rows={rows.size}"
+fn answer(query: Query, today: Day) -> Sheet {
+  state = database.state()
+  match query {
+    :bunches(filter) => queries.bunches(state, filter, today)
+    :history(filter) => queries.history(state, filter)
+    :fields => queries.fields(state)
+    :temperatures(first, last) => queries.temperatures(state, first, last)
+  }
+}
+
+fn with_rows(take reply: Text, rows: [Text]) -> Text {
   for row in rows { reply.add("\n{row}") }
 
   reply
