@@ -1,5 +1,6 @@
 // Reads one word of a request as a value, or says what the word should have been.
-import ./calendar { Day, Week }
+import ./age_limits { AgeLimit, AgeLimits }
+import ./calendar { Day, Days, Week }
 import ./groups { Label }
 import ./queries { Filter }
 import ./ribbons { Colors }
@@ -79,4 +80,17 @@ fn target_warmth(word: Str) -> TargetWarmth {
 
 pub fn maturity(base: Str, target: Str, usual: Str) -> Maturity {
   Maturity { base: celsius(base), target: target_warmth(target), usual: celsius(usual) }
+}
+
+pub fn days(word: Str) -> Days { whole_number(word, 1, calendar.max_days, "days") }
+
+fn age_limit(word: Str) -> AgeLimit {
+  (voyage, some(max_age)) = word.cut(':')
+    else fail SyntaxError { expected: "voyage-days:age-days, such as 14:91" }
+  AgeLimit { voyage: days(voyage), max_age: days(max_age) }
+}
+
+pub fn limits(words: [Str]) -> AgeLimits {
+  AgeLimits.of(words.map(word => age_limit(word)))
+    else fail SyntaxError { expected: "ever longer voyages, with ages that never rise" }
 }

@@ -9,6 +9,7 @@ pub fn run(edit state: State, command: Command, today: Day) {
     :set_field(name, box_yield) => state.set_field(name, box_yield)
     :set_rotation(rotation) => state.set_rotation(rotation)
     :set_maturity(maturity) => state.maturity = maturity
+    :set_age_limits(limits) => state.set_age_limits(limits)
     :set_reading(day, reading) => state.set_reading(day, reading, today)
     :tag(label, count) => state.tag(label, count, today)
     :recount(label, count) => state.recount(label, count)

@@ -1,5 +1,6 @@
 // Parses a line into a request. README.md describes the commands.
 import ./access { Role }
+import ./age_limits { AgeLimits }
 import ./arguments { SyntaxError }
 import ./calendar { Day, Week }
 import ./cursors
@@ -15,6 +16,7 @@ pub table Verb | role: Role | usage: Str {
   ribbons      | :manager   | "RIBBONS first-week color..."
   color        | :clerk     | "COLOR week"
   maturity     | :manager   | "MATURITY base-celsius degree-days usual-celsius"
+  limits       | :manager   | "LIMITS voyage-days:age-days..."
   temp         | :clerk     | "TEMP date low-celsius high-celsius"
   warmth       | :clerk     | "WARMTH week"
   tag          | :clerk     | "TAG field week color bunches"
@@ -34,6 +36,7 @@ pub type Command =
   | set_field(name: Name, box_yield: BoxYield)
   | set_rotation(Rotation)
   | set_maturity(Maturity)
+  | set_age_limits(AgeLimits)
   | set_reading(day: Day, reading: Reading)
   | tag(label: Label, count: Bunches)
   | recount(label: Label, count: Bunches)
@@ -41,9 +44,15 @@ pub type Command =
   | find(label: Label, count: Bunches)
 
 // What a cursor lists.
-pub type Query = bunches(Filter) | history(Filter) | fields | temperatures(first: Day, last: Day)
+pub type Query =
+  | bunches(Filter)
+  | history(Filter)
+  | fields
+  | settings
+  | temperatures(first: Day, last: Day)
 
-const query_usage = "BUNCHES [filters], HISTORY [filters], FIELDS or TEMPS first-date last-date"
+const query_usage =
+  "BUNCHES [filters], HISTORY [filters], TEMPS first-date last-date, " + "FIELDS or SETTINGS"
 
 pub type Request =
   | change(Command)
@@ -76,6 +85,7 @@ pub fn parse(verb: Verb, words: [Str]) -> Request {
     (:color, [week]) => :color(arguments.week(week))
     (:maturity, [base, target, usual]) =>
       :change(:set_maturity(arguments.maturity(base, target, usual)))
+    (:limits, [_, ..]) => :change(:set_age_limits(arguments.limits(words)))
     (:temp, [day, low, high]) =>
       :change(:set_reading(arguments.day(day), arguments.reading(low, high)))
     (:warmth, [week]) => :warmth(arguments.week(week))
@@ -107,6 +117,7 @@ fn parse_query(kind: Str, words: [Str]) -> Query {
     ("BUNCHES", _) => :bunches(arguments.filter(words))
     ("HISTORY", _) => :history(arguments.filter(words))
     ("FIELDS", []) => :fields
+    ("SETTINGS", []) => :settings
     ("TEMPS", [first, last]) => :temperatures(arguments.day(first), arguments.day(last))
     else => fail SyntaxError { expected: query_usage }
   }

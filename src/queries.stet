@@ -85,6 +85,17 @@ pub fn fields(state: State) -> Sheet {
   sheet
 }
 
+// Lists the commands that would make the grower's settings.
+pub fn settings(state: State) -> Sheet {
+  var sheet = Sheet("command")
+  for row in state.rotations.all() { sheet.add("RIBBONS {row.key()} {row.value().join(" ")}") }
+
+  sheet.add("MATURITY {state.maturity.base} {state.maturity.target} {state.maturity.usual}")
+  limits = state.age_limits.map(limit => "{limit.voyage}:{limit.max_age}")
+  if not limits.is_empty() { sheet.add("LIMITS {limits.join(" ")}") }
+  sheet
+}
+
 pub fn temperatures(state: State, first: Day, last: Day) -> Sheet {
   var sheet = Sheet("date,low,high,warmth")
   for row in state.readings.all().from(first).through(last) {

@@ -78,6 +78,7 @@ fn answer(query: Query, today: Day) -> Sheet {
     :bunches(filter) => queries.bunches(state, filter, today)
     :history(filter) => queries.history(state, filter)
     :fields => queries.fields(state)
+    :settings => queries.settings(state)
     :temperatures(first, last) => queries.temperatures(state, first, last)
   }
 }

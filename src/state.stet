@@ -1,6 +1,7 @@
 // The plantation's saved records, and the rules that every change to them has to follow.
 import server/saved_state
 import server/store
+import ./age_limits { AgeLimits }
 import ./calendar { Day, Week }
 import ./groups { Group, GroupId, Label }
 import ./rejection { Rejection }
@@ -20,6 +21,7 @@ pub type State {
   pub readonly groups: store.Table<GroupId, Group> = store.Table(),
   pub readonly readings: store.Table<Day, Reading> = store.Table(),
   pub maturity: Maturity = Maturity {},
+  pub readonly age_limits: AgeLimits = [],
 }
 
 pub State is store.Tables
@@ -65,6 +67,8 @@ pub fn State.color_of(self, week: Week) -> Name {
   latest = earlier.next() else fail Rejection.no_rotation
   Rotation { first_week: latest.key(), colors: latest.value() }.color_of(week)
 }
+
+pub fn State.set_age_limits(edit self, limits: AgeLimits) { @age_limits = limits }
 
 // ## Temperatures
 
