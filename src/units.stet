@@ -16,3 +16,8 @@ pub type Boxes = Decimal(2)
 
 // The boxes that one bunch is expected to fill.
 pub type BoxYield = Boxes where 0.01 <= it <= 100
+
+pub const max_shipment_size = 100_000_000
+
+// In whole boxes.
+pub type ShipmentSize = Int where 1 <= it <= max_shipment_size

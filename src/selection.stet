@@ -1,0 +1,96 @@
+// Chooses the bunches that fill a shipment.
+import ./calendar { Day, Days, Week }
+import ./units { Boxes, BoxYield, Bunches, Name, ShipmentSize }
+import ./warmth { DegreeDays, TargetWarmth }
+
+// A group's standing bunches, with the warmth that they'll have had by the cutting day.
+pub data Lot { week: Week, field: Name, standing: Bunches, box_yield: BoxYield, warmth: DegreeDays }
+
+// What fruit has to meet if it's to be cut on one day for one voyage.
+pub data Window { cutting_day: Day, max_age: Days, target: TargetWarmth }
+
+pub fn Window.admits(self, lot: Lot) -> Bool {
+  claim result == (lot.warmth >= @target and @cutting_day.number - 7 * lot.week.number <= @max_age)
+
+  lot.warmth >= @target and lot.week.age_on(@cutting_day) <= @max_age
+}
+
+// An order to cut some of one group's bunches.
+pub data Order { week: Week, field: Name, bunches: Bunches, box_yield: BoxYield }
+
+pub fn Order.boxes(self) -> Boxes { @box_yield * @bunches }
+
+spec fn comes_from(order: Order, lot: Lot) -> Bool {
+  order.week == lot.week
+    and order.field == lot.field
+    and order.box_yield == lot.box_yield
+    and 1 <= order.bunches <= lot.standing
+}
+
+spec fn takes_all_of(orders: [Order], lot: Lot) -> Bool {
+  lot.standing == 0
+    or any order in orders { comes_from(order, lot) and order.bunches == lot.standing }
+}
+
+// In hundredths of a box.
+spec fn expected(orders: [Order]) -> Int {
+  orders.sum(order => order.box_yield.units * order.bunches)
+}
+
+// Lots of the same week are taken in the order given.
+pub fn select(lots: [Lot], window: Window, size: ShipmentSize) -> List<Order> {
+  // Only standing fruit is taken, and only if it's mature and within the age limit.
+  claim every order in result {
+    any lot in lots { comes_from(order, lot) and window.admits(lot) }
+  }
+
+  // No such fruit is left behind while younger fruit is taken.
+  claim every lot in lots {
+    every order in result {
+      if window.admits(lot) and lot.week.number < order.week.number { takes_all_of(result, lot) }
+    }
+  }
+
+  // The shipment is only short if there's no more such fruit.
+  claim expected(result) >= 100 * size or every lot in lots {
+    if window.admits(lot) { takes_all_of(result, lot) }
+  }
+
+  // It would be short without its last bunch.
+  claim if result.last() is some(last) { expected(result) - last.box_yield.units < 100 * size }
+
+  ready = lots.filter(lot => lot.standing > 0 and window.admits(lot))
+  fill(ready.sorted_by(lot => lot.week.number), size)
+}
+
+// Takes whole lots from the front, and then as much of one as is still needed.
+fn fill(lots: [Lot], size: ShipmentSize) -> List<Order> {
+  require lots.all(lot => lot.standing > 0)
+  claim result.size <= lots.size
+  claim every i in 0..result.size { comes_from(result[i], lots[i]) }
+  claim every i in 0..result.size {
+    result[i].bunches == lots[i].standing
+      or (i == result.size - 1 and expected(result) >= 100 * size)
+  }
+
+  claim result.size == lots.size or expected(result) >= 100 * size
+  claim if result.last() is some(last) { expected(result) - last.box_yield.units < 100 * size }
+
+  var orders = List<Order>(), missing = 100 * size  // in hundredths of a box
+  for at, lot in lots {
+    invariant orders.size == at and missing == 100 * size - expected(orders)
+    invariant every i in 0..at { comes_from(orders[i], lots[i]) }
+    invariant every i in 0..at {
+      orders[i].bunches == lots[i].standing or (i == at - 1 and missing <= 0)
+    }
+
+    invariant if orders.last() is some(last) { missing + last.box_yield.units > 0 }
+
+    if missing <= 0 { break }
+    bunches = min(lot.standing, missing.ceil_div(lot.box_yield.units))
+    orders.push(Order { week: lot.week, field: lot.field, bunches, box_yield: lot.box_yield })
+    missing -= lot.box_yield.units * bunches
+  }
+
+  orders
+}
