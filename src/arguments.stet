@@ -4,6 +4,7 @@ import ./calendar { Day, Days, Week }
 import ./groups { Label }
 import ./queries { Filter }
 import ./ribbons { Colors }
+import ./shipments { Terms }
 import ./units { Boxes, BoxYield, Bunches, Name }
 import ./warmth { Celsius, DegreeDays, Degrees, Maturity, Reading, TargetWarmth }
 
@@ -93,4 +94,12 @@ fn age_limit(word: Str) -> AgeLimit {
 pub fn limits(words: [Str]) -> AgeLimits {
   AgeLimits.of(words.map(word => age_limit(word)))
     else fail SyntaxError { expected: "ever longer voyages, with ages that never rise" }
+}
+
+pub fn terms(cutting_day: Str, boxes: Str, voyage: Str) -> Terms {
+  Terms {
+    cutting_day: day(cutting_day),
+    size: whole_number(boxes, 1, units.max_shipment_size, "boxes"),
+    voyage: days(voyage),
+  }
 }

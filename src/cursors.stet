@@ -19,7 +19,8 @@ pub fn Sheet.add(edit self, take row: Text) {
   @rows.push(row)
 }
 
-type Cursor { rows: List<Text>, position: Size = 0 } where position <= rows.size
+type Cursor { rows: List<Text>, is_about_draft: Bool, position: Size = 0 }
+  where position <= rows.size
 
 pub data Page { rows: List<Text>, left: Size }
 
@@ -27,12 +28,12 @@ pub type Cursors { by_name: Map<Name, Cursor> = Map() }
 
 pub fn Cursors.new() -> Cursors { Cursors {} }
 
-pub fn Cursors.open(edit self, name: Name, take sheet: Sheet) {
+pub fn Cursors.open(edit self, name: Name, take sheet: Sheet, is_about_draft: Bool = false) {
   if @by_name.has(name) { fail Rejection.cursor_exists }
   if @by_name.size >= max_cursors { fail Rejection.too_many_cursors }
   held = @by_name.map((_, cursor) => cursor.rows.size).sum()
   if held + sheet.rows.size > max_rows { fail Rejection.too_many_rows }
-  @by_name[name] = Cursor { rows: take sheet.rows }
+  @by_name[name] = Cursor { rows: take sheet.rows, is_about_draft }
 }
 
 pub fn Cursors.fetch(edit self, name: Name, count: Size) -> Page {
@@ -44,4 +45,8 @@ pub fn Cursors.fetch(edit self, name: Name, count: Size) -> Page {
 
 pub fn Cursors.close(edit self, name: Name) {
   if @by_name.swap_remove(name) is none { fail Rejection.no_cursor }
+}
+
+pub fn Cursors.close_those_about_draft(edit self) {
+  @by_name.retain((_, cursor) => not cursor.is_about_draft)
 }

@@ -7,6 +7,7 @@ import ./cursors
 import ./groups { Label }
 import ./queries { Filter }
 import ./ribbons { Rotation }
+import ./shipments { Terms }
 import ./units { BoxYield, Bunches, Name }
 import ./warmth { Maturity, Reading }
 
@@ -24,6 +25,8 @@ pub table Verb | role: Role | usage: Str {
   loss         | :clerk     | "LOSS field week color bunches"
   found        | :clerk     | "FOUND field week color bunches"
   count        | :clerk     | "COUNT [color=name] [field=name] [from=week] [through=week]"
+  draft        | :clerk     | "DRAFT shipment cutting-date boxes voyage-days"
+  rollback     | :clerk     | "ROLLBACK"
   open         | :clerk     | "OPEN cursor query"
   fetch        | :clerk     | "FETCH cursor rows"
   close        | :clerk     | "CLOSE cursor"
@@ -47,18 +50,23 @@ pub type Command =
 pub type Query =
   | bunches(Filter)
   | history(Filter)
+  | draft_orders
   | fields
   | settings
   | temperatures(first: Day, last: Day)
 
-const query_usage =
-  "BUNCHES [filters], HISTORY [filters], TEMPS first-date last-date, " + "FIELDS or SETTINGS"
+pub fn Query.is_about_draft(self) -> Bool { self is :draft_orders }
+
+const query_usage = "BUNCHES [filters], HISTORY [filters], TEMPS first-date last-date, "
+  + "ORDERS, FIELDS or SETTINGS"
 
 pub type Request =
   | change(Command)
   | color(Week)
   | warmth(Week)
   | count(Filter)
+  | draft(name: Name, terms: Terms)
+  | rollback
   | open(cursor: Name, query: Query)
   | fetch(cursor: Name, count: Size)
   | close(cursor: Name)
@@ -98,6 +106,9 @@ pub fn parse(verb: Verb, words: [Str]) -> Request {
     (:found, [field, week, color, count]) =>
       :change(:find(arguments.label(field, week, color), arguments.bunches(count)))
     (:count, _) => :count(arguments.filter(words))
+    (:draft, [name, day, boxes, voyage]) =>
+      :draft(arguments.name(name), arguments.terms(day, boxes, voyage))
+    (:rollback, []) => :rollback
     (:open, [cursor, kind, ..]) => :open(arguments.name(cursor), parse_query(kind, words[2..]))
     (:fetch, [cursor, count]) =>
       :fetch(arguments.name(cursor), arguments.whole_number(count, 1, cursors.max_fetch, "rows"))
@@ -116,6 +127,7 @@ fn parse_query(kind: Str, words: [Str]) -> Query {
   match (kind.upper_ascii()[..], words) {
     ("BUNCHES", _) => :bunches(arguments.filter(words))
     ("HISTORY", _) => :history(arguments.filter(words))
+    ("ORDERS", []) => :draft_orders
     ("FIELDS", []) => :fields
     ("SETTINGS", []) => :settings
     ("TEMPS", [first, last]) => :temperatures(arguments.day(first), arguments.day(last))

@@ -3,6 +3,8 @@ import ./calendar { Day, Week }
 import ./cursors { Sheet }
 import ./groups { Group, GroupId }
 import ./rejection { Rejection }
+import ./selection { Order }
+import ./shipments { Shipment }
 import ./state { State }
 import ./units { Name }
 
@@ -74,6 +76,23 @@ pub fn history(state: State, filter: Filter) -> Sheet {
     fates = "{group.standing} {group.assigned} {group.harvested} {group.lost}"
     sheet.add("{week} {group.color} {field} {group.tagged} {fates}")
   })
+
+  sheet
+}
+
+// Lists a shipment's cutting orders, with each group's age and warmth on the cutting day.
+pub fn orders(state: State, shipment: Shipment) -> Sheet {
+  var sheet = Sheet("week,color,field,age,warmth,bunches,boxes,lookalikes")
+  oldest = shipment.orders.first() else return sheet
+  day = shipment.terms.cutting_day
+  by_week = state.warmth_on(day, oldest.week)
+  for order in shipment.orders {
+    Order { week, field, bunches: to_cut, .. } = order
+    group = state.groups.get((week, field)) else panic("an order's group exists")
+    growth = "{week.age_on(day)} {by_week.of(week)}"
+    lookalikes = state.lookalikes(field, group)
+    sheet.add("{week} {group.color} {field} {growth} {to_cut} {order.boxes()} {lookalikes}")
+  }
 
   sheet
 }

@@ -11,6 +11,11 @@ pub table Rejection | explanation: Str {
   already_tagged    | "that would change the color of a week that has been tagged"
   already_used      | "more bunches than that are already assigned, harvested or lost"
   too_few           | "there aren't that many such bunches"
+  past              | "the cutting day has passed"
+  too_far           | "the cutting day is over a year away"
+  no_limit          | "no LIMITS cover a voyage that long"
+  no_draft          | "this session has no such draft"
+  stale             | "the records have changed, so DRAFT again"
   no_cursor         | "there's no such cursor"
   cursor_exists     | "that cursor is open already"
   too_many_cursors  | "CLOSE a cursor first"

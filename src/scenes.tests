@@ -33,6 +33,24 @@ pub fn with_plantation(scenario: fn()) {
   })
 }
 
+// Adds age limits and fruit. On Thursday, 2027-01-07, the groups' ages are 101, 94, 87, 80, 73 and
+// 66 days. With no readings they gain 12 degree-days a day, so they're mature from 75 days on.
+pub fn with_fruit(scenario: fn()) {
+  with_plantation(() => {
+    load("manager", ["LIMITS 10:98 20:87"])
+    load("clerk", [
+      "TAG north 2026-W40 green 100",
+      "TAG north 2026-W41 red 100",
+      "TAG south 2026-W41 red 50",
+      "TAG north 2026-W42 blue 100",
+      "TAG south 2026-W43 white 100",
+      "TAG north 2026-W44 green 100",
+      "TAG north 2026-W45 red 100",
+    ])
+    scenario()
+  })
+}
+
 pub fn sign_in(connection: Str, token: Str) { load(connection, ["LOGIN {token}"]) }
 
 // Sends a request on the named connection, which stays open. The reply is empty if there was none.

@@ -6,12 +6,18 @@ import ./arguments { SyntaxError }
 import ./calendar { Day }
 import ./commands
 import ./cursors { Cursors, Sheet }
+import ./drafts { Draft }
 import ./protocol { Query, Request, Verb }
 import ./queries
 import ./rejection { Rejection }
-import ./state { database }
+import ./state { database, State }
 
-pub type Session { role: Role, cursors: Cursors = Cursors(), pub readonly has_quit: Bool = false }
+pub type Session {
+  role: Role,
+  draft: Draft? = none,
+  cursors: Cursors = Cursors(),
+  pub readonly has_quit: Bool = false,
+}
 
 pub fn Session.new(role: Role) -> Session { Session { role } }
 
@@ -35,6 +41,9 @@ fn describe_failed_save(failure: error.Error) -> Text {
 fn Session.run_line(edit self, line: [u8], today: Day) -> Text {
   (verb, words) = protocol.split(line) else fail Rejection.unknown_command
   if not @role.includes(verb.role) { fail Rejection.forbidden }
+
+  // Even a malformed DRAFT ends the last one, so that it can't be mistaken for the new one.
+  if verb is :draft { @end_draft() }
   @run(protocol.parse(verb, words), today)
 }
 
@@ -47,10 +56,21 @@ fn Session.run(edit self, request: Request, today: Day) -> Text {
     :color(week) => "OK color={database.state().color_of(week)}"
     :warmth(week) => "OK {queries.warmth(database.state(), week, today)}"
     :count(filter) => "OK {queries.count(database.state(), filter)}"
+    :draft(name, terms) => {
+      state = database.state()
+      draft = drafts.plan(state, name, terms, today)
+      @draft = draft
+      "OK {draft.summary(state, today)}"
+    }
+    :rollback => {
+      if @draft is none { fail Rejection.no_draft }
+      @end_draft()
+      "OK"
+    }
     :open(cursor, query) => {
-      sheet = answer(query, today)
+      sheet = @answer(query, today)
       reply = "OK total={sheet.rows.size} columns={sheet.columns}"
-      @cursors.open(cursor, sheet)
+      @cursors.open(cursor, sheet, query.is_about_draft())
       reply
     }
     :fetch(cursor, count) => {
@@ -72,11 +92,23 @@ fn Session.run(edit self, request: Request, today: Day) -> Text {
   }
 }
 
-fn answer(query: Query, today: Day) -> Sheet {
+fn Session.end_draft(edit self) {
+  @draft = none
+  @cursors.close_those_about_draft()
+}
+
+fn Session.current_draft(self, state: State, today: Day) -> read Draft {
+  draft = @draft else fail Rejection.no_draft
+  draft.check_is_current(state, today)
+  draft
+}
+
+fn Session.answer(self, query: Query, today: Day) -> Sheet {
   state = database.state()
   match query {
     :bunches(filter) => queries.bunches(state, filter, today)
     :history(filter) => queries.history(state, filter)
+    :draft_orders => queries.orders(state, @current_draft(state, today).shipment)
     :fields => queries.fields(state)
     :settings => queries.settings(state)
     :temperatures(first, last) => queries.temperatures(state, first, last)

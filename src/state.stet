@@ -13,12 +13,21 @@ const max_fields = 1_000
 
 pub data Field { box_yield: BoxYield }
 
+// The groups that still have bunches on the plants, by field and color.
+data GroupIndexes { on_plants: store.Index<(Name, Name)> }
+
+GroupIndexes is store.Indexes<GroupId, Group> {
+  fn add_keys(edit self, id: GroupId, group: Group) {
+    if group.is_on_plants() { @on_plants.add((id.1, group.color)) }
+  }
+}
+
 pub type State {
   pub readonly fields: store.Table<Name, Field> = store.Table(),
 
   // Each rotation's colors, by its first week. It lasts until the next one begins.
   pub readonly rotations: store.Table<Week, Colors> = store.Table(),
-  pub readonly groups: store.Table<GroupId, Group> = store.Table(),
+  pub readonly groups: store.Table<GroupId, Group, store.InMemory, GroupIndexes> = store.Table(),
   pub readonly readings: store.Table<Day, Reading> = store.Table(),
   pub maturity: Maturity = Maturity {},
   pub readonly age_limits: AgeLimits = [],
@@ -84,6 +93,7 @@ pub fn State.warmth_on(self, day: Day, oldest: Week) -> WarmthByWeek {
 
 // Counts the days from the start of a week through yesterday that have no reading.
 pub fn State.unread_days(self, week: Week, today: Day) -> Int {
+  if week > today.week() { return 0 }
   week.age_on(today) - @readings.all().from(week.monday()).before(today).count()
 }
 
@@ -104,6 +114,12 @@ fn State.group(self, label: Label) -> Group {
   group = @groups.get(label.id()) else fail Rejection.no_group
   if group.color != label.color { fail Rejection.wrong_color }
   group
+}
+
+// Counts the other weeks whose bunches hang in the same field with the same color.
+pub fn State.lookalikes(self, field: Name, group: Group) -> Int {
+  count = @groups.count_by(it => it.on_plants, (field, group.color))
+  if group.is_on_plants() { count - 1 } else { count }
 }
 
 // A count of 0 removes a group that was loaded by mistake.

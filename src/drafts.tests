@@ -1,0 +1,70 @@
+import server/scenarios
+import ./scenes { load, outcome, rows, send, with_fruit }
+
+with scenarios
+
+test "a draft takes the oldest fruit that its voyage allows, and holds none of it" {
+  with_fruit(() => {
+    expect send("clerk", "DRAFT ship 2027-01-07 201 10")
+      == "OK max_age=98 orders=3 bunches=171 boxes=201.25 short=0.00 unread_days=94"
+
+    // North has red ribbons from two weeks, and the order says so.
+    expect rows("clerk", "ORDERS") == [
+      "2026-W41 red north 94 1128.00 100 125.00 1",
+      "2026-W41 red south 94 1128.00 50 50.00 0",
+      "2026-W42 blue north 87 1044.00 21 26.25 0",
+    ]
+    expect send("clerk", "COUNT").contains(" assigned=0 ")
+    expect outcome("manager", "OPEN c ORDERS") == "no_draft"
+  })
+}
+
+test "a longer voyage gets younger fruit, and ages are those on the cutting day" {
+  with_fruit(() => {
+    load("clerk", ["DRAFT ship 2027-01-07 5 11"])
+    expect rows("clerk", "ORDERS") == ["2026-W42 blue north 87 1044.00 4 5.00 0"]
+    load("clerk", ["DRAFT ship 2027-01-08 5 11"])
+    expect rows("clerk", "ORDERS") == ["2026-W43 white south 81 972.00 5 5.00 0"]
+  })
+}
+
+test "cold days leave a draft short" {
+  with_fruit(() => {
+    expect send("clerk", "DRAFT ship 2027-01-07 300 20").contains(" boxes=225.00 short=75.00 ")
+    for day in 1..=5 { load("clerk", ["TEMP 2027-01-0{day} 10 14"]) }
+
+    expect send("clerk", "DRAFT ship 2027-01-07 300 20").contains(" short=75.00 unread_days=82")
+    load("clerk", ["TEMP 2027-01-06 25.9 26"])
+    expect send("clerk", "DRAFT ship 2027-01-07 300 20").contains(" boxes=125.00 short=175.00 ")
+  })
+}
+
+test "a refused draft ends the last one, and closes its cursors" {
+  with_fruit(() => {
+    load("clerk", ["OPEN other FIELDS"])
+    for (terms, reason) in [
+      ("2027-01-06 5 10", "past"),
+      ("2028-01-08 5 10", "too_far"),
+      ("2027-01-07 5 21", "no_limit"),
+      ("2027-01-07 0 10", "syntax"),
+    ] {
+      load("clerk", ["DRAFT ship 2028-01-07 5 10", "OPEN c ORDERS"])
+      expect outcome("clerk", "DRAFT ship {terms}") == reason
+      expect outcome("clerk", "FETCH c 1") == "no_cursor"
+      expect outcome("clerk", "ROLLBACK") == "no_draft"
+    }
+
+    load("clerk", ["DRAFT ship 2027-01-07 5 10", "ROLLBACK", "FETCH other 1"])
+    expect outcome("clerk", "OPEN c ORDERS") == "no_draft"
+  })
+}
+
+test "a draft goes stale only when its orders would change" {
+  with_fruit(() => {
+    load("manager", ["DRAFT ship 2027-01-07 100 10"])
+    load("clerk", ["LOSS north 2026-W41 red 20", "TEMP 2027-01-06 20 30"])
+    expect rows("manager", "ORDERS").size == 1
+    load("clerk", ["LOSS north 2026-W41 red 1"])
+    expect outcome("manager", "OPEN c ORDERS") == "stale"
+  })
+}

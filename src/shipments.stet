@@ -1,0 +1,33 @@
+// A shipment and its cutting orders. Only this module can make one or change it.
+import bytes { Bytes }
+import ./calendar { Day, Days }
+import ./selection { Lot, Order, Window }
+import ./units { Boxes, ShipmentSize }
+import ./warmth { TargetWarmth }
+
+// What a shipment asks for.
+pub data Terms { cutting_day: Day, size: ShipmentSize, voyage: Days }
+
+pub type Shipment {
+  pub readonly terms: Terms,
+  pub readonly max_age: Days,
+  pub readonly orders: List<Order>,  // oldest first
+}
+  // None of its fruit is over its age limit on the cutting day.
+  claim every order in @orders { order.week.age_on(@terms.cutting_day) <= @max_age }
+
+pub Shipment is Bytes
+
+pub fn Shipment.new(terms: Terms, max_age: Days, target: TargetWarmth, lots: [Lot]) -> Shipment {
+  claim result.terms == terms and result.max_age == max_age
+
+  window = Window { cutting_day: terms.cutting_day, max_age, target }
+  Shipment { terms, max_age, orders: selection.select(lots, window, terms.size) }
+}
+
+pub fn Shipment.bunches(self) -> Int { @orders.sum(order => order.bunches) }
+
+pub fn Shipment.boxes(self) -> Boxes { @orders.sum(order => order.boxes()) }
+
+// The boxes that its orders aren't expected to fill.
+pub fn Shipment.shortfall(self) -> Boxes { Boxes.units(max(100 * @terms.size - @boxes().units, 0)) }
