@@ -21,7 +21,14 @@ test "any other first line closes the connection, and the lines after it aren't 
 
 test "a clerk can't do a manager's work" {
   with_server(() => {
-    for request in ["FIELD north 1", "RIBBONS 2027-W01 red", "MATURITY 14 900 26", "LIMITS 7:90"] {
+    for request in [
+      "FIELD north 1",
+      "RIBBONS 2027-W01 red",
+      "MATURITY 14 900 26",
+      "LIMITS 7:90",
+      "COMMIT a",
+      "CANCEL a",
+    ] {
       expect outcome("clerk", request) == "forbidden"
     }
 

@@ -15,5 +15,6 @@ pub fn run(edit state: State, command: Command, today: Day) {
     :recount(label, count) => state.recount(label, count)
     :lose(label, count) => state.lose(label, count)
     :find(label, count) => state.find(label, count)
+    :cancel(name) => state.cancel(name)
   }
 }

@@ -17,6 +17,7 @@ pub fn plan(state: State, name: Name, terms: Terms, today: Day) -> Draft {
       and age_limits.max_age_for(state.age_limits, terms.voyage) == result.shipment.max_age
   }
 
+  if state.shipments.has(name) { fail Rejection.shipment_exists }
   if terms.cutting_day < today { fail Rejection.past }
   if terms.cutting_day > today.plus(calendar.max_days) { fail Rejection.too_far }
   max_age = age_limits.max_age_for(state.age_limits, terms.voyage) else fail Rejection.no_limit
@@ -41,6 +42,15 @@ pub fn lots_on(state: State, day: Day, oldest: Week) -> List<Lot> {
 // Fails unless planning again would give the same orders. Changes to other groups don't matter.
 pub fn Draft.check_is_current(self, state: State, today: Day) {
   if plan(state, @name, @shipment.terms, today) != self { fail Rejection.stale }
+}
+
+pub fn Draft.commit(self, edit state: State, today: Day) {
+  // What's saved is what the draft showed.
+  claim if succeeds { state.shipments.row(@name) == @shipment }
+
+  @check_is_current(state, today)
+  if @shipment.shortfall() > 0 { fail Rejection.short }
+  state.add_shipment(@name, @shipment)
 }
 
 pub fn Draft.summary(self, state: State, today: Day) -> Text {

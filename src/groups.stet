@@ -64,3 +64,23 @@ pub fn Group.find(edit self, count: Bunches) {
   @lost -= count
   @standing += count
 }
+
+pub fn Group.assign(edit self, count: Bunches) {
+  // Only standing bunches can be promised, so none is promised twice.
+  claim succeeds == (count <= old @standing)
+  claim if succeeds {
+    self == Group { ..old self, standing: @standing, assigned: old @assigned + count }
+  }
+
+  if count > @standing { fail Rejection.too_few }
+  @standing -= count
+  @assigned += count
+}
+
+pub fn Group.release(edit self, count: Bunches) {
+  require count <= @assigned
+  claim self == Group { ..old self, standing: @standing, assigned: old @assigned - count }
+
+  @assigned -= count
+  @standing += count
+}

@@ -27,6 +27,8 @@ pub table Verb | role: Role | usage: Str {
   count        | :clerk     | "COUNT [color=name] [field=name] [from=week] [through=week]"
   draft        | :clerk     | "DRAFT shipment cutting-date boxes voyage-days"
   rollback     | :clerk     | "ROLLBACK"
+  commit       | :manager   | "COMMIT shipment"
+  cancel       | :manager   | "CANCEL shipment"
   open         | :clerk     | "OPEN cursor query"
   fetch        | :clerk     | "FETCH cursor rows"
   close        | :clerk     | "CLOSE cursor"
@@ -45,12 +47,15 @@ pub type Command =
   | recount(label: Label, count: Bunches)
   | lose(label: Label, count: Bunches)
   | find(label: Label, count: Bunches)
+  | cancel(shipment: Name)
 
 // What a cursor lists.
 pub type Query =
   | bunches(Filter)
   | history(Filter)
   | draft_orders
+  | orders(shipment: Name)
+  | shipments
   | fields
   | settings
   | temperatures(first: Day, last: Day)
@@ -58,7 +63,7 @@ pub type Query =
 pub fn Query.is_about_draft(self) -> Bool { self is :draft_orders }
 
 const query_usage = "BUNCHES [filters], HISTORY [filters], TEMPS first-date last-date, "
-  + "ORDERS, FIELDS or SETTINGS"
+  + "ORDERS [shipment], SHIPMENTS, FIELDS or SETTINGS"
 
 pub type Request =
   | change(Command)
@@ -67,6 +72,7 @@ pub type Request =
   | count(Filter)
   | draft(name: Name, terms: Terms)
   | rollback
+  | commit(shipment: Name)
   | open(cursor: Name, query: Query)
   | fetch(cursor: Name, count: Size)
   | close(cursor: Name)
@@ -109,6 +115,8 @@ pub fn parse(verb: Verb, words: [Str]) -> Request {
     (:draft, [name, day, boxes, voyage]) =>
       :draft(arguments.name(name), arguments.terms(day, boxes, voyage))
     (:rollback, []) => :rollback
+    (:commit, [name]) => :commit(arguments.name(name))
+    (:cancel, [name]) => :change(:cancel(arguments.name(name)))
     (:open, [cursor, kind, ..]) => :open(arguments.name(cursor), parse_query(kind, words[2..]))
     (:fetch, [cursor, count]) =>
       :fetch(arguments.name(cursor), arguments.whole_number(count, 1, cursors.max_fetch, "rows"))
@@ -128,6 +136,8 @@ fn parse_query(kind: Str, words: [Str]) -> Query {
     ("BUNCHES", _) => :bunches(arguments.filter(words))
     ("HISTORY", _) => :history(arguments.filter(words))
     ("ORDERS", []) => :draft_orders
+    ("ORDERS", [name]) => :orders(arguments.name(name))
+    ("SHIPMENTS", []) => :shipments
     ("FIELDS", []) => :fields
     ("SETTINGS", []) => :settings
     ("TEMPS", [first, last]) => :temperatures(arguments.day(first), arguments.day(last))

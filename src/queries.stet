@@ -88,10 +88,22 @@ pub fn orders(state: State, shipment: Shipment) -> Sheet {
   by_week = state.warmth_on(day, oldest.week)
   for order in shipment.orders {
     Order { week, field, bunches: to_cut, .. } = order
-    group = state.groups.get((week, field)) else panic("an order's group exists")
+    group = state.group_of(order)
     growth = "{week.age_on(day)} {by_week.of(week)}"
     lookalikes = state.lookalikes(field, group)
     sheet.add("{week} {group.color} {field} {growth} {to_cut} {order.boxes()} {lookalikes}")
+  }
+
+  sheet
+}
+
+pub fn all_shipments(state: State) -> Sheet {
+  var sheet = Sheet("shipment,cutting_date,size,voyage,max_age,bunches,boxes,short")
+  for row in state.shipments.all() {
+    shipment = row.value()
+    terms = "{shipment.terms.cutting_day} {shipment.terms.size} {shipment.terms.voyage}"
+    totals = "{shipment.bunches()} {shipment.boxes()} {shipment.shortfall()}"
+    sheet.add("{row.key()} {terms} {shipment.max_age} {totals}")
   }
 
   sheet

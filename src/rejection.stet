@@ -16,6 +16,10 @@ pub table Rejection | explanation: Str {
   no_limit          | "no LIMITS cover a voyage that long"
   no_draft          | "this session has no such draft"
   stale             | "the records have changed, so DRAFT again"
+  short             | "the draft doesn't fill its shipment, so DRAFT a smaller one"
+  shipment_exists   | "a shipment has that name already"
+  no_shipment       | "there's no such shipment"
+  too_old           | "a shipment's fruit would be over its age limit"
   no_cursor         | "there's no such cursor"
   cursor_exists     | "that cursor is open already"
   too_many_cursors  | "CLOSE a cursor first"

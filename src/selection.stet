@@ -1,5 +1,6 @@
 // Chooses the bunches that fill a shipment.
 import ./calendar { Day, Days, Week }
+import ./groups { GroupId }
 import ./units { Boxes, BoxYield, Bunches, Name, ShipmentSize }
 import ./warmth { DegreeDays, TargetWarmth }
 
@@ -17,6 +18,8 @@ pub fn Window.admits(self, lot: Lot) -> Bool {
 
 // An order to cut some of one group's bunches.
 pub data Order { week: Week, field: Name, bunches: Bunches, box_yield: BoxYield }
+
+pub fn Order.group_id(self) -> GroupId { (@week, @field) }
 
 pub fn Order.boxes(self) -> Boxes { @box_yield * @bunches }
 

@@ -67,6 +67,13 @@ fn Session.run(edit self, request: Request, today: Day) -> Text {
       @end_draft()
       "OK"
     }
+    :commit(name) => {
+      draft = @draft else fail Rejection.no_draft
+      if draft.name != name { fail Rejection.no_draft }
+      database.change(rules.no_caller(), (state, _) => draft.commit(edit state, today))
+      @end_draft()
+      "OK"
+    }
     :open(cursor, query) => {
       sheet = @answer(query, today)
       reply = "OK total={sheet.rows.size} columns={sheet.columns}"
@@ -109,6 +116,8 @@ fn Session.answer(self, query: Query, today: Day) -> Sheet {
     :bunches(filter) => queries.bunches(state, filter, today)
     :history(filter) => queries.history(state, filter)
     :draft_orders => queries.orders(state, @current_draft(state, today).shipment)
+    :orders(name) => queries.orders(state, state.shipment(name))
+    :shipments => queries.all_shipments(state)
     :fields => queries.fields(state)
     :settings => queries.settings(state)
     :temperatures(first, last) => queries.temperatures(state, first, last)

@@ -1,6 +1,7 @@
 // A shipment and its cutting orders. Only this module can make one or change it.
 import bytes { Bytes }
 import ./calendar { Day, Days }
+import ./rejection { Rejection }
 import ./selection { Lot, Order, Window }
 import ./units { Boxes, ShipmentSize }
 import ./warmth { TargetWarmth }
@@ -31,3 +32,14 @@ pub fn Shipment.boxes(self) -> Boxes { @orders.sum(order => order.boxes()) }
 
 // The boxes that its orders aren't expected to fill.
 pub fn Shipment.shortfall(self) -> Boxes { Boxes.units(max(100 * @terms.size - @boxes().units, 0)) }
+
+fn Shipment.is_within(self, max_age: Days, day: Day) -> Bool {
+  @orders.all(order => order.week.age_on(day) <= max_age)
+}
+
+pub fn Shipment.set_max_age(edit self, max_age: Days) {
+  claim if succeeds { self == Shipment { ..old self, max_age } }
+
+  if not @is_within(max_age, @terms.cutting_day) { fail Rejection.too_old }
+  @max_age = max_age
+}

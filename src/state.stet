@@ -6,6 +6,8 @@ import ./calendar { Day, Week }
 import ./groups { Group, GroupId, Label }
 import ./rejection { Rejection }
 import ./ribbons { Colors, Rotation }
+import ./selection { Order }
+import ./shipments { Shipment }
 import ./units { BoxYield, Bunches, Name }
 import ./warmth { Maturity, Reading, WarmthByWeek }
 
@@ -31,6 +33,7 @@ pub type State {
   pub readonly readings: store.Table<Day, Reading> = store.Table(),
   pub maturity: Maturity = Maturity {},
   pub readonly age_limits: AgeLimits = [],
+  pub readonly shipments: store.Table<Name, Shipment> = store.Table(),
 }
 
 pub State is store.Tables
@@ -47,7 +50,45 @@ pub State is saved_state.Stored {
     })
 
     tx.guard_rule("a group never changes color", colors_are_fixed)
+    tx.guard_rule("a group's assigned bunches are those in its orders", orders_match(before, after))
+    tx.guard_rule("a shipment has the grower's limit for its voyage", limits_match(before, after))
   }
+}
+
+// Returns whether each group's count has moved by as much as the orders for it.
+fn orders_match(before: State, after: State) -> Bool {
+  var gaps = Map<GroupId, Int>()
+  _ = after.groups.all_changes(before.groups, (id, was, now) => {
+    gaps[id] = (now?.assigned else 0) - (was?.assigned else 0)
+    true
+  })
+
+  _ = after.shipments.all_changes(before.shipments, (_, was, now) => {
+    for (version, sign) in [(was, 1), (now, -1)] {
+      shipment = version else continue
+      for order in shipment.orders {
+        gaps.get_or_insert(order.group_id(), 0) += sign * order.bunches
+      }
+    }
+
+    true
+  })
+
+  gaps.all((_, gap) => gap == 0)
+}
+
+fn limits_match(before: State, after: State) -> Bool {
+  if after.age_limits != before.age_limits {
+    return after.shipments.all().all(row => after.has_limit_of(row.value()))
+  }
+
+  after.shipments.all_changes(before.shipments, (_, _, now) => {
+    after.has_limit_of(now else return true)
+  })
+}
+
+fn State.has_limit_of(self, shipment: Shipment) -> Bool {
+  age_limits.max_age_for(@age_limits, shipment.terms.voyage) == shipment.max_age
 }
 
 // ## The grower's settings
@@ -77,7 +118,17 @@ pub fn State.color_of(self, week: Week) -> Name {
   Rotation { first_week: latest.key(), colors: latest.value() }.color_of(week)
 }
 
-pub fn State.set_age_limits(edit self, limits: AgeLimits) { @age_limits = limits }
+// The new limits also apply to the shipments that are waiting to be cut.
+pub fn State.set_age_limits(edit self, limits: AgeLimits) {
+  for name in @shipments.all().keys() {
+    var shipment = @shipment(name)
+    max_age = age_limits.max_age_for(limits, shipment.terms.voyage) else fail Rejection.no_limit
+    shipment.set_max_age(max_age)
+    @shipments.put(name, shipment)
+  }
+
+  @age_limits = limits
+}
 
 // ## Temperatures
 
@@ -145,4 +196,37 @@ pub fn State.find(edit self, label: Label, count: Bunches) {
   var group = @group(label)
   group.find(count)
   @groups.put(label.id(), group)
+}
+
+// ## Shipments
+
+pub fn State.shipment(self, name: Name) -> Shipment {
+  @shipments.get(name) else fail Rejection.no_shipment
+}
+
+pub fn State.group_of(self, order: Order) -> Group {
+  @groups.get(order.group_id()) else panic("a group with orders isn't removed")
+}
+
+pub fn State.add_shipment(edit self, name: Name, shipment: Shipment) {
+  claim if succeeds { @shipments.row(name) == shipment }
+
+  for order in shipment.orders {
+    var group = @group_of(order)
+    group.assign(order.bunches)
+    @groups.put(order.group_id(), group)
+  }
+
+  @shipments.insert(name, shipment)
+}
+
+// The shipment's bunches are standing again, and its name is free.
+pub fn State.cancel(edit self, name: Name) {
+  for order in @shipment(name).orders {
+    var group = @group_of(order)
+    group.release(order.bunches)
+    @groups.put(order.group_id(), group)
+  }
+
+  @shipments.remove(name)
 }

@@ -1,0 +1,73 @@
+import tasks
+import server/scenarios
+import ./scenes { load, manager_token, outcome, rows, send, set_clock, sign_in, with_fruit }
+
+with scenarios
+
+test "a commit saves the draft's orders, and a cancel frees their bunches" {
+  with_fruit(() => {
+    load("manager", ["DRAFT first 2027-01-07 150 10"])
+    shown = rows("manager", "ORDERS")
+    expect outcome("manager", "COMMIT second") == "no_draft"
+    load("manager", ["COMMIT first"])
+    expect outcome("manager", "COMMIT first") == "no_draft"
+    expect rows("clerk", "ORDERS first") == shown
+    expect rows("clerk", "SHIPMENTS") == ["first 2027-01-07 150 10 98 125 150.00 0.00"]
+    expect outcome("clerk", "LOSS north 2026-W41 red 1") == "too_few"
+    expect outcome("clerk", "RECOUNT north 2026-W41 red 0") == "already_used"
+
+    expect outcome("manager", "DRAFT first 2027-01-07 10 10") == "shipment_exists"
+    load("manager", ["DRAFT second 2027-01-07 30 10"])
+    expect rows("manager", "ORDERS")
+      == ["2026-W41 red south 94 1128.00 25 25.00 0", "2026-W42 blue north 87 1044.00 4 5.00 0"]
+
+    load("manager", ["CANCEL first"])
+    expect send("clerk", "COUNT").contains(" standing=650 assigned=0 ")
+    expect outcome("manager", "CANCEL first") == "no_shipment"
+
+    // Older fruit is free again.
+    expect outcome("manager", "COMMIT second") == "stale"
+  })
+}
+
+test "a short draft can't be committed, and nor can yesterday's" {
+  with_fruit(() => {
+    load("manager", ["DRAFT ship 2027-01-07 226 20"])
+    expect outcome("manager", "COMMIT ship") == "short"
+
+    load("manager", ["DRAFT ship 2027-01-07 225 20"])
+    set_clock("2027-01-08T00:00:00Z")
+    expect outcome("manager", "COMMIT ship") == "past"
+  })
+}
+
+test "a new age limit reaches drafts and committed shipments" {
+  with_fruit(() => {
+    load("manager", ["DRAFT ship 2027-01-07 10 10", "LIMITS 10:93"])
+    expect outcome("manager", "COMMIT ship") == "stale"
+
+    load("manager", ["DRAFT ship 2027-01-07 10 10", "COMMIT ship"])
+    expect outcome("manager", "LIMITS 10:86") == "too_old"
+    expect outcome("manager", "LIMITS 9:98") == "no_limit"
+    load("manager", ["LIMITS 10:87"])
+    expect rows("clerk", "SHIPMENTS") == ["ship 2027-01-07 10 10 87 8 10.00 0.00"]
+  })
+}
+
+test "when managers and a clerk want the same bunches at once, only one gets them" {
+  with_fruit(() => {
+    sign_in("other", manager_token)
+    load("manager", ["DRAFT a 2027-01-07 100 10"])
+    load("other", ["DRAFT b 2027-01-07 100 10"])
+    requests = [
+      ("manager", "COMMIT a"),
+      ("other", "COMMIT b"),
+      ("clerk", "LOSS north 2026-W41 red 80"),
+    ]
+    outcomes =
+      simulate(only: [], () => tasks.map(requests, ((who, request)) => outcome(who, request)))
+    expect outcomes.sorted() == ["OK", "stale", "stale"]
+      or outcomes.sorted() == ["OK", "stale", "too_few"]
+    expect send("clerk", "COUNT field=north color=red").contains(" standing=120 ")
+  })
+}
