@@ -14,7 +14,9 @@ pub fn run(edit state: State, command: Command, today: Day) {
     :tag(label, count) => state.tag(label, count, today)
     :recount(label, count) => state.recount(label, count)
     :lose(label, count) => state.lose(label, count)
+    :lose_assigned(label, count, name) => state.lose_assigned(label, count, name)
     :find(label, count) => state.find(label, count)
     :cancel(name) => state.cancel(name)
+    :harvest(name, day) => state.harvest(name, day, today)
   }
 }

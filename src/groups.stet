@@ -84,3 +84,12 @@ pub fn Group.release(edit self, count: Bunches) {
   @assigned -= count
   @standing += count
 }
+
+pub fn Group.harvest(edit self, count: Bunches) {
+  require count <= @assigned
+  claim self
+    == Group { ..old self, assigned: old @assigned - count, harvested: old @harvested + count }
+
+  @assigned -= count
+  @harvested += count
+}

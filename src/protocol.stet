@@ -22,13 +22,14 @@ pub table Verb | role: Role | usage: Str {
   warmth       | :clerk     | "WARMTH week"
   tag          | :clerk     | "TAG field week color bunches"
   recount      | :clerk     | "RECOUNT field week color bunches"
-  loss         | :clerk     | "LOSS field week color bunches"
+  loss         | :clerk     | "LOSS field week color bunches [shipment]"
   found        | :clerk     | "FOUND field week color bunches"
   count        | :clerk     | "COUNT [color=name] [field=name] [from=week] [through=week]"
   draft        | :clerk     | "DRAFT shipment cutting-date boxes voyage-days"
   rollback     | :clerk     | "ROLLBACK"
   commit       | :manager   | "COMMIT shipment"
   cancel       | :manager   | "CANCEL shipment"
+  harvest      | :clerk     | "HARVEST shipment date"
   open         | :clerk     | "OPEN cursor query"
   fetch        | :clerk     | "FETCH cursor rows"
   close        | :clerk     | "CLOSE cursor"
@@ -46,8 +47,10 @@ pub type Command =
   | tag(label: Label, count: Bunches)
   | recount(label: Label, count: Bunches)
   | lose(label: Label, count: Bunches)
+  | lose_assigned(label: Label, count: Bunches, shipment: Name)
   | find(label: Label, count: Bunches)
   | cancel(shipment: Name)
+  | harvest(shipment: Name, day: Day)
 
 // What a cursor lists.
 pub type Query =
@@ -109,6 +112,10 @@ pub fn parse(verb: Verb, words: [Str]) -> Request {
       :change(:recount(arguments.label(field, week, color), arguments.bunches(count, least: 0)))
     (:loss, [field, week, color, count]) =>
       :change(:lose(arguments.label(field, week, color), arguments.bunches(count)))
+    (:loss, [field, week, color, count, shipment]) => {
+      label = arguments.label(field, week, color)
+      :change(:lose_assigned(label, arguments.bunches(count), arguments.name(shipment)))
+    }
     (:found, [field, week, color, count]) =>
       :change(:find(arguments.label(field, week, color), arguments.bunches(count)))
     (:count, _) => :count(arguments.filter(words))
@@ -117,6 +124,7 @@ pub fn parse(verb: Verb, words: [Str]) -> Request {
     (:rollback, []) => :rollback
     (:commit, [name]) => :commit(arguments.name(name))
     (:cancel, [name]) => :change(:cancel(arguments.name(name)))
+    (:harvest, [name, day]) => :change(:harvest(arguments.name(name), arguments.day(day)))
     (:open, [cursor, kind, ..]) => :open(arguments.name(cursor), parse_query(kind, words[2..]))
     (:fetch, [cursor, count]) =>
       :fetch(arguments.name(cursor), arguments.whole_number(count, 1, cursors.max_fetch, "rows"))

@@ -98,12 +98,12 @@ pub fn orders(state: State, shipment: Shipment) -> Sheet {
 }
 
 pub fn all_shipments(state: State) -> Sheet {
-  var sheet = Sheet("shipment,cutting_date,size,voyage,max_age,bunches,boxes,short")
+  var sheet = Sheet("shipment,status,cutting_date,size,voyage,max_age,bunches,boxes,short")
   for row in state.shipments.all() {
     shipment = row.value()
     terms = "{shipment.terms.cutting_day} {shipment.terms.size} {shipment.terms.voyage}"
     totals = "{shipment.bunches()} {shipment.boxes()} {shipment.shortfall()}"
-    sheet.add("{row.key()} {terms} {shipment.max_age} {totals}")
+    sheet.add("{row.key()} {shipment.status.name} {terms} {shipment.max_age} {totals}")
   }
 
   sheet

@@ -20,6 +20,8 @@ pub table Rejection | explanation: Str {
   shipment_exists   | "a shipment has that name already"
   no_shipment       | "there's no such shipment"
   too_old           | "a shipment's fruit would be over its age limit"
+  too_early         | "that's before the shipment's cutting day"
+  harvested         | "that shipment has been harvested"
   no_cursor         | "there's no such cursor"
   cursor_exists     | "that cursor is open already"
   too_many_cursors  | "CLOSE a cursor first"

@@ -12,7 +12,7 @@ test "a commit saves the draft's orders, and a cancel frees their bunches" {
     load("manager", ["COMMIT first"])
     expect outcome("manager", "COMMIT first") == "no_draft"
     expect rows("clerk", "ORDERS first") == shown
-    expect rows("clerk", "SHIPMENTS") == ["first 2027-01-07 150 10 98 125 150.00 0.00"]
+    expect rows("clerk", "SHIPMENTS") == ["first waiting 2027-01-07 150 10 98 125 150.00 0.00"]
     expect outcome("clerk", "LOSS north 2026-W41 red 1") == "too_few"
     expect outcome("clerk", "RECOUNT north 2026-W41 red 0") == "already_used"
 
@@ -50,7 +50,7 @@ test "a new age limit reaches drafts and committed shipments" {
     expect outcome("manager", "LIMITS 10:86") == "too_old"
     expect outcome("manager", "LIMITS 9:98") == "no_limit"
     load("manager", ["LIMITS 10:87"])
-    expect rows("clerk", "SHIPMENTS") == ["ship 2027-01-07 10 10 87 8 10.00 0.00"]
+    expect rows("clerk", "SHIPMENTS") == ["ship waiting 2027-01-07 10 10 87 8 10.00 0.00"]
   })
 }
 
@@ -69,5 +69,45 @@ test "when managers and a clerk want the same bunches at once, only one gets the
     expect outcomes.sorted() == ["OK", "stale", "stale"]
       or outcomes.sorted() == ["OK", "stale", "too_few"]
     expect send("clerk", "COUNT field=north color=red").contains(" standing=120 ")
+  })
+}
+
+test "a loss of assigned bunches leaves their shipment short" {
+  with_fruit(() => {
+    load("manager", ["DRAFT ship 2027-01-07 150 10", "COMMIT ship"])
+    expect outcome("clerk", "LOSS south 2026-W41 red 26 ship") == "too_few"
+    expect outcome("clerk", "LOSS north 2026-W45 red 1 ship") == "too_few"
+    load("clerk", ["LOSS south 2026-W41 red 25 ship", "LOSS north 2026-W41 red 4 ship"])
+
+    expect rows("clerk", "ORDERS ship") == ["2026-W41 red north 94 1128.00 96 120.00 1"]
+    expect rows("clerk", "SHIPMENTS") == ["ship waiting 2027-01-07 150 10 98 96 120.00 30.00"]
+    expect send("clerk", "COUNT")
+      .ends_with("tagged=650 standing=525 assigned=96 harvested=0 lost=29")
+  })
+}
+
+test "a harvest is final, and later limits don't apply to it" {
+  with_fruit(() => {
+    load("manager", ["DRAFT ship 2027-01-07 150 10", "COMMIT ship"])
+    load("clerk", ["HARVEST ship 2027-01-07"])
+    for request in ["HARVEST ship 2027-01-07", "CANCEL ship", "LOSS north 2026-W41 red 1 ship"] {
+      expect outcome("manager", request) == "harvested"
+    }
+
+    load("manager", ["LIMITS 5:80"])
+    expect send("clerk", "COUNT").ends_with("standing=525 assigned=0 harvested=125 lost=0")
+  })
+}
+
+test "a late cut has to be within the age limit" {
+  with_fruit(() => {
+    load("manager", ["DRAFT ship 2027-01-08 150 10", "COMMIT ship"])
+    expect outcome("clerk", "HARVEST ship 2027-01-07") == "too_early"
+    expect outcome("clerk", "HARVEST ship 2027-01-08") == "future"
+
+    set_clock("2027-01-20T12:00:00Z")
+    expect outcome("clerk", "HARVEST ship 2027-01-12") == "too_old"
+    load("clerk", ["HARVEST ship 2027-01-11"])
+    expect rows("clerk", "SHIPMENTS") == ["ship harvested 2027-01-11 150 10 98 125 150.00 0.00"]
   })
 }

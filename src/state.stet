@@ -7,7 +7,7 @@ import ./groups { Group, GroupId, Label }
 import ./rejection { Rejection }
 import ./ribbons { Colors, Rotation }
 import ./selection { Order }
-import ./shipments { Shipment }
+import ./shipments { Shipment, Status }
 import ./units { BoxYield, Bunches, Name }
 import ./warmth { Maturity, Reading, WarmthByWeek }
 
@@ -24,6 +24,12 @@ GroupIndexes is store.Indexes<GroupId, Group> {
   }
 }
 
+data ShipmentIndexes { status: store.Index<Text> }
+
+ShipmentIndexes is store.Indexes<Name, Shipment> {
+  fn add_keys(edit self, _name: Name, shipment: Shipment) { @status.add(shipment.status.name) }
+}
+
 pub type State {
   pub readonly fields: store.Table<Name, Field> = store.Table(),
 
@@ -33,7 +39,8 @@ pub type State {
   pub readonly readings: store.Table<Day, Reading> = store.Table(),
   pub maturity: Maturity = Maturity {},
   pub readonly age_limits: AgeLimits = [],
-  pub readonly shipments: store.Table<Name, Shipment> = store.Table(),
+  pub readonly shipments: store.Table<Name, Shipment, store.InMemory, ShipmentIndexes> =
+    store.Table(),
 }
 
 pub State is store.Tables
@@ -50,22 +57,33 @@ pub State is saved_state.Stored {
     })
 
     tx.guard_rule("a group never changes color", colors_are_fixed)
-    tx.guard_rule("a group's assigned bunches are those in its orders", orders_match(before, after))
-    tx.guard_rule("a shipment has the grower's limit for its voyage", limits_match(before, after))
+
+    assigned_match = orders_match(before, after, :waiting, group => group.assigned)
+    tx.guard_rule("a group's assigned bunches are those in waiting orders", assigned_match)
+
+    harvested_match = orders_match(before, after, :harvested, group => group.harvested)
+    tx.guard_rule("a group's harvested bunches are those in harvested orders", harvested_match)
+
+    harvests_are_fixed =
+      after.shipments.all_old_rows(before.shipments, shipment => shipment.status is :waiting)
+    tx.guard_rule("a harvested shipment never changes", harvests_are_fixed)
+
+    tx.guard_rule("a waiting shipment has the grower's limit", limits_match(before, after))
   }
 }
 
-// Returns whether each group's count has moved by as much as the orders for it.
-fn orders_match(before: State, after: State) -> Bool {
+// Returns whether each group's count has moved by as much as its orders in shipments of one status.
+fn orders_match(before: State, after: State, status: Status, count: fn(Group) -> Int) -> Bool {
   var gaps = Map<GroupId, Int>()
   _ = after.groups.all_changes(before.groups, (id, was, now) => {
-    gaps[id] = (now?.assigned else 0) - (was?.assigned else 0)
+    gaps[id] = (now.map(count) else 0) - (was.map(count) else 0)
     true
   })
 
   _ = after.shipments.all_changes(before.shipments, (_, was, now) => {
     for (version, sign) in [(was, 1), (now, -1)] {
       shipment = version else continue
+      if shipment.status != status { continue }
       for order in shipment.orders {
         gaps.get_or_insert(order.group_id(), 0) += sign * order.bunches
       }
@@ -79,15 +97,14 @@ fn orders_match(before: State, after: State) -> Bool {
 
 fn limits_match(before: State, after: State) -> Bool {
   if after.age_limits != before.age_limits {
-    return after.shipments.all().all(row => after.has_limit_of(row.value()))
+    return after.waiting_names().all(name => after.has_limit_of(after.shipments.get(name)))
   }
 
-  after.shipments.all_changes(before.shipments, (_, _, now) => {
-    after.has_limit_of(now else return true)
-  })
+  after.shipments.all_changes(before.shipments, (_, _, now) => after.has_limit_of(now))
 }
 
-fn State.has_limit_of(self, shipment: Shipment) -> Bool {
+fn State.has_limit_of(self, row: Shipment?) -> Bool {
+  shipment = row else return true
   age_limits.max_age_for(@age_limits, shipment.terms.voyage) == shipment.max_age
 }
 
@@ -120,7 +137,7 @@ pub fn State.color_of(self, week: Week) -> Name {
 
 // The new limits also apply to the shipments that are waiting to be cut.
 pub fn State.set_age_limits(edit self, limits: AgeLimits) {
-  for name in @shipments.all().keys() {
+  for name in @waiting_names() {
     var shipment = @shipment(name)
     max_age = age_limits.max_age_for(limits, shipment.terms.voyage) else fail Rejection.no_limit
     shipment.set_max_age(max_age)
@@ -204,6 +221,16 @@ pub fn State.shipment(self, name: Name) -> Shipment {
   @shipments.get(name) else fail Rejection.no_shipment
 }
 
+fn State.waiting_names(self) -> List<Name> {
+  @shipments.all_with_key(it => it.status, Status.waiting.name).keys()
+}
+
+fn State.waiting_shipment(self, name: Name) -> Shipment {
+  shipment = @shipment(name)
+  if shipment.status is :harvested { fail Rejection.harvested }
+  shipment
+}
+
 pub fn State.group_of(self, order: Order) -> Group {
   @groups.get(order.group_id()) else panic("a group with orders isn't removed")
 }
@@ -222,11 +249,35 @@ pub fn State.add_shipment(edit self, name: Name, shipment: Shipment) {
 
 // The shipment's bunches are standing again, and its name is free.
 pub fn State.cancel(edit self, name: Name) {
-  for order in @shipment(name).orders {
+  for order in @waiting_shipment(name).orders {
     var group = @group_of(order)
     group.release(order.bunches)
     @groups.put(order.group_id(), group)
   }
 
   @shipments.remove(name)
+}
+
+pub fn State.lose_assigned(edit self, label: Label, count: Bunches, name: Name) {
+  claim @groups.differs_only_at(old @groups, label.id())
+
+  var shipment = @waiting_shipment(name), group = @group(label)
+  shipment.lose(label.id(), count)
+  group.release(count)
+  group.lose(count)
+  @groups.put(label.id(), group)
+  @shipments.put(name, shipment)
+}
+
+pub fn State.harvest(edit self, name: Name, day: Day, today: Day) {
+  var shipment = @waiting_shipment(name)
+  if day > today { fail Rejection.future }
+  shipment.harvest(day)
+  for order in shipment.orders {
+    var group = @group_of(order)
+    group.harvest(order.bunches)
+    @groups.put(order.group_id(), group)
+  }
+
+  @shipments.put(name, shipment)
 }

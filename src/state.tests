@@ -38,6 +38,17 @@ test "orders and assigned bunches only change together" {
   expect not is_allowed(state => state.groups.remove(red.id()))
 }
 
+test "bunches are only harvested with their shipment" {
+  expect is_allowed(state => state.harvest("ship", today, today))
+  expect not is_allowed(state => {
+    state.cancel("ship")
+    _ = state.groups.update(red.id(), group => {
+      group.assign(10)
+      group.harvest(10)
+    })
+  })
+}
+
 test "a shipment can't have another limit than the grower's" {
   expect is_allowed(state => state.add_shipment("next", shipment_with_limit(98)))
   expect not is_allowed(state => state.add_shipment("next", shipment_with_limit(99)))
