@@ -1,6 +1,6 @@
 // A draft is a shipment that a session has planned, and that holds no bunches yet.
 import ./age_limits
-import ./calendar { Day, Week }
+import ./calendar { Day, Days }
 import ./rejection { Rejection }
 import ./selection { Lot }
 import ./shipments { Shipment, Terms }
@@ -21,12 +21,13 @@ pub fn plan(state: State, name: Name, terms: Terms, today: Day) -> Draft {
   if terms.cutting_day < today { fail Rejection.past }
   if terms.cutting_day > today.plus(calendar.max_days) { fail Rejection.too_far }
   max_age = age_limits.max_age_for(state.age_limits, terms.voyage) else fail Rejection.no_limit
-  lots = lots_on(state, terms.cutting_day, oldest: terms.cutting_day.plus(-max_age).week())
+  lots = lots_on(state, terms.cutting_day, max_age)
   Draft { name, shipment: Shipment(terms, max_age, state.maturity.target, lots) }
 }
 
-// Lists the standing bunches of the weeks from `oldest` on, as they'll be on a day.
-pub fn lots_on(state: State, day: Day, oldest: Week) -> List<Lot> {
+// Lists the standing bunches as they'll be on a day, from the week that was `max_age` days earlier.
+pub fn lots_on(state: State, day: Day, max_age: Days) -> List<Lot> {
+  oldest = day.plus(-max_age).week()
   warmth = state.warmth_on(day, oldest)
   var lots = List<Lot>()
   for row in state.groups.all().from(oldest).through(day.week()) {

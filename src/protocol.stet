@@ -5,6 +5,7 @@ import ./arguments { SyntaxError }
 import ./calendar { Day, Week }
 import ./cursors
 import ./groups { Label }
+import ./outlook
 import ./queries { Filter }
 import ./ribbons { Rotation }
 import ./shipments { Terms }
@@ -57,16 +58,17 @@ pub type Query =
   | bunches(Filter)
   | history(Filter)
   | draft_orders
+  | outlook(weeks: Int)
   | orders(shipment: Name)
   | shipments
   | fields
   | settings
   | temperatures(first: Day, last: Day)
 
-pub fn Query.is_about_draft(self) -> Bool { self is :draft_orders }
+pub fn Query.is_about_draft(self) -> Bool { self is :draft_orders | :outlook(_) }
 
 const query_usage = "BUNCHES [filters], HISTORY [filters], TEMPS first-date last-date, "
-  + "ORDERS [shipment], SHIPMENTS, FIELDS or SETTINGS"
+  + "ORDERS [shipment], OUTLOOK weeks, SHIPMENTS, FIELDS or SETTINGS"
 
 pub type Request =
   | change(Command)
@@ -145,6 +147,7 @@ fn parse_query(kind: Str, words: [Str]) -> Query {
     ("HISTORY", _) => :history(arguments.filter(words))
     ("ORDERS", []) => :draft_orders
     ("ORDERS", [name]) => :orders(arguments.name(name))
+    ("OUTLOOK", [weeks]) => :outlook(arguments.whole_number(weeks, 1, outlook.max_weeks, "weeks"))
     ("SHIPMENTS", []) => :shipments
     ("FIELDS", []) => :fields
     ("SETTINGS", []) => :settings

@@ -7,6 +7,7 @@ import ./calendar { Day }
 import ./commands
 import ./cursors { Cursors, Sheet }
 import ./drafts { Draft }
+import ./outlook
 import ./protocol { Query, Request, Verb }
 import ./queries
 import ./rejection { Rejection }
@@ -116,6 +117,7 @@ fn Session.answer(self, query: Query, today: Day) -> Sheet {
     :bunches(filter) => queries.bunches(state, filter, today)
     :history(filter) => queries.history(state, filter)
     :draft_orders => queries.orders(state, @current_draft(state, today).shipment)
+    :outlook(weeks) => outlook.of_draft(state, @current_draft(state, today).shipment, weeks)
     :orders(name) => queries.orders(state, state.shipment(name))
     :shipments => queries.all_shipments(state)
     :fields => queries.fields(state)

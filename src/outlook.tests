@@ -1,0 +1,29 @@
+import server/scenarios
+import ./scenes { load, outcome, rows, with_fruit }
+
+with scenarios
+
+test "the outlook shows the fruit that matures and expires, with and without the draft" {
+  with_fruit(() => {
+    load("manager", ["DRAFT ship 2027-01-07 200 10"])
+    expect rows("manager", "OUTLOOK 6") == [
+      "2027-01-07 400.00 200.00 175.00 0.00",
+      "2027-01-14 350.00 325.00 125.00 100.00",
+      "2027-01-21 350.00 350.00 100.00 100.00",
+      "2027-01-28 250.00 250.00 125.00 125.00",
+      "2027-02-04 125.00 125.00 125.00 125.00",
+      "2027-02-11 0.00 0.00 0.00 0.00",
+    ]
+  })
+}
+
+test "what the outlook showed after a draft is what the next one starts from" {
+  with_fruit(() => {
+    load("manager", ["DRAFT first 2027-01-07 200 10", "OPEN weeks OUTLOOK 2", "COMMIT first"])
+    expect outcome("manager", "FETCH weeks 1") == "no_cursor"
+    expect outcome("manager", "OPEN weeks OUTLOOK 2") == "no_draft"
+
+    load("manager", ["DRAFT second 2027-01-14 50 10"])
+    expect rows("manager", "OUTLOOK 1") == ["2027-01-14 325.00 275.00 100.00 50.00"]
+  })
+}
