@@ -1,5 +1,6 @@
-import server/scenarios { set_disk_fault, write_bytes }
-import ./scenes { load, outcome, send, with_server }
+import tasks
+import server/scenarios { power_loss, send_sigterm, set_disk_fault, start, wait, write_bytes }
+import ./scenes { clerk_token, load, outcome, rows, send, sign_in, with_fruit, with_server }
 
 with scenarios
 
@@ -29,5 +30,64 @@ test "a write that can't be saved says so" {
     expect outcome("manager", "FIELD north 1") == "not_saved"
     set_disk_fault(:ok)
     load("manager", ["FIELD north 1"])
+  })
+}
+
+fn everything(connection: Str) -> List<Text> {
+  queries = ["HISTORY", "BUNCHES", "SHIPMENTS", "ORDERS ship", "FIELDS", "SETTINGS"]
+  queries.flat_map(query => rows(connection, query))
+}
+
+test "confirmed writes survive a power failure" {
+  with_fruit(() => {
+    load("manager", ["MATURITY 13 950 25", "TEMP 2027-01-05 20 31", "DRAFT ship 2027-01-07 150 10"])
+    load("manager", ["COMMIT ship", "LOSS north 2026-W41 red 3 ship"])
+    before = everything("clerk")
+
+    power_loss()
+    start([])
+    sign_in("later", clerk_token)
+    expect everything("later") == before
+  })
+}
+
+test "whatever fails, a commit happens whole or not at all, and a confirmed one is kept" {
+  set_time_limit(120s)
+  with_fruit(() => {
+    load("manager", ["DRAFT ship 2027-01-07 150 10"])
+    reply = simulate(() => outcome("manager", "COMMIT ship"))
+
+    sign_in("later", clerk_token)
+    counts = send("later", "COUNT")
+    if rows("later", "SHIPMENTS").is_empty() {
+      expect reply != "OK" and counts.contains(" standing=650 assigned=0 ")
+    } else {
+      expect reply != "not_saved" and counts.contains(" standing=525 assigned=125 ")
+    }
+  })
+}
+
+test "a draft outlasts a commit that couldn't be saved" {
+  with_fruit(() => {
+    load("manager", ["DRAFT ship 2027-01-07 150 10"])
+    set_disk_fault(:full)
+    expect outcome("manager", "COMMIT ship") == "not_saved"
+    expect rows("clerk", "SHIPMENTS").is_empty()
+    set_disk_fault(:ok)
+    load("manager", ["COMMIT ship"])
+  })
+}
+
+test "a shutdown waits for a write that has begun" {
+  with_fruit(() => {
+    set_disk_fault(:slow(1s))
+    (reply, _) = tasks.all(
+      () => send("clerk", "LOSS north 2026-W41 red 1"),
+      () => {
+        wait(100ms)
+        send_sigterm()
+      },
+    )
+    expect reply == "OK"
   })
 }
