@@ -1,0 +1,106 @@
+#!/usr/bin/env python3
+"""Runs the built server on the largest shipment that its limits allow, and kills it on the way.
+
+The test runner sets PROGRAM and PORT.
+"""
+import concurrent.futures
+import datetime
+import os
+import secrets
+import socket
+import subprocess
+import time
+
+PORT = int(os.environ["PORT"])
+TOKEN = secrets.token_hex(16)
+TODAY = datetime.date(2027, 1, 4)
+FIELDS = [f"field-{number:026}" for number in range(1000)]
+MONDAYS = [TODAY - datetime.timedelta(weeks=age) for age in range(52, 0, -1)]
+COLORS = ["red", "blue", "white", "green"]
+GROUPS = len(FIELDS) * len(MONDAYS)
+TAGGED = 1000 * GROUPS
+
+
+def start_server():
+    command = [os.environ["PROGRAM"], "--listen", f"127.0.0.1:{PORT}"]
+    command += ["--managers", "ana", "--today", str(TODAY)]
+    server = subprocess.Popen(
+        command, env=os.environ | {"TOKENS": f"ana:{TOKEN}"}, stdout=subprocess.PIPE
+    )
+    assert server.stdout.readline().startswith(b"listening")
+    return server
+
+
+class Client:
+    def __init__(self):
+        self.socket = socket.create_connection(("127.0.0.1", PORT), timeout=60)
+        self.lines = self.socket.makefile()
+        self.send(f"LOGIN {TOKEN}")
+
+    def send(self, request, expected="OK"):
+        self.socket.sendall(f"{request}\n".encode())
+        reply = self.lines.readline().strip()
+        assert reply.startswith(expected), f"{request} gave {reply}"
+        return reply
+
+    def timed(self, request, expected="OK"):
+        started = time.monotonic()
+        self.send(request, expected)
+        print(f"{time.monotonic() - started:.3f} s: {request[:60]}")
+
+    def rows(self, query):
+        self.timed(f"OPEN c {query}")
+        rows = []
+        while count := int(self.send("FETCH c 10000").split()[1].removeprefix("rows=")):
+            rows += [self.lines.readline().split() for _ in range(count)]
+        self.send("CLOSE c")
+        return rows
+
+
+def week_of(monday):
+    return monday.strftime("%G-W%V")
+
+
+def load_fields(fields):
+    clerk = Client()
+    for field in fields:
+        clerk.send(f"FIELD {field} 1")
+        for index, monday in enumerate(MONDAYS):
+            clerk.send(f"TAG {field} {week_of(monday)} {COLORS[index % 4]} 1000")
+
+
+server = start_server()
+try:
+    manager = Client()
+    manager.send(f"RIBBONS {week_of(MONDAYS[0])} {' '.join(COLORS)}")
+    manager.send("MATURITY 14 1 26")
+    manager.send("LIMITS 365:365")
+    with concurrent.futures.ThreadPoolExecutor(50) as clerks:
+        list(clerks.map(load_fields, [FIELDS[first::50] for first in range(50)]))
+
+    assert len(manager.rows("BUNCHES")) == GROUPS
+    manager.timed(f"DRAFT ship {TODAY} {TAGGED} 365", f"OK max_age=365 orders={GROUPS} ")
+    orders = manager.rows("ORDERS")
+    assert sum(int(order[5]) for order in orders) == TAGGED
+    assert manager.rows("OUTLOOK 52")[0][1:3] == [f"{TAGGED}.00", "0.00"]
+    manager.timed("COMMIT ship")
+    manager.timed("CANCEL ship")
+    manager.send(f"DRAFT ship {TODAY} {TAGGED} 365")
+    manager.send("COMMIT ship")
+
+    server.kill()
+    server.wait()
+    server = start_server()
+    manager = Client()
+    assert manager.rows("ORDERS ship") == orders
+    manager.timed("LIMITS 365:364")
+    manager.timed(f"LOSS {FIELDS[0]} {week_of(MONDAYS[0])} red 1 ship")
+    manager.timed(f"HARVEST ship {TODAY}")
+    totals = f"groups={GROUPS} tagged={TAGGED} standing=0 assigned=0 harvested={TAGGED - 1} lost=1"
+    manager.timed("COUNT", f"OK {totals}")
+    assert len(manager.rows("HISTORY")) == GROUPS
+
+    server.terminate()
+    assert server.wait(30) == 0
+finally:
+    server.kill()
