@@ -26,5 +26,6 @@ pub table Rejection | explanation: Str {
   cursor_exists     | "that cursor is open already"
   too_many_cursors  | "CLOSE a cursor first"
   too_many_rows     | "narrow the query, or CLOSE a cursor"
+  busy              | "the server is overloaded or stopping"
   too_many_fields   | "the plantation has as many fields as it may"
 }

@@ -1,4 +1,5 @@
 // One signed-in client's requests. A write gets its reply only once it's on disk.
+import cores
 import error
 import server/rules
 import ./access { Role }
@@ -76,7 +77,9 @@ fn Session.run(edit self, request: Request, today: Day) -> Text {
       "OK"
     }
     :open(cursor, query) => {
-      sheet = @answer(query, today)
+      // A large plantation's outlook takes most of a second, and other sessions shouldn't wait.
+      state = database.state()
+      sheet = cores.compute(() => @answer(state, query, today)) else fail Rejection.busy
       reply = "OK total={sheet.rows.size} columns={sheet.columns}"
       @cursors.open(cursor, sheet, query.is_about_draft())
       reply
@@ -111,8 +114,7 @@ fn Session.current_draft(self, state: State, today: Day) -> read Draft {
   draft
 }
 
-fn Session.answer(self, query: Query, today: Day) -> Sheet {
-  state = database.state()
+fn Session.answer(self, state: State, query: Query, today: Day) -> Sheet {
   match query {
     :bunches(filter) => queries.bunches(state, filter, today)
     :history(filter) => queries.history(state, filter)
