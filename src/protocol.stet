@@ -60,7 +60,7 @@ pub type Query =
   | draft_orders
   | outlook(weeks: Int)
   | orders(shipment: Name)
-  | shipments
+  | shipments(first: Day?)
   | fields
   | settings
   | temperatures(first: Day, last: Day)
@@ -68,7 +68,7 @@ pub type Query =
 pub fn Query.is_about_draft(self) -> Bool { self is :draft_orders | :outlook(_) }
 
 const query_usage = "BUNCHES [filters], HISTORY [filters], TEMPS first-date last-date, "
-  + "ORDERS [shipment], OUTLOOK weeks, SHIPMENTS, FIELDS or SETTINGS"
+  + "ORDERS [shipment], OUTLOOK weeks, SHIPMENTS [first-date], FIELDS or SETTINGS"
 
 pub type Request =
   | change(Command)
@@ -148,7 +148,8 @@ fn parse_query(kind: Str, words: [Str]) -> Query {
     ("ORDERS", []) => :draft_orders
     ("ORDERS", [name]) => :orders(arguments.name(name))
     ("OUTLOOK", [weeks]) => :outlook(arguments.whole_number(weeks, 1, outlook.max_weeks, "weeks"))
-    ("SHIPMENTS", []) => :shipments
+    ("SHIPMENTS", []) => :shipments(none)
+    ("SHIPMENTS", [first]) => :shipments(arguments.day(first))
     ("FIELDS", []) => :fields
     ("SETTINGS", []) => :settings
     ("TEMPS", [first, last]) => :temperatures(arguments.day(first), arguments.day(last))

@@ -97,10 +97,11 @@ pub fn orders(state: State, shipment: Shipment) -> Sheet {
   sheet
 }
 
-pub fn all_shipments(state: State) -> Sheet {
+pub fn shipments_from(state: State, first: Day?) -> Sheet {
   var sheet = Sheet("shipment,status,cutting_date,size,voyage,max_age,bunches,boxes,short")
   for row in state.shipments.all() {
     shipment = row.value()
+    if first is some(day) and shipment.terms.cutting_day < day { continue }
     terms = "{shipment.terms.cutting_day} {shipment.terms.size} {shipment.terms.voyage}"
     totals = "{shipment.bunches()} {shipment.boxes()} {shipment.shortfall()}"
     sheet.add("{row.key()} {shipment.status.name} {terms} {shipment.max_age} {totals}")

@@ -121,7 +121,7 @@ fn Session.answer(self, state: State, query: Query, today: Day) -> Sheet {
     :draft_orders => queries.orders(state, @current_draft(state, today).shipment)
     :outlook(weeks) => outlook.of_draft(state, @current_draft(state, today).shipment, weeks)
     :orders(name) => queries.orders(state, state.shipment(name))
-    :shipments => queries.all_shipments(state)
+    :shipments(first) => queries.shipments_from(state, first)
     :fields => queries.fields(state)
     :settings => queries.settings(state)
     :temperatures(first, last) => queries.temperatures(state, first, last)

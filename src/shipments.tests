@@ -111,3 +111,10 @@ test "a late cut has to be within the age limit" {
     expect rows("clerk", "SHIPMENTS") == ["ship harvested 2027-01-11 150 10 98 125 150.00 0.00"]
   })
 }
+
+test "shipments can be listed from a cutting day on" {
+  with_fruit(() => {
+    load("manager", ["DRAFT a 2027-01-07 5 10", "COMMIT a", "DRAFT b 2027-01-08 5 10", "COMMIT b"])
+    expect rows("clerk", "SHIPMENTS 2027-01-08") == ["b waiting 2027-01-08 5 10 98 4 5.00 0.00"]
+  })
+}
