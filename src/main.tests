@@ -1,6 +1,8 @@
 import tasks
 import server/scenarios { power_loss, send_sigterm, set_disk_fault, start, wait, write_bytes }
-import ./scenes { clerk_token, load, outcome, rows, send, sign_in, with_fruit, with_server }
+import ./scenes {
+  clerk_token, load, outcome, rows, send, set_clock, sign_in, with_fruit, with_server,
+}
 
 with scenarios
 
@@ -89,5 +91,14 @@ test "a shutdown waits for a write that has begun" {
       },
     )
     expect reply == "OK"
+  })
+}
+
+test "the date is the one in the machine's time zone" {
+  with_server(() => {
+    send_sigterm()
+    start(["TZ=ECT5"])
+    set_clock("2027-01-08T04:00:00Z")
+    expect send("evening", "LOGIN {clerk_token}") == "OK role=clerk today=2027-01-07"
   })
 }
