@@ -15,3 +15,18 @@
 5. No bunch is promised to two shipments.
 6. Nothing changes until a manager commits, and what's committed is exactly what the draft showed.
 7. What the server has confirmed is never lost.
+
+## Other rules
+- A write names a group by week and color, and is refused if they disagree. A color alone never picks a group to change.
+- A new rotation is refused if it would change the color of a tagged week.
+- Temperatures are for the whole plantation. Neither they nor a week's count can be loaded ahead of time.
+- A cutting day's own warmth doesn't count toward that cut.
+- Groups of the same week are cut in the order of their fields' names.
+- A cutting day is from today to 365 days ahead. A voyage that's longer than any in `LIMITS` is refused.
+- A `DRAFT` ends the session's last one, even if it's refused. A draft's cursors close when it ends, and it ends with its session.
+- Later temperatures, yields and `MATURITY` don't change a committed shipment. Its `ORDERS` show the warmth as it's now known.
+- Assigned bunches that are lost aren't replaced. The shipment shows as short, and can be canceled and drafted again.
+- A harvest can be late if its fruit was still within the limit, but not early. It's final, so record its losses first.
+- Bunches stay assigned past their cutting day until a `HARVEST` or a `CANCEL`. Those that are too old stay standing until a `LOSS`.
+- A plantation may have 1,000 fields, a group 10 million bunches, and a shipment 100 million boxes. Voyages and age limits go up to 365 days, an outlook to 52 weeks, and dates from 2000 to 2999.
+- A session may have 16 cursors with 100,000 rows in all, and fetch 10,000 at a time. It's closed after 30 idle minutes, or a line of over 4,096 bytes.

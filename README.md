@@ -1,3 +1,109 @@
 # Banana Ribbon Harvest Drafts
 
-A plantation server that keeps count of bunches by weekly ribbon, and drafts each shipment's harvest. It speaks lines of text over TCP. SPEC.md has the brief, and NOTES.md the rules.
+A plantation server that keeps count of bunches by field and weekly ribbon. Clerks load counts, losses and daily temperatures. A session drafts a shipment, and the server picks mature bunches, oldest first, within the grower's age limit for that voyage. Cursors show the cutting orders and the effect on the coming weeks, and then a manager commits.
+
+## Running it
+
+Build it with `stet build`, and then:
+
+    ANA=$(od -An -N16 -tx1 /dev/urandom | tr -d ' \n'); echo "$ANA"
+    TOKENS="ana:$ANA" tmp/main --listen 127.0.0.1:7070 --managers ana --today 2027-01-07
+
+`TOKENS` has a `name:token` for each of the staff, separated by commas, and those who aren't in `--managers` are clerks. Records are kept in `./data`, or in the folder that `--data` names. `--today` fixes the date, for practice. Without it, the date is the machine's, in its time zone. Nothing is encrypted, so use a network that you trust, or a tunnel.
+
+Connect with `nc 127.0.0.1 7070`, and type the lines that begin with `>`:
+
+    > LOGIN the-token-that-was-printed
+    OK role=manager today=2027-01-07
+    > FIELD north 1.25
+    OK
+    > RIBBONS 2026-W41 red blue white green
+    OK
+    > LIMITS 10:98 20:87
+    OK
+    > TAG north 2026-W41 red 100
+    OK
+    > TAG north 2026-W42 blue 120
+    OK
+    > TAG north 2026-W45 red 110
+    OK
+    > LOSS north 2026-W41 red 4
+    OK
+    > TEMP 2027-01-06 22.5 31
+    OK
+    > OPEN reds BUNCHES color=red
+    OK total=2 columns=week,color,field,age,warmth,standing,assigned
+    > FETCH reds 10
+    OK rows=2 left=0
+    2026-W41 red north 94 1128.75 96 0
+    2026-W45 red north 66 792.75 110 0
+    > DRAFT antwerp 2027-01-08 200 9
+    OK max_age=98 orders=2 bunches=160 boxes=200.00 short=0.00 unread_days=93
+    > OPEN cut ORDERS
+    OK total=2 columns=week,color,field,age,warmth,bunches,boxes,lookalikes
+    > FETCH cut 10
+    OK rows=2 left=0
+    2026-W41 red north 95 1140.75 96 120.00 1
+    2026-W42 blue north 88 1056.75 64 80.00 0
+    > OPEN weeks OUTLOOK 3
+    OK total=3 columns=date,ready_before,ready_after,expiring_before,expiring_after
+    > FETCH weeks 10
+    OK rows=3 left=0
+    2027-01-08 270.00 70.00 120.00 0.00
+    2027-01-15 150.00 70.00 150.00 70.00
+    2027-01-22 137.50 137.50 0.00 0.00
+    > COMMIT antwerp
+    OK
+    > COUNT
+    OK groups=3 tagged=330 standing=166 assigned=160 harvested=0 lost=4
+    > QUIT
+    OK
+
+## The protocol
+
+A request is a line of words, and the first has to be `LOGIN token`. The reply is `OK …` or `ERR word explanation`. If it has `rows=N`, that many lines follow. A refused request changes no records. After `ERR maybe_saved` or no reply, check the records before you send a write again, since a repeated `LOSS` or `FOUND` counts twice.
+
+A *group* is the bunches that were tagged in one field in one ISO week. Names have 1 to 32 of `a-z`, `0-9`, `-` and `_`. Ages and voyages are in days, and temperatures in °C.
+
+| For managers | |
+|-|-|
+| `FIELD name boxes-per-bunch` | Adds a field, or changes its expected yield |
+| `RIBBONS first-week color...` | Sets the rotation of colors from that week on |
+| `MATURITY base degree-days usual` | A day's warmth is its mean's excess over `base`, and fruit is mature at `degree-days`. `usual` is the mean of a day with no reading. It starts as `14 900 26` |
+| `LIMITS voyage:age...` | Sets the oldest fruit for voyages of up to each length |
+| `COMMIT shipment` | Assigns the draft's bunches. It's refused as `stale` if drafting again would give other orders or another limit |
+| `CANCEL shipment` | Removes a shipment that isn't cut yet, and frees its bunches |
+
+| For everyone | |
+|-|-|
+| `TAG field week color bunches` | Loads a new group |
+| `RECOUNT field week color bunches` | Corrects the number that was tagged. 0 removes the group |
+| `LOSS field week color bunches [shipment]` | Records a loss of standing bunches, or of those assigned to that shipment |
+| `FOUND field week color bunches` | Takes back a loss, and the bunches are standing again |
+| `TEMP date low high` | Records or corrects a day's temperatures |
+| `HARVEST shipment date` | Records that its orders were cut |
+| `DRAFT shipment cutting-date boxes voyage` | Plans a shipment, in place of the session's last draft. It holds no bunches |
+| `ROLLBACK` | Drops the draft |
+| `COLOR week`, `WARMTH week`, `COUNT [filters]` | Give a week's color, its warmth so far, and the totals of some groups |
+| `OPEN cursor query`, `FETCH cursor rows`, `CLOSE cursor` | Read a query's answer, as it was at `OPEN` |
+| `HELP`, `QUIT` | List the commands, and end the session |
+
+| Query | Its rows |
+|-|-|
+| `BUNCHES [filters]` | The groups that are on the plants, with today's age and warmth. The filters are `color=`, `field=`, `from=week` and `through=week` |
+| `HISTORY [filters]` | What has become of each group |
+| `ORDERS [shipment]` | The cutting orders of the draft, or of a shipment. `lookalikes` warns the crew of how many other weeks hang in that field with that color |
+| `OUTLOOK weeks` | For the draft's cutting day and each week after it, the boxes that are `ready` for such a voyage and those `expiring` within a week, before and after the draft. It supposes that nothing else is cut |
+| `SHIPMENTS [first-date]`, `TEMPS first-date last-date`, `FIELDS`, `SETTINGS` | Those records |
+
+## What's proved
+
+- In every group, the bunches tagged equal those standing, assigned, harvested or lost. Only standing bunches can be assigned.
+- A count or a loss changes no group but the one for the week and field that it's given, whatever the colors.
+- No shipment, drafted or saved, has fruit that's over its age limit on its cutting day, even after a late cut or a new limit. A draft has the grower's limit for its voyage, and a longer voyage never has a higher limit.
+- Of the groups that it's offered, the selection takes only mature fruit, and leaves no usable fruit behind while it takes younger. It's short only if there's no more, and takes no bunch beyond the one that fills the shipment. Finding those groups and adding up their warmth are only tested.
+- A commit saves the shipment exactly as it was drafted.
+
+These are checked on every write, and nothing is saved if one is broken: each group's assigned and harvested bunches are those in the shipments' orders, a waiting shipment has the grower's current limit, a harvested one never changes, and nor does a group's color.
+
+The rest is only tested. That includes sign-in and roles, reading requests and printing replies, the calendar, the outlook, noticing a stale draft, sessions that act at once, and that confirmed writes survive a crash. One test compares the server with a model that follows each bunch, and test/largest.py runs a shipment of 52,000 orders.
