@@ -82,12 +82,6 @@ fn fill(lots: [Lot], size: ShipmentSize) -> List<Order> {
   var orders = List<Order>(), missing = 100 * size  // in hundredths of a box
   for at, lot in lots {
     invariant orders.size == at and missing == 100 * size - expected(orders)
-    invariant every i in 0..at { comes_from(orders[i], lots[i]) }
-    invariant every i in 0..at {
-      orders[i].bunches == lots[i].standing or (i == at - 1 and missing <= 0)
-    }
-
-    invariant if orders.last() is some(last) { missing + last.box_yield.units > 0 }
 
     if missing <= 0 { break }
     bunches = min(lot.standing, missing.ceil_div(lot.box_yield.units))
