@@ -68,3 +68,44 @@ test "a draft goes stale only when its orders would change" {
     expect outcome("manager", "OPEN c ORDERS") == "stale"
   })
 }
+
+test "the grower's target decides which fruit is mature, to the hundredth of a degree-day" {
+  with_fruit(() => {
+    // The groups within the limit have had 1128, 1044, 960, 876 and 792 degree-days.
+    for (target, boxes) in [
+      ("1128.01", "0.00"),
+      ("1128", "175.00"),
+      ("960.01", "300.00"),
+      ("960", "400.00"),
+      ("876", "525.00"),
+      ("0.01", "650.00"),
+    ] {
+      load("manager", ["MATURITY 14 {target} 26"])
+      expect send("clerk", "DRAFT ship 2027-01-07 1000 10").contains(" boxes={boxes} ")
+    }
+  })
+}
+
+test "a new yield, a cold day or a new maturity makes a draft stale, until it's undone" {
+  with_fruit(() => {
+    // The draft's youngest fruit is in south, and has had just the 960 degree-days.
+    (change, undo) = each(
+      ("FIELD south 1.01", "FIELD south 1"),
+      ("TEMP 2027-01-06 25.9 26", "TEMP 2027-01-06 26 26"),
+      ("MATURITY 14 960.01 26", "MATURITY 14 960 26"),
+      ("MATURITY 14.1 960 26", "MATURITY 14 960 26"),
+      ("MATURITY 14 960 25.9", "MATURITY 14 960 26"),
+    )
+    load("manager", ["MATURITY 14 960 26", "DRAFT ship 2027-01-07 130 20"])
+    shown = rows("manager", "ORDERS")
+
+    load("manager", [change])
+    for request in ["OPEN c ORDERS", "OPEN c OUTLOOK 1", "COMMIT ship"] {
+      expect outcome("manager", request) == "stale"
+    }
+
+    expect rows("clerk", "SHIPMENTS").is_empty()
+    load("manager", [undo, "COMMIT ship"])
+    expect rows("clerk", "ORDERS ship") == shown
+  })
+}

@@ -27,3 +27,15 @@ test "what the outlook showed after a draft is what the next one starts from" {
     expect rows("manager", "OUTLOOK 1") == ["2027-01-14 325.00 275.00 100.00 50.00"]
   })
 }
+
+test "a higher target makes each week's fruit ready later" {
+  with_fruit(() => {
+    // Fruit is now mature from 88 days on, so each group is ready for just one of these cuts.
+    load("manager", ["MATURITY 14 1050 26", "DRAFT ship 2027-01-07 100 10"])
+    expect rows("manager", "OUTLOOK 3") == [
+      "2027-01-07 175.00 75.00 175.00 75.00",
+      "2027-01-14 125.00 125.00 125.00 125.00",
+      "2027-01-21 100.00 100.00 100.00 100.00",
+    ]
+  })
+}

@@ -118,3 +118,12 @@ test "shipments can be listed from a cutting day on" {
     expect rows("clerk", "SHIPMENTS 2027-01-08") == ["b waiting 2027-01-08 5 10 98 4 5.00 0.00"]
   })
 }
+
+test "later yields, temperatures and targets don't change a committed shipment" {
+  with_fruit(() => {
+    load("manager", ["DRAFT ship 2027-01-07 10 10", "COMMIT ship"])
+    load("manager", ["FIELD north 2", "TEMP 2027-01-06 5 9", "MATURITY 14 2000 26"])
+    expect rows("clerk", "ORDERS ship") == ["2026-W41 red north 94 1116.00 8 10.00 1"]
+    load("clerk", ["HARVEST ship 2027-01-07"])
+  })
+}
