@@ -10,20 +10,15 @@ test "a full plantation can change a field, but can't add one" {
 const today = Day { number: 791 }
 const red = Label { field: "north", week: Week { number: 100 }, color: "red" }
 
-// Returns whether the rules allow an edit, starting from a shipment that has 10 of 50 bunches.
-// The edits below break the rules on purpose, which no command does.
-fn is_allowed(make_edit: fn(edit State) fails Rejection) -> Bool {
-  var before = State.new()
-  before.set_field("north", 1)
-  before.set_rotation(Rotation { first_week: red.week, colors: ["red"] })
-  before.set_age_limits([age_limits.AgeLimit { voyage: 10, max_age: 98 }])
-  before.tag(red, 50, today)
-  before.add_shipment("ship", shipment_with_limit(98))
-
-  var after = copy before, tx = saved_state.fake_tx("", Moment.epoch())
-  make_edit(edit after)
-  saved_state.run_rules(before, after, edit tx)
-  tx.broken_rule is none
+// A plantation whose one shipment has 10 of 50 bunches.
+fn with_waiting_ship() -> State {
+  var state = State.new()
+  state.set_field("north", 1)
+  state.set_rotation(Rotation { first_week: red.week, colors: ["red"] })
+  state.set_age_limits([age_limits.AgeLimit { voyage: 10, max_age: 98 }])
+  state.tag(red, 50, today)
+  state.add_shipment("ship", shipment_with_limit(98))
+  state
 }
 
 fn shipment_with_limit(max_age: calendar.Days) -> Shipment {
@@ -31,33 +26,69 @@ fn shipment_with_limit(max_age: calendar.Days) -> Shipment {
   Shipment(shipments.Terms { cutting_day: today, size: 10, voyage: 10 }, max_age, 900, [lot])
 }
 
+// Returns the first rule that an edit breaks. The edits below do that on purpose, unlike commands.
+fn broken_from(before: State, make_edit: fn(edit State) fails Rejection) -> Text? {
+  var after = copy before, tx = saved_state.fake_tx("", Moment.epoch())
+  make_edit(edit after)
+  saved_state.run_rules(before, after, edit tx)
+  tx.broken_rule.map(rule => "{rule.text()}")
+}
+
+fn broken_by(make_edit: fn(edit State) fails Rejection) -> Text? {
+  broken_from(with_waiting_ship(), make_edit)
+}
+
 test "orders and assigned bunches only change together" {
-  expect is_allowed(state => state.cancel("ship"))
-  expect not is_allowed(state => state.shipments.remove("ship"))
-  expect not is_allowed(state => state.shipments.put("twin", shipment_with_limit(98)))
-  expect not is_allowed(state => state.groups.remove(red.id()))
+  rule = "a group's assigned bunches are those in waiting orders"
+  expect broken_by(state => state.cancel("ship")) is none
+  expect broken_by(state => state.shipments.remove("ship")) == rule
+  expect broken_by(state => state.shipments.put("twin", shipment_with_limit(98))) == rule
+  expect broken_by(state => state.groups.remove(red.id())) == rule
 }
 
 test "bunches are only harvested with their shipment" {
-  expect is_allowed(state => state.harvest("ship", today, today))
-  expect not is_allowed(state => {
+  expect broken_by(state => state.harvest("ship", today, today)) is none
+  broken = broken_by(state => {
     state.cancel("ship")
     _ = state.groups.update(red.id(), group => {
       group.assign(10)
       group.harvest(10)
     })
   })
+
+  expect broken == "a group's harvested bunches are those in harvested orders"
+}
+
+test "a harvested shipment can't be given another day, or taken back with its bunches" {
+  rule = "a harvested shipment never changes"
+  var cut = with_waiting_ship()
+  cut.harvest("ship", today, today)
+  expect broken_from(cut, state => state.lose(red, 1)) is none
+
+  redated = broken_from(cut, state => {
+    _ = state.shipments.update("ship", shipment => shipment.harvest(today.plus(1)))
+  })
+
+  taken_back = broken_from(cut, state => {
+    state.shipments.remove("ship")
+    state.groups.put(red.id(), Group("red", 50))
+  })
+
+  expect redated == rule and taken_back == rule
 }
 
 test "a shipment can't have another limit than the grower's" {
-  expect is_allowed(state => state.add_shipment("next", shipment_with_limit(98)))
-  expect not is_allowed(state => state.add_shipment("next", shipment_with_limit(99)))
-  expect not is_allowed(state => { state.age_limits = [] })
+  rule = "a waiting shipment has the grower's limit"
+  expect broken_by(state => state.add_shipment("next", shipment_with_limit(98))) is none
+  expect broken_by(state => state.add_shipment("next", shipment_with_limit(99))) == rule
+  expect broken_by(state => { state.age_limits = [] }) == rule
 }
 
 test "a group can't change color" {
-  expect not is_allowed(state => {
+  broken = broken_by(state => {
     state.cancel("ship")
     state.groups.put(red.id(), Group("blue", 50))
   })
+
+  expect broken == "a group never changes color"
 }
