@@ -30,6 +30,22 @@ pub fn Group.new(color: Name, tagged: Bunches) -> Group {
   Group { color, tagged, standing: tagged }
 }
 
+// What has become of a bunch.
+pub type Fate = standing | assigned | harvested | lost
+
+// Whether this is `was` with `count` bunches moved from one fate to another, and no other change.
+pub spec fn Group.has_moved(self, was: Group, count: Int, from: Fate, to: Fate) -> Bool {
+  @color == was.color
+    and @standing == was.standing + gain(:standing, count, from, to)
+    and @assigned == was.assigned + gain(:assigned, count, from, to)
+    and @harvested == was.harvested + gain(:harvested, count, from, to)
+    and @lost == was.lost + gain(:lost, count, from, to)
+}
+
+spec fn gain(fate: Fate, count: Int, from: Fate, to: Fate) -> Int {
+  if fate == to { count } else if fate == from { -count } else { 0 }
+}
+
 pub fn Group.is_on_plants(self) -> Bool { @standing > 0 or @assigned > 0 }
 
 // Corrects the number that was tagged. The difference comes out of the standing bunches.

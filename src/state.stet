@@ -129,10 +129,43 @@ pub fn State.set_rotation(edit self, rotation: Rotation) {
   @rotations.insert(rotation.first_week, rotation.colors)
 }
 
-pub fn State.color_of(self, week: Week) -> Name {
+// Whether the last rotation to begin by `week` is one that began in `first`.
+spec fn State.is_in_force(self, first: Week, week: Week) -> Bool {
+  @rotations.row(first) is not none and first.number <= week.number and every later: Week {
+    if first.number < later.number <= week.number { @rotations.row(later) is none }
+  }
+}
+
+// Whether the rotations give a week this color.
+spec fn State.gives_color(self, week: Week, color: Name) -> Bool {
+  any first: Week {
+    @is_in_force(first, week)
+      and @rotations.row(first) is some(colors)
+      and color == colors[(week.number - first.number) % colors.size]
+  }
+}
+
+fn State.rotation_for(self, week: Week) -> Rotation? {
+  claim if result is some(rotation) {
+    @is_in_force(rotation.first_week, week)
+      and @rotations.row(rotation.first_week) == rotation.colors
+  } else {
+    every first: Week { not @is_in_force(first, week) }
+  }
+
   var earlier = @rotations.all().through(week).reversed()
-  latest = earlier.next() else fail Rejection.no_rotation
-  Rotation { first_week: latest.key(), colors: latest.value() }.color_of(week)
+  latest = try earlier.next()
+  Rotation { first_week: latest.key(), colors: latest.value() }
+}
+
+pub fn State.color_of(self, week: Week) -> Name {
+  claim if succeeds { @gives_color(week, result) }
+  claim every color: Name {
+    if @gives_color(week, color) { succeeds and result == color }
+  }
+
+  rotation = @rotation_for(week) else fail Rejection.no_rotation
+  rotation.color_of(week)
 }
 
 // The new limits also apply to the shipments that are waiting to be cut.
@@ -167,9 +200,31 @@ pub fn State.unread_days(self, week: Week, today: Day) -> Int {
 
 // ## Counts
 
+// Whether all the records are as they were, apart from the group of one week and field.
+spec fn State.differs_only_in(self, was: State, id: GroupId) -> Bool {
+  identical(self, State { ..was, groups: @groups }) and @groups.differs_only_at(was.groups, id)
+}
+
+// The group of a label's week and field, if it also has the label's color.
+spec fn State.labeled(self, label: Label) -> Group? {
+  group = try @groups.row((label.week, label.field))
+  if group.color == label.color { group } else { none }
+}
+
 pub fn State.tag(edit self, label: Label, count: Bunches, today: Day) {
   // No other group changes, whatever its color.
-  claim @groups.differs_only_at(old @groups, label.id())
+  claim @differs_only_in(old self, label.id())
+  claim if fails { identical(self, old self) }
+
+  claim succeeds
+    == (@fields.row(label.field) is not none
+      and 7 * label.week.number <= today.number
+      and @gives_color(label.week, label.color)
+      and (old @groups).row(label.id()) is none)
+
+  claim if succeeds {
+    @labeled(label) is some(group) and group.tagged == count and group.standing == count
+  }
 
   _ = @field(label.field)
   if label.week > today.week() { fail Rejection.future }
@@ -192,7 +247,19 @@ pub fn State.lookalikes(self, field: Name, group: Group) -> Int {
 
 // A count of 0 removes a group that was loaded by mistake.
 pub fn State.recount(edit self, label: Label, count: Bunches) {
-  claim @groups.differs_only_at(old @groups, label.id())
+  claim @differs_only_in(old self, label.id())
+  claim if (old self).labeled(label) is some(was) and count >= was.tagged - was.standing {
+    succeeds
+      and if count == 0 {
+        @groups.row(label.id()) is none
+      } else {
+        @labeled(label) is some(now)
+          and now.tagged == count
+          and (now.assigned, now.harvested, now.lost) == (was.assigned, was.harvested, was.lost)
+      }
+  } else {
+    fails and identical(self, old self)
+  }
 
   var group = @group(label)
   group.recount(count)
@@ -200,7 +267,12 @@ pub fn State.recount(edit self, label: Label, count: Bunches) {
 }
 
 pub fn State.lose(edit self, label: Label, count: Bunches) {
-  claim @groups.differs_only_at(old @groups, label.id())
+  claim @differs_only_in(old self, label.id())
+  claim if (old self).labeled(label) is some(was) and count <= was.standing {
+    succeeds and @labeled(label) is some(now) and now.has_moved(was, count, :standing, :lost)
+  } else {
+    fails and identical(self, old self)
+  }
 
   var group = @group(label)
   group.lose(count)
@@ -208,7 +280,12 @@ pub fn State.lose(edit self, label: Label, count: Bunches) {
 }
 
 pub fn State.find(edit self, label: Label, count: Bunches) {
-  claim @groups.differs_only_at(old @groups, label.id())
+  claim @differs_only_in(old self, label.id())
+  claim if (old self).labeled(label) is some(was) and count <= was.lost {
+    succeeds and @labeled(label) is some(now) and now.has_moved(was, count, :lost, :standing)
+  } else {
+    fails and identical(self, old self)
+  }
 
   var group = @group(label)
   group.find(count)
