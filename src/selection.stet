@@ -23,6 +23,11 @@ pub fn Order.group_id(self) -> GroupId { (@week, @field) }
 
 pub fn Order.boxes(self) -> Boxes { @box_yield * @bunches }
 
+// The bunches that some orders take from one group.
+pub spec fn taken_from(orders: [Order], id: GroupId) -> Int {
+  orders.sum(order => if (order.week, order.field) == id { order.bunches } else { 0 })
+}
+
 spec fn comes_from(order: Order, lot: Lot) -> Bool {
   order.week == lot.week
     and order.field == lot.field

@@ -3,7 +3,7 @@ import bytes { Bytes }
 import ./calendar { Day, Days }
 import ./groups { GroupId }
 import ./rejection { Rejection }
-import ./selection { Lot, Order, Window }
+import ./selection { Lot, Order, taken_from, Window }
 import ./units { Boxes, Bunches, ShipmentSize }
 import ./warmth { TargetWarmth }
 
@@ -48,22 +48,46 @@ pub fn Shipment.set_max_age(edit self, max_age: Days) {
   @max_age = max_age
 }
 
+// Whether its order for a group has at least this many bunches.
+pub spec fn Shipment.has_order_for(self, id: GroupId, count: Bunches) -> Bool {
+  @orders.first_where(order => (order.week, order.field) == id) is some(found)
+    and count <= found.bunches
+}
+
+// Whether this is `was` with `count` fewer of one group's bunches.
+pub spec fn Shipment.has_lost(self, was: Shipment, id: GroupId, count: Bunches) -> Bool {
+  (@status, @terms, @max_age) == (was.status, was.terms, was.max_age) and every other: GroupId {
+    taken_from(was.orders, other) - taken_from(@orders, other)
+      == if other == id { count } else { 0 }
+  }
+}
+
 // Takes lost bunches out of an order. Nothing replaces them, so the shipment may be left short.
 pub fn Shipment.lose(edit self, id: GroupId, count: Bunches) {
+  claim if succeeds { @has_lost(old self, id, count) }
+  claim succeeds == (old self).has_order_for(id, count)
+
   at = @orders.find_where(order => order.group_id() == id) else fail Rejection.too_few
   if count > @orders[at].bunches { fail Rejection.too_few }
   if count == @orders[at].bunches { _ = @orders.remove(at) } else { @orders[at].bunches -= count }
 }
 
+pub spec fn Shipment.may_be_cut_on(self, day: Day) -> Bool {
+  day.number >= @terms.cutting_day.number
+    and every order in @orders { day.number - 7 * order.week.number <= @max_age }
+}
+
+pub spec fn Shipment.is_harvest_of(self, was: Shipment, day: Day) -> Bool {
+  @status is :harvested
+    and @terms == Terms { ..was.terms, cutting_day: day }
+    and @max_age == was.max_age
+    and @orders == was.orders
+}
+
 // The day on which it was really cut becomes its cutting day, so a late cut has to meet the limit.
 pub fn Shipment.harvest(edit self, day: Day) {
-  claim if succeeds {
-    self == Shipment {
-      ..old self,
-      status: :harvested,
-      terms: Terms { ..old @terms, cutting_day: day },
-    }
-  }
+  claim if succeeds { @is_harvest_of(old self, day) }
+  claim succeeds == (old self).may_be_cut_on(day)
 
   // A cut on the planned day is never refused.
   claim if day == old @terms.cutting_day { succeeds }

@@ -3,10 +3,10 @@ import server/saved_state
 import server/store
 import ./age_limits { AgeLimits }
 import ./calendar { Day, Week }
-import ./groups { Group, GroupId, Label }
+import ./groups { Fate, Group, GroupId, Label }
 import ./rejection { Rejection }
 import ./ribbons { Colors, Rotation }
-import ./selection { Order }
+import ./selection { Order, taken_from }
 import ./shipments { Shipment, Status }
 import ./units { BoxYield, Bunches, Name }
 import ./warmth { Maturity, Reading, WarmthByWeek }
@@ -312,10 +312,40 @@ pub fn State.group_of(self, order: Order) -> Group {
   @groups.get(order.group_id()) else panic("a group with orders isn't removed")
 }
 
-pub fn State.add_shipment(edit self, name: Name, shipment: Shipment) {
-  claim if succeeds { @shipments.row(name) == shipment }
+// Whether each group is as it was, except that its bunches in `orders` have changed their fate.
+spec fn State.has_moved(self, was: State, orders: [Order], from: Fate, to: Fate) -> Bool {
+  every id: GroupId {
+    if was.groups.row(id) is some(earlier) {
+      @groups.row(id) is some(now) and now.has_moved(earlier, taken_from(orders, id), from, to)
+    } else {
+      @groups.row(id) is none and taken_from(orders, id) == 0
+    }
+  }
+}
 
-  for order in shipment.orders {
+// Whether the settings and readings are as they were, and so is every shipment but one.
+spec fn State.keeps_all_but(self, was: State, name: Name) -> Bool {
+  identical(self, State { ..was, groups: @groups, shipments: @shipments })
+    and @groups.has_same_origin(was.groups)
+    and @shipments.differs_only_at(was.shipments, name)
+}
+
+spec fn State.waiting(self, name: Name) -> Shipment? {
+  shipment = try @shipments.row(name)
+  if shipment.status is :waiting { shipment } else { none }
+}
+
+pub fn State.add_shipment(edit self, name: Name, shipment: Shipment) {
+  claim if succeeds {
+    @shipments.row(name) == shipment and (old @shipments).row(name) is none
+  }
+
+  claim if succeeds { @has_moved(old self, shipment.orders, :standing, :assigned) }
+  claim @keeps_all_but(old self, name)
+
+  for done, order in shipment.orders {
+    invariant @has_moved(old self, shipment.orders[..done], :standing, :assigned)
+
     var group = @group_of(order)
     group.assign(order.bunches)
     @groups.put(order.group_id(), group)
@@ -326,7 +356,19 @@ pub fn State.add_shipment(edit self, name: Name, shipment: Shipment) {
 
 // The shipment's bunches are standing again, and its name is free.
 pub fn State.cancel(edit self, name: Name) {
-  for order in @waiting_shipment(name).orders {
+  claim @keeps_all_but(old self, name)
+  claim if (old self).waiting(name) is some(was) {
+    succeeds
+      and @shipments.row(name) is none
+      and @has_moved(old self, was.orders, :assigned, :standing)
+  } else {
+    fails and identical(self, old self)
+  }
+
+  shipment = @waiting_shipment(name)
+  for done, order in shipment.orders {
+    invariant @has_moved(old self, shipment.orders[..done], :assigned, :standing)
+
     var group = @group_of(order)
     group.release(order.bunches)
     @groups.put(order.group_id(), group)
@@ -336,7 +378,20 @@ pub fn State.cancel(edit self, name: Name) {
 }
 
 pub fn State.lose_assigned(edit self, label: Label, count: Bunches, name: Name) {
-  claim @groups.differs_only_at(old @groups, label.id())
+  claim @groups.differs_only_at(old @groups, label.id()) and @keeps_all_but(old self, name)
+  claim if fails { identical(self, old self) }
+  claim succeeds
+    == ((old self).labeled(label) is not none
+      and (old self).waiting(name) is some(was)
+      and was.has_order_for(label.id(), count))
+
+  claim if succeeds and (old self).labeled(label) is some(was) {
+    @labeled(label) is some(now) and now.has_moved(was, count, :assigned, :lost)
+  }
+
+  claim if succeeds and (old self).waiting(name) is some(was) {
+    @waiting(name) is some(now) and now.has_lost(was, label.id(), count)
+  }
 
   var shipment = @waiting_shipment(name), group = @group(label)
   shipment.lose(label.id(), count)
@@ -347,10 +402,22 @@ pub fn State.lose_assigned(edit self, label: Label, count: Bunches, name: Name) 
 }
 
 pub fn State.harvest(edit self, name: Name, day: Day, today: Day) {
+  claim @keeps_all_but(old self, name)
+  claim if (old self).waiting(name) is some(was) and was.may_be_cut_on(day) and day <= today {
+    succeeds
+      and @has_moved(old self, was.orders, :assigned, :harvested)
+      and @shipments.row(name) is some(now)
+      and now.is_harvest_of(was, day)
+  } else {
+    fails and identical(self, old self)
+  }
+
   var shipment = @waiting_shipment(name)
   if day > today { fail Rejection.future }
   shipment.harvest(day)
-  for order in shipment.orders {
+  for done, order in shipment.orders {
+    invariant @has_moved(old self, shipment.orders[..done], :assigned, :harvested)
+
     var group = @group_of(order)
     group.harvest(order.bunches)
     @groups.put(order.group_id(), group)
