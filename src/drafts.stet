@@ -1,11 +1,13 @@
 // A draft is a shipment that a session has planned, and that holds no bunches yet.
 import ./age_limits
 import ./calendar { Day, Days }
+import ./groups { GroupId }
 import ./rejection { Rejection }
 import ./selection { Lot }
 import ./shipments { Shipment, Terms }
 import ./state { State }
 import ./units { Name }
+import ./warmth { accumulated }
 
 pub data Draft { name: Name, shipment: Shipment }
 
@@ -25,12 +27,49 @@ pub fn plan(state: State, name: Name, terms: Terms, today: Day) -> Draft {
   Draft { name, shipment: Shipment(terms, max_age, state.maturity.target, lots) }
 }
 
+// Whether a lot has its group's standing bunches, its field's yield, and its warmth on a day.
+spec fn is_recorded(state: State, lot: Lot, day: Day) -> Bool {
+  state.groups.row((lot.week, lot.field))?.standing == lot.standing
+    and state.fields.row(lot.field)?.box_yield == lot.box_yield
+    and lot.warmth.units == accumulated(state.readings, state.maturity, lot.week, day)
+}
+
 // Lists the standing bunches as they'll be on a day, from the week that was `max_age` days earlier.
 pub fn lots_on(state: State, day: Day, max_age: Days) -> List<Lot> {
+  claim every lot in result { is_recorded(state, lot, day) }
+
+  // No group is listed twice, and none that's on the plants and within the limit is left out.
+  claim every later in 0..result.size {
+    every earlier in 0..later { result[earlier].group_id() < result[later].group_id() }
+  }
+
+  claim every id: GroupId {
+    if state.groups.row(id) is not none and 0 <= day.number - 7 * id.0.number <= max_age {
+      any lot in result { lot.group_id() == id }
+    }
+  }
+
   oldest = day.plus(-max_age).week()
   warmth = state.warmth_on(day, oldest)
   var lots = List<Lot>()
   for row in state.groups.all().from(oldest).through(day.week()) {
+    invariant every lot in lots { is_recorded(state, lot, day) }
+    invariant every later in 0..lots.size {
+      every earlier in 0..later { lots[earlier].group_id() < lots[later].group_id() }
+    }
+
+    invariant every id: GroupId {
+      if _rest.rows_left().has(id) {
+        every lot in lots { lot.group_id() < id }
+      }
+    }
+
+    invariant every id: GroupId {
+      if state.groups.row(id) is not none and 0 <= day.number - 7 * id.0.number <= max_age {
+        _rest.rows_left().has(id) or any lot in lots { lot.group_id() == id }
+      }
+    }
+
     (week, field) = row.key()
     standing = row.value().standing
     box_yield = state.fields.get(field)?.box_yield else panic("fields are never removed")

@@ -46,7 +46,7 @@ fn supply(state: State, window: Window, drafted: Map<GroupId, Boxes>) -> (Supply
     boxes = lot.box_yield * lot.standing
     is_expiring = lot.week.age_on(window.cutting_day.plus(7)) > window.max_age
     before.add(boxes, is_expiring)
-    after.add(boxes - (drafted.get((lot.week, lot.field)) else 0), is_expiring)
+    after.add(boxes - (drafted.get(lot.group_id()) else 0), is_expiring)
   }
 
   (before, after)

@@ -7,6 +7,8 @@ import ./warmth { DegreeDays, TargetWarmth }
 // A group's standing bunches, with the warmth that they'll have had by the cutting day.
 pub data Lot { week: Week, field: Name, standing: Bunches, box_yield: BoxYield, warmth: DegreeDays }
 
+pub fn Lot.group_id(self) -> GroupId { (@week, @field) }
+
 // What fruit has to meet if it's to be cut on one day for one voyage.
 pub data Window { cutting_day: Day, max_age: Days, target: TargetWarmth }
 
