@@ -1,6 +1,6 @@
 // A draft is a shipment that a session has planned, and that holds no bunches yet.
 import ./age_limits
-import ./calendar { Day, Days }
+import ./calendar { Day, Days, Week }
 import ./groups { GroupId }
 import ./rejection { Rejection }
 import ./selection { Lot }
@@ -11,6 +11,52 @@ import ./warmth { accumulated }
 
 pub data Draft { name: Name, shipment: Shipment }
 
+// Whether a group is mature on a shipment's cutting day, and within its age limit.
+spec fn is_fit(state: State, shipment: Shipment, week: Week) -> Bool {
+  day = shipment.terms.cutting_day
+  accumulated(state.readings, state.maturity, week, day) >= state.maturity.target.units
+    and day.number - 7 * week.number <= shipment.max_age
+}
+
+// Whether a group has fit fruit standing that the shipment doesn't take.
+spec fn leaves_fit_fruit(state: State, shipment: Shipment, id: GroupId) -> Bool {
+  state.groups.row(id) is some(group)
+    and group.standing > 0
+    and is_fit(state, shipment, id.0)
+    and not any order in shipment.orders {
+      order.group_id() == id and order.bunches == group.standing
+    }
+}
+
+// Each order is for fit bunches that are standing, at their field's yield.
+spec fn takes_only_fit_fruit(state: State, shipment: Shipment) -> Bool {
+  every order in shipment.orders {
+    is_fit(state, shipment, order.week)
+      and state.fields.row(order.field)?.box_yield == order.box_yield
+      and state.groups.row((order.week, order.field)) is some(group)
+      and 1 <= order.bunches <= group.standing
+  }
+}
+
+// The orders go by week and then by field, and pass over no fit fruit.
+spec fn takes_oldest_first(state: State, shipment: Shipment) -> Bool {
+  selection.orders_are_in_order(shipment.orders) and every id: GroupId {
+    if leaves_fit_fruit(state, shipment, id) {
+      every order in shipment.orders { order.group_id() <= id }
+    }
+  }
+}
+
+// It's short only if there's no more fit fruit, and would be short without its last bunch.
+spec fn takes_just_enough(state: State, shipment: Shipment) -> Bool {
+  spare = selection.expected(shipment.orders) - 100 * shipment.terms.size
+  if spare < 0 {
+    every id: GroupId { not leaves_fit_fruit(state, shipment, id) }
+  } else {
+    shipment.orders.last() is some(last) and spare < last.box_yield.units
+  }
+}
+
 pub fn plan(state: State, name: Name, terms: Terms, today: Day) -> Draft {
   // A draft is for what was asked, and has the grower's limit for that voyage.
   claim if succeeds {
@@ -18,6 +64,15 @@ pub fn plan(state: State, name: Name, terms: Terms, today: Day) -> Draft {
       and result.shipment.terms == terms
       and age_limits.max_age_for(state.age_limits, terms.voyage) == result.shipment.max_age
   }
+
+  claim if succeeds { takes_only_fit_fruit(state, result.shipment) }
+  claim if succeeds { takes_oldest_first(state, result.shipment) }
+  claim if succeeds { takes_just_enough(state, result.shipment) }
+
+  claim succeeds
+    == (state.shipments.row(name) is none
+      and 0 <= terms.cutting_day.number - today.number <= 365
+      and state.age_limits.any(limit => limit.voyage >= terms.voyage))
 
   if state.shipments.has(name) { fail Rejection.shipment_exists }
   if terms.cutting_day < today { fail Rejection.past }
@@ -39,10 +94,7 @@ pub fn lots_on(state: State, day: Day, max_age: Days) -> List<Lot> {
   claim every lot in result { is_recorded(state, lot, day) }
 
   // No group is listed twice, and none that's on the plants and within the limit is left out.
-  claim every later in 0..result.size {
-    every earlier in 0..later { result[earlier].group_id() < result[later].group_id() }
-  }
-
+  claim selection.lots_are_in_order(result)
   claim every id: GroupId {
     if state.groups.row(id) is not none and 0 <= day.number - 7 * id.0.number <= max_age {
       any lot in result { lot.group_id() == id }
@@ -54,10 +106,7 @@ pub fn lots_on(state: State, day: Day, max_age: Days) -> List<Lot> {
   var lots = List<Lot>()
   for row in state.groups.all().from(oldest).through(day.week()) {
     invariant every lot in lots { is_recorded(state, lot, day) }
-    invariant every later in 0..lots.size {
-      every earlier in 0..later { lots[earlier].group_id() < lots[later].group_id() }
-    }
-
+    invariant selection.lots_are_in_order(lots)
     invariant every id: GroupId {
       if _rest.rows_left().has(id) {
         every lot in lots { lot.group_id() < id }
@@ -84,9 +133,30 @@ pub fn Draft.check_is_current(self, state: State, today: Day) {
   if plan(state, @name, @shipment.terms, today) != self { fail Rejection.stale }
 }
 
+spec fn Draft.is_full(self) -> Bool {
+  selection.expected(@shipment.orders) >= 100 * @shipment.terms.size
+}
+
 pub fn Draft.commit(self, edit state: State, today: Day) {
   // What's saved is what the draft showed.
   claim if succeeds { state.shipments.row(@name) == @shipment }
+  claim if succeeds {
+    state.has_moved(old state, @shipment.orders, :standing, :assigned)
+  }
+
+  // Whatever has happened since it was drafted, it's full, and right for the records as they are.
+  claim if succeeds {
+    @is_full()
+      and today <= @shipment.terms.cutting_day
+      and takes_only_fit_fruit(old state, @shipment)
+      and takes_oldest_first(old state, @shipment)
+      and takes_just_enough(old state, @shipment)
+  }
+
+  // A full draft that would be drafted again is never refused.
+  claim if plan(old state, @name, @shipment.terms, today) returns again {
+    if again == self and @is_full() { succeeds }
+  }
 
   @check_is_current(state, today)
   if @shipment.shortfall() > 0 { fail Rejection.short }

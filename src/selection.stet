@@ -43,8 +43,21 @@ spec fn takes_all_of(orders: [Order], lot: Lot) -> Bool {
 }
 
 // In hundredths of a box.
-spec fn expected(orders: [Order]) -> Int {
+pub spec fn expected(orders: [Order]) -> Int {
   orders.sum(order => order.box_yield.units * order.bunches)
+}
+
+// By week and then by field, with no group twice.
+pub spec fn lots_are_in_order(lots: [Lot]) -> Bool {
+  every later in 0..lots.size {
+    every earlier in 0..later { lots[earlier].group_id() < lots[later].group_id() }
+  }
+}
+
+pub spec fn orders_are_in_order(orders: [Order]) -> Bool {
+  every later in 0..orders.size {
+    every earlier in 0..later { orders[earlier].group_id() < orders[later].group_id() }
+  }
 }
 
 // Lots of the same week are taken in the order given.
@@ -69,8 +82,20 @@ pub fn select(lots: [Lot], window: Window, size: ShipmentSize) -> List<Order> {
   // It would be short without its last bunch.
   claim if result.last() is some(last) { expected(result) - last.box_yield.units < 100 * size }
 
+  // If a week's lots come in the order of their fields, that's the order in which they're used up.
+  claim if lots_are_in_order(lots) {
+    orders_are_in_order(result) and every lot in lots {
+      every order in result {
+        if window.admits(lot) and lot.group_id() < order.group_id() { takes_all_of(result, lot) }
+      }
+    }
+  }
+
   ready = lots.filter(lot => lot.standing > 0 and window.admits(lot))
-  fill(ready.sorted_by(lot => lot.week.number), size)
+  prove if lots_are_in_order(lots) { lots_are_in_order(ready) }
+  oldest_first = ready.sorted_by(lot => lot.week.number)
+  prove if lots_are_in_order(lots) { lots_are_in_order(oldest_first) }
+  fill(oldest_first, size)
 }
 
 // Takes whole lots from the front, and then as much of one as is still needed.

@@ -24,7 +24,12 @@ pub type Shipment {
 pub Shipment is Bytes
 
 pub fn Shipment.new(terms: Terms, max_age: Days, target: TargetWarmth, lots: [Lot]) -> Shipment {
-  claim result.terms == terms and result.max_age == max_age
+  claim result.status is :waiting and result.terms == terms and result.max_age == max_age
+  claim result.orders == selection.select(
+    lots,
+    Window { cutting_day: terms.cutting_day, max_age, target },
+    terms.size,
+  )
 
   window = Window { cutting_day: terms.cutting_day, max_age, target }
   Shipment { terms, max_age, orders: selection.select(lots, window, terms.size) }

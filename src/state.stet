@@ -313,7 +313,7 @@ pub fn State.group_of(self, order: Order) -> Group {
 }
 
 // Whether each group is as it was, except that its bunches in `orders` have changed their fate.
-spec fn State.has_moved(self, was: State, orders: [Order], from: Fate, to: Fate) -> Bool {
+pub spec fn State.has_moved(self, was: State, orders: [Order], from: Fate, to: Fate) -> Bool {
   every id: GroupId {
     if was.groups.row(id) is some(earlier) {
       @groups.row(id) is some(now) and now.has_moved(earlier, taken_from(orders, id), from, to)
@@ -342,6 +342,11 @@ pub fn State.add_shipment(edit self, name: Name, shipment: Shipment) {
 
   claim if succeeds { @has_moved(old self, shipment.orders, :standing, :assigned) }
   claim @keeps_all_but(old self, name)
+  claim if selection.orders_are_in_order(shipment.orders) and every order in shipment.orders {
+    (old @groups).row(order.group_id()) is some(group) and order.bunches <= group.standing
+  } {
+    succeeds
+  }
 
   for done, order in shipment.orders {
     invariant @has_moved(old self, shipment.orders[..done], :standing, :assigned)
