@@ -46,7 +46,12 @@ fn Shipment.is_within(self, max_age: Days, day: Day) -> Bool {
   @orders.all(order => order.week.age_on(day) <= max_age)
 }
 
+pub spec fn Shipment.meets(self, max_age: Days) -> Bool {
+  every order in @orders { @terms.cutting_day.number - 7 * order.week.number <= max_age }
+}
+
 pub fn Shipment.set_max_age(edit self, max_age: Days) {
+  claim succeeds == (old self).meets(max_age)
   claim if succeeds { self == Shipment { ..old self, max_age } }
 
   if not @is_within(max_age, @terms.cutting_day) { fail Rejection.too_old }

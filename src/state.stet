@@ -111,9 +111,50 @@ pub fn State.color_of(self, week: Week) -> Name {
   rotation.color_of(week)
 }
 
+// Whether a row is as it was, except that a waiting shipment has its limit from `limits`.
+spec fn is_relimited(row: Shipment?, earlier: Shipment?, limits: AgeLimits) -> Bool {
+  if earlier is some(was) and was.status is :waiting {
+    row is some(now)
+      and (now.status, now.terms, now.orders) == (was.status, was.terms, was.orders)
+      and age_limits.max_age_for(limits, was.terms.voyage) == now.max_age
+  } else {
+    row == earlier
+  }
+}
+
 // The new limits also apply to the shipments that are waiting to be cut.
 pub fn State.set_age_limits(edit self, limits: AgeLimits) {
-  for name in @waiting_names() {
+  claim if succeeds {
+    identical(self, State { ..old self, age_limits: limits, shipments: @shipments })
+  }
+
+  claim @shipments.has_same_origin(old @shipments)
+  claim if succeeds {
+    every name: Name {
+      is_relimited(@shipments.row(name), (old @shipments).row(name), limits)
+    }
+  }
+
+  claim succeeds == every name: Name {
+    if (old self).waiting(name) is some(was) {
+      age_limits.max_age_for(limits, was.terms.voyage) is some(max_age) and was.meets(max_age)
+    }
+  }
+
+  claim if succeeds and (old self).is_valid() { @is_valid() }
+
+  names = @waiting_names()
+  for done, name in names {
+    invariant every other: Name {
+      if names[..done].has(other) {
+        is_relimited(@shipments.row(other), (old @shipments).row(other), limits)
+      } else {
+        @shipments.row(other) == (old @shipments).row(other)
+      }
+    }
+
+    invariant if (old self).counts_match_orders() { @counts_match_orders() }
+
     var shipment = @shipment(name)
     max_age = age_limits.max_age_for(limits, shipment.terms.voyage) else fail Rejection.no_limit
     shipment.set_max_age(max_age)
@@ -304,6 +345,7 @@ pub fn State.add_shipment(edit self, name: Name, shipment: Shipment) {
 
 // The shipment's bunches are standing again, and its name is free.
 pub fn State.cancel(edit self, name: Name) {
+  claim if succeeds and (old self).is_valid() { @is_valid() }
   claim @keeps_all_but(old self, name)
   claim if (old self).waiting(name) is some(was) {
     succeeds
@@ -326,6 +368,7 @@ pub fn State.cancel(edit self, name: Name) {
 }
 
 pub fn State.lose_assigned(edit self, label: Label, count: Bunches, name: Name) {
+  claim if succeeds and (old self).is_valid() { @is_valid() }
   claim @groups.differs_only_at(old @groups, label.id()) and @keeps_all_but(old self, name)
   claim if fails { identical(self, old self) }
   claim succeeds
@@ -350,6 +393,7 @@ pub fn State.lose_assigned(edit self, label: Label, count: Bunches, name: Name) 
 }
 
 pub fn State.harvest(edit self, name: Name, day: Day, today: Day) {
+  claim if succeeds and (old self).is_valid() { @is_valid() }
   claim @keeps_all_but(old self, name)
   claim if (old self).waiting(name) is some(was) and was.may_be_cut_on(day) and day <= today {
     succeeds

@@ -8,7 +8,8 @@ pub State is saved_state.Stored {
       was is none or now is none or was?.color == now?.color
     })
 
-    tx.guard_rule("a group never changes color", colors_are_fixed)
+    kept_colors = tx.keeps_rule("a group never changes color", colors_are_fixed)
+    proved require kept_colors
 
     assigned_match = orders_match(before, after, :waiting, group => group.assigned)
     tx.guard_rule("a group's assigned bunches are those in waiting orders", assigned_match)
@@ -18,9 +19,61 @@ pub State is saved_state.Stored {
 
     harvests_are_fixed =
       after.shipments.all_old_rows(before.shipments, shipment => shipment.status is :waiting)
-    tx.guard_rule("a harvested shipment never changes", harvests_are_fixed)
+    kept_harvests = tx.keeps_rule("a harvested shipment never changes", harvests_are_fixed)
+    proved require kept_harvests
 
     tx.guard_rule("a waiting shipment has the grower's limit", limits_match(before, after))
+
+    // The guards look at the rows that changed. This is about all of them, and is proved instead.
+    if not tx.skips_proof {
+      proved require if before.is_valid() { after.is_valid() }
+    }
+  }
+}
+
+// What's true of the records in a new plantation, and after every change.
+pub spec fn State.is_valid(self) -> Bool { @counts_match_orders() and @has_current_limits() }
+
+pub proof fn new_plantation_is_valid() { claim State {}.is_valid() }
+
+// Between them, the shipments never have more of a group's bunches than were tagged and not lost.
+pub proof fn no_bunch_is_promised_twice(state: State, id: GroupId) {
+  require state.is_valid()
+  claim state.ordered(id, :waiting) + state.ordered(id, :harvested)
+    <= if state.groups.row(id) is some(group) { group.tagged - group.lost } else { 0 }
+}
+
+// No fruit that's waiting to be cut is older than the grower now allows for its voyage.
+pub proof fn no_waiting_fruit_is_too_old(state: State, name: Name) {
+  require state.is_valid()
+  claim if state.waiting(name) is some(shipment) {
+    any limit in state.age_limits {
+      limit.voyage >= shipment.terms.voyage and shipment.meets(limit.max_age)
+    }
+  }
+}
+
+// The bunches of one group that are in the orders of all the shipments of one status.
+spec fn State.ordered(self, id: GroupId, status: Status) -> Int {
+  @shipments.sum(shipment => if shipment.status == status {
+    taken_from(shipment.orders, id)
+  } else {
+    0
+  })
+}
+
+spec fn State.counts_match_orders(self) -> Bool {
+  every id: GroupId {
+    @ordered(id, :waiting) == (@groups.row(id)?.assigned else 0)
+      and @ordered(id, :harvested) == (@groups.row(id)?.harvested else 0)
+  }
+}
+
+spec fn State.has_current_limits(self) -> Bool {
+  every name: Name {
+    if @waiting(name) is some(shipment) {
+      age_limits.max_age_for(@age_limits, shipment.terms.voyage) == shipment.max_age
+    }
   }
 }
 
