@@ -60,16 +60,76 @@ pub fn State.set_field(edit self, name: Name, box_yield: BoxYield) {
   @fields.put(name, Field { box_yield })
 }
 
-// Replaces the colors of the weeks from `first_week` on.
-pub fn State.set_rotation(edit self, rotation: Rotation) {
+// Whether each group from a rotation's first week on has the color that it would be given.
+spec fn State.agrees_with(self, rotation: Rotation) -> Bool {
+  every id: GroupId {
+    if id.0.number >= rotation.first_week.number and @groups.row(id) is some(group) {
+      group.color == rotation.color_of(id.0)
+    }
+  }
+}
+
+fn State.check_agrees_with(self, rotation: Rotation) {
+  claim succeeds == @agrees_with(rotation)
+
   for row in @groups.all().from(rotation.first_week) {
+    invariant every id: GroupId {
+      if id.0.number >= rotation.first_week.number and @groups.row(id) is some(group) {
+        _rest.rows_left().has(id) or group.color == rotation.color_of(id.0)
+      }
+    }
+
     (week, _) = row.key()
     if row.value().color != rotation.color_of(week) { fail Rejection.already_tagged }
   }
+}
 
-  for week in @rotations.all().from(rotation.first_week).keys() { @rotations.remove(week) }
+// Replaces the colors of the weeks from `first_week` on.
+pub fn State.set_rotation(edit self, rotation: Rotation) {
+  claim identical(self, State { ..old self, rotations: @rotations })
+  claim succeeds == (old self).agrees_with(rotation)
+  claim if succeeds {
+    @rotations.row(rotation.first_week) == rotation.colors and every week: Week {
+      if week < rotation.first_week {
+        @rotations.row(week) == (old @rotations).row(week)
+      } else {
+        @is_in_force(rotation.first_week, week)
+      }
+    }
+  }
+
+  claim if succeeds and (old self).is_valid() { @is_valid() }
+
+  @check_agrees_with(rotation)
+  replaced = @rotations.all().from(rotation.first_week).keys()
+  for done, week in replaced {
+    invariant every other: Week {
+      @rotations.row(other)
+        == if replaced[..done].has(other) { none } else { (old @rotations).row(other) }
+    }
+
+    @rotations.remove(week)
+  }
+
+  prove every week: Week {
+    @rotations.row(week)
+      == if week < rotation.first_week { (old @rotations).row(week) } else { none }
+  }
 
   @rotations.insert(rotation.first_week, rotation.colors)
+  prove every week: Week {
+    if week >= rotation.first_week {
+      @is_in_force(rotation.first_week, week) and @gives_color(week, rotation.color_of(week))
+    }
+  }
+
+  prove every week: Week {
+    every first: Week {
+      if week < rotation.first_week and (old self).is_in_force(first, week) {
+        @is_in_force(first, week)
+      }
+    }
+  }
 }
 
 // Whether the last rotation to begin by `week` is one that began in `first`.

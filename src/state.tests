@@ -92,3 +92,15 @@ test "a group can't change color" {
 
   expect broken == "a group never changes color"
 }
+
+test "a group can't have another color than its week's, whichever of the two is changed" {
+  rule = "a group has its week's color"
+  earlier = Week { number: 99 }
+  expect broken_by(state => state.groups.put((red.week, "south"), Group("red", 5))) is none
+  expect broken_by(state => state.groups.put((red.week, "south"), Group("blue", 5))) == rule
+  expect broken_by(state => state.groups.put((earlier, "north"), Group("red", 5))) == rule
+
+  expect broken_by(state => state.rotations.put(earlier, ["blue"])) is none
+  expect broken_by(state => state.rotations.put(red.week, ["blue", "red"])) == rule
+  expect broken_by(state => state.rotations.remove(red.week)) == rule
+}

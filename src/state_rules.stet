@@ -11,6 +11,8 @@ pub State is saved_state.Stored {
     kept_colors = tx.keeps_rule("a group never changes color", colors_are_fixed)
     proved require kept_colors
 
+    tx.guard_rule("a group has its week's color", colors_match(before, after))
+
     assigned_match = orders_match(before, after, :waiting, group => group.assigned)
     tx.guard_rule("a group's assigned bunches are those in waiting orders", assigned_match)
 
@@ -32,7 +34,9 @@ pub State is saved_state.Stored {
 }
 
 // What's true of the records in a new plantation, and after every change.
-pub spec fn State.is_valid(self) -> Bool { @counts_match_orders() and @has_current_limits() }
+pub spec fn State.is_valid(self) -> Bool {
+  @has_right_colors() and @counts_match_orders() and @has_current_limits()
+}
 
 pub proof fn new_plantation_is_valid() { claim State {}.is_valid() }
 
@@ -50,6 +54,12 @@ pub proof fn no_waiting_fruit_is_too_old(state: State, name: Name) {
     any limit in state.age_limits {
       limit.voyage >= shipment.terms.voyage and shipment.meets(limit.max_age)
     }
+  }
+}
+
+spec fn State.has_right_colors(self) -> Bool {
+  every id: GroupId {
+    if @groups.row(id) is some(group) { @gives_color(id.0, group.color) }
   }
 }
 
@@ -75,6 +85,32 @@ spec fn State.has_current_limits(self) -> Bool {
       age_limits.max_age_for(@age_limits, shipment.terms.voyage) == shipment.max_age
     }
   }
+}
+
+// Tests the groups that are new, and those from the first week whose rotation has changed.
+fn colors_match(before: State, after: State) -> Bool {
+  var changed = List<Week>()
+  _ = after.rotations.all_changes(before.rotations, (week, _, _) => {
+    changed.push(week)
+    true
+  })
+
+  if changed.min() is some(first) {
+    for row in after.groups.all().from(first) {
+      if not after.has_color_of(row.key(), row.value()) { return false }
+    }
+  }
+
+  after.groups.all_changes(
+    before.groups,
+    (id, was, now) => was is not none or after.has_color_of(id, now),
+  )
+}
+
+fn State.has_color_of(self, id: GroupId, row: Group?) -> Bool {
+  group = row else return true
+  rotation = @rotation_for(id.0) else return false
+  rotation.color_of(id.0) == group.color
 }
 
 // Returns whether each group's count has moved by as much as its orders in shipments of one status.
