@@ -13,9 +13,13 @@ import server/listener
 import server/saved_state
 import ./access { Staff }
 import ./calendar { Day }
+import ./drafts
 import ./state { database }
 import ./talk
 import ./today { DateSource }
+
+// A commit is the only way to save a new shipment.
+claim never uses state.State.add_shipment except [drafts.Draft.commit]
 
 data Options is cli.Cli {
   listen: net.Address,  // where clients connect

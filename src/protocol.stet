@@ -84,6 +84,13 @@ pub type Request =
   | help
   | quit
 
+// This doesn't use Verb's table, so that a slip there breaks a proof.
+pub spec fn Request.is_for_managers(self) -> Bool {
+  self is :commit(_) | :change(
+    :cancel(_) | :set_field(_, _) | :set_rotation(_) | :set_maturity(_) | :set_age_limits(_)
+  )
+}
+
 // Returns the token in a connection's first line, which has to be "LOGIN token".
 pub fn parse_login(line: [u8]) -> Str? {
   [verb, token] = (try line.utf8()).words().list()[..] else return none
@@ -98,6 +105,8 @@ pub fn split(line: [u8]) -> (Verb, List<Str>)? {
 }
 
 pub fn parse(verb: Verb, words: [Str]) -> Request {
+  claim if succeeds { result.is_for_managers() == (verb.role is :manager) }
+
   match (verb, words) {
     (:field, [name, boxes]) => :change(:set_field(arguments.name(name), arguments.box_yield(boxes)))
     (:ribbons, [week, ..]) => :change(:set_rotation(parse_rotation(week, words[1..])))

@@ -2,6 +2,7 @@
 import cores
 import error
 import server/rules
+import server/saved_state
 import ./access { Role }
 import ./arguments { SyntaxError }
 import ./calendar { Day }
@@ -25,6 +26,10 @@ pub fn Session.new(role: Role) -> Session { Session { role } }
 
 // Returns the reply to a line, without its last line break.
 pub fn Session.respond(edit self, line: [u8], today: Day) -> Text {
+  // Only a manager can commit, cancel or change the grower's settings.
+  claim before Session.run(_, request, _) { old @role is :manager or not request.is_for_managers() }
+  claim @role == old @role
+
   @run_line(line, today) catch e {
     match e {
       SyntaxError(syntax) => "ERR syntax expected {syntax.expected}"
@@ -50,6 +55,18 @@ fn Session.run_line(edit self, line: [u8], today: Day) -> Text {
 }
 
 fn Session.run(edit self, request: Request, today: Day) -> Text {
+  // A write only succeeds once the store has confirmed it, and no other request saves anything.
+  claim if request is :change(_) | :commit(_) {
+    fails or saved_state.Database.change returned _
+  } else {
+    saved_state.Database.change never called
+  }
+
+  // What's committed is this session's draft, and only under its own name.
+  claim before Draft.commit(committed, _, _) {
+    old @draft == committed and request == :commit(committed.name)
+  }
+
   match request {
     :change(command) => {
       database.change(rules.no_caller(), (state, _) => commands.run(edit state, command, today))

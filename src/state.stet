@@ -56,6 +56,10 @@ pub fn State.new() -> State { State {} }
 pub fn State.field(self, name: Name) -> Field { @fields.get(name) else fail Rejection.no_field }
 
 pub fn State.set_field(edit self, name: Name, box_yield: BoxYield) {
+  claim identical(self, State { ..old self, fields: @fields })
+  claim @fields.differs_only_at(old @fields, name)
+  claim if succeeds { @fields.row(name) == Field { box_yield } }
+
   if @fields.size() >= max_fields and not @fields.has(name) { fail Rejection.too_many_fields }
   @fields.put(name, Field { box_yield })
 }
@@ -228,6 +232,10 @@ pub fn State.set_age_limits(edit self, limits: AgeLimits) {
 
 // Replaces any earlier reading for that day.
 pub fn State.set_reading(edit self, day: Day, reading: Reading, today: Day) {
+  claim identical(self, State { ..old self, readings: @readings })
+  claim @readings.differs_only_at(old @readings, day)
+  claim if day <= today { succeeds and @readings.row(day) == reading } else { fails }
+
   if day > today { fail Rejection.future }
   @readings.put(day, reading)
 }
