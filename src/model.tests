@@ -1,168 +1,133 @@
-// Compares the server with a plain model that follows each bunch, and shares none of its code.
+// Sends random requests to the server and to the model in plain.tests, and compares their answers.
 import sim
-import time
 import server/scenarios { move_clock }
+import ./plain {
+  all_places, Ask, color_names, date_of, field_names, Limit, Model, Place, Plan, Refusal, Ship,
+  week_name, weeks,
+}
 import ./scenes { load, outcome, rows, with_plantation }
 
-// Days count from Monday of 2026-W41, and weeks from that week. Temperatures are whole degrees.
-const field_names: List<Text> = ["north", "south"]
-const color_names: List<Text> = ["red", "blue", "white", "green"]
-const quarter_boxes = [5, 4]  // per bunch, in each field
-const weeks = 6
+fn between(least: Int, most: Int) -> Int { least + Sim.below(most - least + 1) }
 
-type Ship = alpha | beta | gamma
-type Fate = standing | assigned(Ship) | harvested(Ship) | lost
-data Place { week: Int, field: Int }
-data Bunch { place: Place, fate: Fate }
-data Voyage { cutting_day: Int, max_age: Int, is_cut: Bool = false }
-
-type Model {
-  today: Int = 94,
-  bunches: List<Bunch> = [],  // by week, and then by field
-  means: Map<Int, Int> = Map(),
-  voyages: Map<Ship, Voyage> = Map(),
+// Expects both to accept a request, or both to refuse it for the same reason.
+fn expect_same(request: Str, in_model: fn() fails Refusal) {
+  var expected = "OK"
+  in_model() catch refusal { expected = refusal.name }
+  expect (request, outcome("manager", request)) == (request, expected)
 }
 
-fn date_of(day: Int) -> time.Date {
-  time.Date { year: 2026, month: 10, day: 5 }.plus_days(day) else panic("that's a date")
+fn label(place: Place, color: Str) -> Text {
+  "{field_names[place.field]} {week_name(place.week)} {color}"
 }
 
-fn Place.label(self) -> Text {
-  "{field_names[@field]} 2026-W{41 + @week} {color_names[@week % 4]}"
+// It's usually the right one.
+fn draw_color(model: Model, place: Place) -> Text {
+  if Sim.below(6) < 5 { model.colors[place.week] } else { sim.one_of(color_names) }
 }
 
-fn Place.row_start(self) -> Text {
-  "2026-W{41 + @week} {color_names[@week % 4]} {field_names[@field]}"
-}
-
-fn all_places() -> List<Place> {
-  List.filled_by(2 * weeks, i => Place { week: i / 2, field: i % 2 })
-}
-
-fn Model.warmth(self, week: Int, cutting_day: Int) -> Int {
-  var total = 0
-  for day in 7 * week..cutting_day { total += max((@means.get(day) else 26) - 14, 0) }
-
-  total
-}
-
-fn Model.count(self, place: Place, test: fn(Fate) -> Bool) -> Int {
-  @bunches.count(bunch => bunch.place == place and test(bunch.fate))
-}
-
-// Changes the fate of one bunch, if there is such a bunch.
-fn Model.change_one(edit self, place: Place, from: Fate, to: Fate) -> Bool {
-  at = @bunches.find(Bunch { place, fate: from }) else return false
-  @bunches[at].fate = to
-  true
-}
-
-fn Model.change_all(edit self, from: Fate, to: Fate) {
-  for edit bunch in @bunches {
-    if bunch.fate == from { bunch.fate = to }
-  }
-}
-
-fn Model.commit(edit self, ship: Ship, voyage: Voyage, boxes: Int) -> Bool {
-  if @voyages.has(ship) { return false }
-  var filled = 0
-  for at in 0..@bunches.size {
-    Bunch { place, fate } = @bunches[at]
-    if filled >= 4 * boxes or fate != :standing { continue }
-    if voyage.cutting_day - 7 * place.week > voyage.max_age { continue }
-    if @warmth(place.week, voyage.cutting_day) < 900 { continue }
-    @bunches[at].fate = :assigned(ship)
-    filled += quarter_boxes[place.field]
-  }
-
-  if filled < 4 * boxes {
-    @change_all(:assigned(ship), :standing)
-    return false
-  }
-
-  @voyages[ship] = voyage
-  true
-}
-
-fn Model.cancel(edit self, ship: Ship) -> Bool {
-  if @voyages.get(ship)?.is_cut != false { return false }
-  _ = @voyages.swap_remove(ship)
-  @change_all(:assigned(ship), :standing)
-  true
-}
-
-fn Model.harvest_today(edit self, ship: Ship) -> Bool {
-  voyage = @voyages.get(ship) else return false
-  if voyage.is_cut or @today < voyage.cutting_day { return false }
-  for bunch in @bunches {
-    if bunch.fate == :assigned(ship) and @today - 7 * bunch.place.week > voyage.max_age {
-      return false
-    }
-  }
-
-  @voyages[ship] = Voyage { ..voyage, is_cut: true }
-  @change_all(:assigned(ship), :harvested(ship))
-  true
-}
-
-fn Model.history(self) -> List<Text> {
-  all_places().map(place => {
-    counts = [
-      @count(place, _ => true),
-      @count(place, fate => fate is :standing),
-      @count(place, fate => fate is :assigned(_)),
-      @count(place, fate => fate is :harvested(_)),
-      @count(place, fate => fate is :lost),
-    ]
-    "{place.row_start()} {counts.map(count => "{count}").join(" ")}"
-  })
-}
-
-// Takes a random step in both, and expects both to accept it or both to refuse it.
-fn take_step(edit model: Model) {
-  place = all_places()[Sim.below(2 * weeks)]
-  ship = Ship.all[Sim.below(3)]
-  match Sim.below(10) {
-    0 => expect is_accepted("LOSS {place.label()} 1") == model.change_one(place, :standing, :lost)
-    1 => expect is_accepted("FOUND {place.label()} 1") == model.change_one(place, :lost, :standing)
-    2 => {
-      target = model.bunches.first_where(bunch => bunch.fate == :assigned(ship))?.place else place
-      expect is_accepted("LOSS {target.label()} 1 {ship.name}")
-        == model.change_one(target, :assigned(ship), :lost)
-    }
+fn change_count(edit model: Model) {
+  place = sim.one_of(all_places())
+  color = draw_color(model, place)
+  group = label(place, color)
+  count = between(1, 3)
+  match Sim.below(5) {
+    0 | 1 => expect_same("LOSS {group} {count}", () => model.lose(place, color, count))
+    2 => expect_same("TAG {group} {count}", () => model.tag(place, color, count))
     3 => {
-      day = model.today - Sim.below(30)
-      mean = 5 + Sim.below(40)
-      load("clerk", ["TEMP {date_of(day)} {mean - 3} {mean + 3}"])
-      model.means[day] = mean
+      tagged = between(0, 7)
+      expect_same("RECOUNT {group} {tagged}", () => model.recount(place, color, tagged))
     }
-    4 => {
-      days = 1 + Sim.below(4)
-      move_clock(24h * days)
-      model.today += days
-    }
-    5 => expect is_accepted("CANCEL {ship.name}") == model.cancel(ship)
-    6 => expect is_accepted("HARVEST {ship.name} {date_of(model.today)}")
-      == model.harvest_today(ship)
     else => {
-      length = 9 + Sim.below(4)
-      boxes = 1 + Sim.below(20)
-      voyage = Voyage {
-        cutting_day: model.today + Sim.below(3) * Sim.below(5),
-        max_age: if length <= 10 { 98 } else { 87 },
-      }
-
-      _ = is_accepted("DRAFT {ship.name} {date_of(voyage.cutting_day)} {boxes} {length}")
-      expect is_accepted("COMMIT {ship.name}") == model.commit(ship, voyage, boxes)
+      lost_at = sim.one_of(
+        model.bunches.filter(bunch => bunch.fate is :lost).map(bunch => bunch.place) + [place]
+      )
+      its_color = draw_color(model, lost_at)
+      expect_same(
+        "FOUND {label(lost_at, its_color)} {count}",
+        () => model.find(lost_at, its_color, count),
+      )
     }
   }
 }
 
-// The model has no failed saves, so those count as neither answer.
-fn is_accepted(request: Str) -> Bool {
-  word = outcome("manager", request)
-  expect word is not "no reply" | "not_saved" | "maybe_saved" | "syntax"
-  word == "OK"
+fn change_setting(edit model: Model) {
+  match Sim.below(4) {
+    0 => {
+      field = Sim.below(2)
+      model.yields[field] = between(10, 250)
+      load("manager", ["FIELD {field_names[field]} {plain.decimal(model.yields[field])}"])
+    }
+    1 => {
+      model.base = between(13, 15)
+      model.target = 12 * between(45, 90)  // Fruit often has just this much.
+      model.usual = between(25, 27)
+      load("manager", ["MATURITY {model.base} {model.target} {model.usual}"])
+    }
+    2 => {
+      near = Limit { voyage: between(9, 10), max_age: between(85, 110) }
+      far = Limit { voyage: between(11, 13), max_age: near.max_age - between(0, 14) }
+      request = "LIMITS {near.voyage}:{near.max_age} {far.voyage}:{far.max_age}"
+      expect_same(request, () => model.set_limits([near, far]))
+    }
+    else => {
+      first = between(3, weeks - 1)
+      offset = Sim.below(4)
+      colors = List.filled_by(between(1, 4), i => color_names[(first + offset + i) % 4])
+      expect_same(
+        "RIBBONS {week_name(first)} {colors.join(" ")}",
+        () => model.set_ribbons(first, colors),
+      )
+    }
+  }
+}
+
+fn load_temperature(edit model: Model) {
+  day = model.today - Sim.below(30)
+  mean = between(5, 44)
+  load("clerk", ["TEMP {date_of(day)} {mean - 3} {mean + 3}"])
+  model.means[day] = mean
+}
+
+fn pass_days(edit model: Model) {
+  days = between(1, 4)
+  move_clock(24h * days)
+  model.today += days
+}
+
+fn change_shipment(edit model: Model) {
+  ship = sim.one_of(model.shipments.keys() + [sim.one_of(Ship.all)])
+  match Sim.below(4) {
+    0 => {
+      picks = model.shipments.get(ship)?.picks else []
+      place = sim.one_of(picks.map(pick => pick.place) + [sim.one_of(all_places())])
+      color = draw_color(model, place)
+      count = between(1, 3)
+      request = "LOSS {label(place, color)} {count} {ship.name}"
+      expect_same(request, () => model.lose_assigned(place, color, count, ship))
+    }
+    1 => expect_same("CANCEL {ship.name}", () => model.cancel(ship))
+    else => {
+      day = model.today + sim.one_of([0, 0, 0, -1, -3, 1])
+      expect_same("HARVEST {ship.name} {date_of(day)}", () => model.harvest(ship, day))
+    }
+  }
+}
+
+fn draw_ask(model: Model) -> Ask {
+  Ask {
+    ship: sim.one_of(Ship.all),
+    cutting_day: model.today + Sim.below(3) * Sim.below(5),
+    boxes: between(1, 20),
+    voyage: between(9, 12),
+  }
+}
+
+fn draft_and_commit(edit model: Model) {
+  ask = draw_ask(model)
+  var draft: Plan? = none
+  request = "DRAFT {ask.ship.name} {date_of(ask.cutting_day)} {ask.boxes} {ask.voyage}"
+  expect_same(request, () => { draft = model.draft(ask) })
+  expect_same("COMMIT {ask.ship.name}", () => model.commit(draft))
 }
 
 test "the server agrees with the model" (_seed: u8) with scenarios {
@@ -170,15 +135,26 @@ test "the server agrees with the model" (_seed: u8) with scenarios {
   with_plantation(() => {
     var model = Model {}
     load("manager", ["LIMITS 10:98 20:87"])
-    for place in all_places() {
-      count = 1 + Sim.below(6)
-      load("clerk", ["TAG {place.label()} {count}"])
-      for _ in 0..count { model.bunches.push(Bunch { place, fate: :standing }) }
+
+    // The last two weeks begin untagged, so that their colors can change.
+    for place in all_places().filter(place => place.week < weeks - 2) {
+      color = model.colors[place.week]
+      count = between(1, 6)
+      expect_same("TAG {label(place, color)} {count}", () => model.tag(place, color, count))
     }
 
-    for _ in 0..30 {
-      take_step(edit model)
+    for _ in 0..60 {
+      match Sim.below(13) {
+        0..=2 => draft_and_commit(edit model)
+        3..=5 => change_shipment(edit model)
+        6..=8 => change_count(edit model)
+        9..=10 => change_setting(edit model)
+        11 => load_temperature(edit model)
+        else => pass_days(edit model)
+      }
+
       expect rows("clerk", "HISTORY") == model.history()
+      expect rows("clerk", "SHIPMENTS") == model.shipment_rows()
     }
   })
 }

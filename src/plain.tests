@@ -1,0 +1,259 @@
+// A plain model of the plantation that follows each bunch, and shares none of the server's code.
+// Days count from Monday of 2026-W41, and weeks from that week. Temperatures are whole degrees,
+// and yields are hundredths of a box.
+import time
+
+pub const field_names: List<Text> = ["north", "south"]
+pub const color_names: List<Text> = ["red", "blue", "white", "green"]
+pub const weeks = 8
+
+pub type Refusal =
+  | no_group
+  | wrong_color
+  | future
+  | group_exists
+  | already_tagged
+  | already_used
+  | too_few
+  | past
+  | no_limit
+  | no_draft
+  | short
+  | shipment_exists
+  | no_shipment
+  | too_old
+  | too_early
+  | harvested
+
+pub type Ship = alpha | beta | gamma
+pub type Fate = standing | assigned(Ship) | harvested(Ship) | lost
+pub data Place { week: Int, field: Int }
+pub data Bunch { place: Place, fate: Fate }
+pub data Limit { voyage: Int, max_age: Int }
+pub data Ask { ship: Ship, cutting_day: Int, boxes: Int, voyage: Int }
+
+// One bunch in a plan, with the yield that its field had then.
+pub data Pick { place: Place, box_yield: Int }
+
+pub data Plan { ask: Ask, max_age: Int, picks: List<Pick>, is_cut: Bool = false }
+
+pub data Model {
+  today: Int = 94,
+  bunches: List<Bunch> = [],  // by week, and then by field
+  colors: List<Text> = List.filled_by(weeks, week => color_names[week % 4]),
+  yields: List<Int> = [125, 100],
+  means: Map<Int, Int> = Map(),
+  base: Int = 14,
+  target: Int = 900,
+  usual: Int = 26,
+  limits: List<Limit> = [Limit { voyage: 10, max_age: 98 }, Limit { voyage: 20, max_age: 87 }],
+  shipments: Map<Ship, Plan> = Map(),
+}
+
+pub fn all_places() -> List<Place> {
+  List.filled_by(2 * weeks, i => Place { week: i / 2, field: i % 2 })
+}
+
+fn Place.age(self, day: Int) -> Int { day - 7 * @week }
+
+fn Model.warmth(self, place: Place, cutting_day: Int) -> Int {
+  var total = 0
+  for day in 7 * place.week..cutting_day { total += max((@means.get(day) else @usual) - @base, 0) }
+
+  total
+}
+
+fn Model.is_ready(self, bunch: Bunch, day: Int, max_age: Int) -> Bool {
+  bunch.fate is :standing
+    and bunch.place.age(day) <= max_age
+    and @warmth(bunch.place, day) >= @target
+}
+
+fn Model.count(self, place: Place, test: fn(Fate) -> Bool) -> Int {
+  @bunches.count(bunch => bunch.place == place and test(bunch.fate))
+}
+
+fn Model.tagged(self, place: Place) -> Int { @count(place, _ => true) }
+
+fn Model.shipments_by_name(self) -> List<Plan> {
+  @shipments.values().sorted_by(plan => plan.ask.ship.name)
+}
+
+// ## Settings
+
+pub fn Model.set_ribbons(edit self, first: Int, colors: [Text]) {
+  for bunch in @bunches {
+    week = bunch.place.week
+    if week >= first and colors[(week - first) % colors.size] != @colors[week] {
+      fail Refusal.already_tagged
+    }
+  }
+
+  for week in first..weeks { @colors[week] = colors[(week - first) % colors.size] }
+}
+
+fn max_age_in(limits: [Limit], voyage: Int) -> Int {
+  limits.first_where(limit => limit.voyage >= voyage)?.max_age else fail Refusal.no_limit
+}
+
+pub fn Model.set_limits(edit self, limits: [Limit]) {
+  var shipments = copy @shipments
+  for plan in @shipments_by_name() {
+    if plan.is_cut { continue }
+    max_age = max_age_in(limits, plan.ask.voyage)
+    if plan.picks.any(pick => pick.place.age(plan.ask.cutting_day) > max_age) {
+      fail Refusal.too_old
+    }
+
+    shipments[plan.ask.ship] = Plan { ..plan, max_age }
+  }
+
+  @shipments = shipments
+  @limits = limits
+}
+
+// ## Counts
+
+fn Model.check_group(self, place: Place, color: Str) {
+  if @tagged(place) == 0 { fail Refusal.no_group }
+  if color != @colors[place.week] { fail Refusal.wrong_color }
+}
+
+fn Model.add_bunch(edit self, place: Place) {
+  @bunches.push(Bunch { place, fate: :standing })
+  @bunches.sort_by(bunch => (bunch.place.week, bunch.place.field))
+}
+
+fn Model.move_some(edit self, place: Place, count: Int, from: Fate, to: Fate) {
+  var bunches = copy @bunches
+  for _ in 0..count {
+    at = bunches.find(Bunch { place, fate: from }) else fail Refusal.too_few
+    bunches[at].fate = to
+  }
+
+  @bunches = bunches
+}
+
+pub fn Model.tag(edit self, place: Place, color: Str, count: Int) {
+  if color != @colors[place.week] { fail Refusal.wrong_color }
+  if @tagged(place) > 0 { fail Refusal.group_exists }
+  for _ in 0..count { @add_bunch(place) }
+}
+
+pub fn Model.recount(edit self, place: Place, color: Str, count: Int) {
+  @check_group(place, color)
+  var bunches = copy @bunches
+  for _ in count..@tagged(place) {
+    at = bunches.find(Bunch { place, fate: :standing }) else fail Refusal.already_used
+    _ = bunches.remove(at)
+  }
+
+  @bunches = bunches
+  while @tagged(place) < count { @add_bunch(place) }
+}
+
+pub fn Model.lose(edit self, place: Place, color: Str, count: Int) {
+  @check_group(place, color)
+  @move_some(place, count, :standing, :lost)
+}
+
+pub fn Model.find(edit self, place: Place, color: Str, count: Int) {
+  @check_group(place, color)
+  @move_some(place, count, :lost, :standing)
+}
+
+// ## Shipments
+
+fn Plan.boxes(self) -> Int { @picks.sum(pick => pick.box_yield) }
+
+fn Plan.short(self) -> Int { max(100 * @ask.boxes - @boxes(), 0) }
+
+pub fn Model.draft(self, ask: Ask) -> Plan {
+  if @shipments.has(ask.ship) { fail Refusal.shipment_exists }
+  if ask.cutting_day < @today { fail Refusal.past }
+  var plan = Plan { ask, max_age: max_age_in(@limits, ask.voyage), picks: [] }
+  for bunch in @bunches {
+    if plan.short() > 0 and @is_ready(bunch, ask.cutting_day, plan.max_age) {
+      plan.picks.push(Pick { place: bunch.place, box_yield: @yields[bunch.place.field] })
+    }
+  }
+
+  plan
+}
+
+pub fn Model.commit(edit self, draft: Plan?) {
+  plan = draft else fail Refusal.no_draft
+  if plan.short() > 0 { fail Refusal.short }
+  for pick in plan.picks {
+    @move_some(pick.place, 1, :standing, :assigned(plan.ask.ship))
+  }
+
+  @shipments[plan.ask.ship] = plan
+}
+
+fn Model.waiting(self, ship: Ship) -> Plan {
+  plan = @shipments.get(ship) else fail Refusal.no_shipment
+  if plan.is_cut { fail Refusal.harvested }
+  plan
+}
+
+pub fn Model.cancel(edit self, ship: Ship) {
+  for pick in @waiting(ship).picks { @move_some(pick.place, 1, :assigned(ship), :standing) }
+
+  _ = @shipments.swap_remove(ship)
+}
+
+pub fn Model.lose_assigned(edit self, place: Place, color: Str, count: Int, ship: Ship) {
+  var plan = @waiting(ship)
+  @check_group(place, color)
+  @move_some(place, count, :assigned(ship), :lost)
+  first = plan.picks.find_where(pick => pick.place == place) else panic("they were assigned")
+  plan.picks.remove_range(first, first + count)
+  @shipments[ship] = plan
+}
+
+pub fn Model.harvest(edit self, ship: Ship, day: Int) {
+  plan = @waiting(ship)
+  if day > @today { fail Refusal.future }
+  if day < plan.ask.cutting_day { fail Refusal.too_early }
+  if plan.picks.any(pick => pick.place.age(day) > plan.max_age) { fail Refusal.too_old }
+  for pick in plan.picks { @move_some(pick.place, 1, :assigned(ship), :harvested(ship)) }
+
+  @shipments[ship] = Plan { ..plan, ask: Ask { ..plan.ask, cutting_day: day }, is_cut: true }
+}
+
+// ## What the server should print
+
+pub fn date_of(day: Int) -> time.Date {
+  time.Date { year: 2026, month: 10, day: 5 }.plus_days(day) else panic("that's a date")
+}
+
+pub fn week_name(week: Int) -> Text { "2026-W{41 + week}" }
+
+pub fn decimal(hundredths: Int) -> Text { "{hundredths / 100}.{(hundredths % 100).zero_pad(2)}" }
+
+fn Model.row_start(self, place: Place) -> Text {
+  "{week_name(place.week)} {@colors[place.week]} {field_names[place.field]}"
+}
+
+pub fn Model.history(self) -> List<Text> {
+  all_places().filter(place => @tagged(place) > 0).map(place => {
+    counts = [
+      @tagged(place),
+      @count(place, fate => fate is :standing),
+      @count(place, fate => fate is :assigned(_)),
+      @count(place, fate => fate is :harvested(_)),
+      @count(place, fate => fate is :lost),
+    ]
+    "{@row_start(place)} {counts.map(count => "{count}").join(" ")}"
+  })
+}
+
+pub fn Model.shipment_rows(self) -> List<Text> {
+  @shipments_by_name().map(plan => {
+    Ask { ship, cutting_day, boxes, voyage } = plan.ask
+    status = if plan.is_cut { "harvested" } else { "waiting" }
+    "{ship.name} {status} {date_of(cutting_day)} {boxes} {voyage} {plan.max_age} "
+      + "{plan.picks.size} {decimal(plan.boxes())} {decimal(plan.short())}"
+  })
+}
