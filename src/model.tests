@@ -5,15 +5,18 @@ import ./plain {
   all_places, Ask, color_names, date_of, field_names, Limit, Model, Place, Plan, Refusal, Ship,
   week_name, weeks,
 }
-import ./scenes { load, outcome, rows, with_plantation }
+import ./scenes { load, manager_token, outcome, rows, send, sign_in, with_plantation }
+
+// A manager's connection, and the draft that it should be holding.
+data Desk { connection: Text, draft: Plan? = none }
 
 fn between(least: Int, most: Int) -> Int { least + Sim.below(most - least + 1) }
 
 // Expects both to accept a request, or both to refuse it for the same reason.
-fn expect_same(request: Str, in_model: fn() fails Refusal) {
+fn expect_same(request: Str, in_model: fn() fails Refusal, connection: Str = "manager") {
   var expected = "OK"
   in_model() catch refusal { expected = refusal.name }
-  expect (request, outcome("manager", request)) == (request, expected)
+  expect (request, outcome(connection, request)) == (request, expected)
 }
 
 fn label(place: Place, color: Str) -> Text {
@@ -122,12 +125,66 @@ fn draw_ask(model: Model) -> Ask {
   }
 }
 
-fn draft_and_commit(edit model: Model) {
+fn Desk.draft_anew(edit self, model: Model) {
   ask = draw_ask(model)
-  var draft: Plan? = none
-  request = "DRAFT {ask.ship.name} {date_of(ask.cutting_day)} {ask.boxes} {ask.voyage}"
-  expect_same(request, () => { draft = model.draft(ask) })
-  expect_same("COMMIT {ask.ship.name}", () => model.commit(draft))
+  reply =
+    send(@connection, "DRAFT {ask.ship.name} {date_of(ask.cutting_day)} {ask.boxes} {ask.voyage}")
+  @draft = none
+  plan = model.draft(ask) catch refusal {
+    expect reply.starts_with("ERR {refusal.name} ")
+    return
+  }
+
+  expect reply == "OK {model.summary(plan)}"
+  @draft = plan
+}
+
+fn Desk.commit(edit self, edit model: Model) {
+  ship = @draft?.ask.ship else Ship.alpha
+  expect_same("COMMIT {ship.name}", () => {
+    model.commit(@draft)
+    @draft = none
+  }, copy @connection)
+}
+
+fn Desk.compare_draft(self, model: Model) {
+  plan = model.current(@draft) catch refusal {
+    expect outcome(@connection, "OPEN c ORDERS") == refusal.name
+    expect outcome(@connection, "OPEN c OUTLOOK 3") == refusal.name
+    return
+  }
+
+  expect rows(@connection, "ORDERS") == model.orders(plan)
+  expect rows(@connection, "OUTLOOK 3") == model.outlook(plan, 3)
+}
+
+fn compare_records(model: Model) {
+  expect rows("clerk", "HISTORY") == model.history()
+  expect rows("clerk", "SHIPMENTS") == model.shipment_rows()
+  for ship, plan in model.shipments {
+    expect rows("clerk", "ORDERS {ship.name}") == model.orders(plan)
+  }
+
+  color = sim.one_of(color_names)
+  expect rows("clerk", "BUNCHES color={color}") == model.bunch_rows(color)
+  week = Sim.below(weeks)
+  expect send("clerk", "COLOR {week_name(week)}") == "OK color={model.colors[week]}"
+}
+
+// A draft that isn't committed at once is held through the writes that follow.
+fn take_step(edit model: Model, edit desk: Desk) {
+  match Sim.below(16) {
+    0..=3 => {
+      desk.draft_anew(model)
+      if Sim.below(3) == 0 { desk.commit(edit model) }
+    }
+    4..=5 => desk.commit(edit model)
+    6..=8 => change_shipment(edit model)
+    9..=11 => change_count(edit model)
+    12..=13 => change_setting(edit model)
+    14 => load_temperature(edit model)
+    else => pass_days(edit model)
+  }
 }
 
 test "the server agrees with the model" (_seed: u8) with scenarios {
@@ -143,18 +200,13 @@ test "the server agrees with the model" (_seed: u8) with scenarios {
       expect_same("TAG {label(place, color)} {count}", () => model.tag(place, color, count))
     }
 
-    for _ in 0..60 {
-      match Sim.below(13) {
-        0..=2 => draft_and_commit(edit model)
-        3..=5 => change_shipment(edit model)
-        6..=8 => change_count(edit model)
-        9..=10 => change_setting(edit model)
-        11 => load_temperature(edit model)
-        else => pass_days(edit model)
-      }
+    var desks = [Desk { connection: "first" }, Desk { connection: "second" }]
+    for desk in desks { sign_in(desk.connection, manager_token) }
 
-      expect rows("clerk", "HISTORY") == model.history()
-      expect rows("clerk", "SHIPMENTS") == model.shipment_rows()
+    for _ in 0..60 {
+      take_step(edit model, edit desks[Sim.below(2)])
+      compare_records(model)
+      for desk in desks { desk.compare_draft(model) }
     }
   })
 }

@@ -18,6 +18,7 @@ pub type Refusal =
   | past
   | no_limit
   | no_draft
+  | stale
   | short
   | shipment_exists
   | no_shipment
@@ -181,8 +182,14 @@ pub fn Model.draft(self, ask: Ask) -> Plan {
   plan
 }
 
-pub fn Model.commit(edit self, draft: Plan?) {
+pub fn Model.current(self, draft: Plan?) -> Plan {
   plan = draft else fail Refusal.no_draft
+  if @draft(plan.ask) != plan { fail Refusal.stale }
+  plan
+}
+
+pub fn Model.commit(edit self, draft: Plan?) {
+  plan = @current(draft)
   if plan.short() > 0 { fail Refusal.short }
   for pick in plan.picks {
     @move_some(pick.place, 1, :standing, :assigned(plan.ask.ship))
@@ -255,5 +262,75 @@ pub fn Model.shipment_rows(self) -> List<Text> {
     status = if plan.is_cut { "harvested" } else { "waiting" }
     "{ship.name} {status} {date_of(cutting_day)} {boxes} {voyage} {plan.max_age} "
       + "{plan.picks.size} {decimal(plan.boxes())} {decimal(plan.short())}"
+  })
+}
+
+fn Model.growth(self, place: Place, day: Int) -> Text {
+  "{@row_start(place)} {place.age(day)} {@warmth(place, day)}.00"
+}
+
+fn Model.hanging_places(self) -> List<Place> {
+  all_places().filter(place => @count(place, fate => fate is :standing | :assigned(_)) > 0)
+}
+
+pub fn Model.bunch_rows(self, color: Str) -> List<Text> {
+  @hanging_places().filter(place => @colors[place.week] == color).map(place => {
+    standing = @count(place, fate => fate is :standing)
+    assigned = @count(place, fate => fate is :assigned(_))
+    "{@growth(place, @today)} {standing} {assigned}"
+  })
+}
+
+fn Plan.places(self) -> List<Place> {
+  all_places().filter(place => @picks.any(pick => pick.place == place))
+}
+
+pub fn Model.summary(self, plan: Plan) -> Text {
+  var unread_days = 0
+  for day in 0..@today {
+    if not @means.has(day) and plan.picks.any(pick => pick.place.age(day) >= 0) { unread_days += 1 }
+  }
+
+  "max_age={plan.max_age} orders={plan.places().size} bunches={plan.picks.size} "
+    + "boxes={decimal(plan.boxes())} short={decimal(plan.short())} unread_days={unread_days}"
+}
+
+pub fn Model.orders(self, plan: Plan) -> List<Text> {
+  plan.places().map(place => {
+    picks = plan.picks.filter(pick => pick.place == place)
+    boxes = decimal(picks.sum(pick => pick.box_yield))
+    lookalikes = @hanging_places().count(other => {
+      other.field == place.field
+        and other.week != place.week
+        and @colors[other.week] == @colors[place.week]
+    })
+
+    "{@growth(place, plan.ask.cutting_day)} {picks.size} {boxes} {lookalikes}"
+  })
+}
+
+// The boxes that are ready on a day, and those of them that won't be a week later.
+fn Model.supply(self, day: Int, max_age: Int) -> (Text, Text) {
+  var ready = 0, expiring = 0
+  for bunch in @bunches.filter(bunch => @is_ready(bunch, day, max_age)) {
+    ready += @yields[bunch.place.field]
+    if not @is_ready(bunch, day + 7, max_age) { expiring += @yields[bunch.place.field] }
+  }
+
+  (decimal(ready), decimal(expiring))
+}
+
+// Compares the plantation with one in which the draft's bunches really have been assigned.
+pub fn Model.outlook(self, plan: Plan, count: Size) -> List<Text> {
+  var assigned = copy self
+  for pick in plan.picks {
+    assigned.move_some(pick.place, 1, :standing, :assigned(plan.ask.ship))
+  }
+
+  List.filled_by(count, week => {
+    day = plan.ask.cutting_day + 7 * week
+    (ready, expiring) = @supply(day, plan.max_age)
+    (ready_after, expiring_after) = assigned.supply(day, plan.max_age)
+    "{date_of(day)} {ready} {ready_after} {expiring} {expiring_after}"
   })
 }
