@@ -12,7 +12,7 @@ test "a token gives its role" {
 
 test "any other first line closes the connection, and the lines after it aren't run" {
   with_server(() => {
-    first = each("LOGIN wrong", "LOGIN", "", "FIELD north 1")
+    first = each("LOGIN wrong", "LOGIN", "", "FIELD north 1", "HELP {manager_token}")
     reply = write_bytes("stranger", "{first}\nLOGIN {manager_token}\n", 1s)
     expect reply.bytes() == "ERR denied begin with LOGIN and a valid token\n"
     expect reply.is_closed()

@@ -1,6 +1,6 @@
 // Sends random requests to the server and to the model in plain.tests, and compares their answers.
 import sim
-import server/scenarios { move_clock }
+import server/scenarios { move_clock, power_loss, start }
 import ./plain {
   all_places, Ask, color_names, date_of, field_names, Limit, Model, Place, Plan, Refusal, Ship,
   week_name, weeks,
@@ -158,17 +158,17 @@ fn Desk.compare_draft(self, model: Model) {
   expect rows(@connection, "OUTLOOK 3") == model.outlook(plan, 3)
 }
 
-fn compare_records(model: Model) {
-  expect rows("clerk", "HISTORY") == model.history()
-  expect rows("clerk", "SHIPMENTS") == model.shipment_rows()
+fn compare_records(model: Model, connection: Str) {
+  expect rows(connection, "HISTORY") == model.history()
+  expect rows(connection, "SHIPMENTS") == model.shipment_rows()
   for ship, plan in model.shipments {
-    expect rows("clerk", "ORDERS {ship.name}") == model.orders(plan)
+    expect rows(connection, "ORDERS {ship.name}") == model.orders(plan)
   }
 
   color = sim.one_of(color_names)
-  expect rows("clerk", "BUNCHES color={color}") == model.bunch_rows(color)
+  expect rows(connection, "BUNCHES color={color}") == model.bunch_rows(color)
   week = Sim.below(weeks)
-  expect send("clerk", "COLOR {week_name(week)}") == "OK color={model.colors[week]}"
+  expect send(connection, "COLOR {week_name(week)}") == "OK color={model.colors[week]}"
 }
 
 // A draft that isn't committed at once is held through the writes that follow.
@@ -205,8 +205,13 @@ test "the server agrees with the model" (_seed: u8) with scenarios {
 
     for _ in 0..60 {
       take_step(edit model, edit desks[Sim.below(2)])
-      compare_records(model)
+      compare_records(model, "clerk")
       for desk in desks { desk.compare_draft(model) }
     }
+
+    power_loss()
+    start([])
+    sign_in("later", manager_token)
+    compare_records(model, "later")
   })
 }
