@@ -140,6 +140,7 @@ spec fn Draft.is_full(self) -> Bool {
 pub fn Draft.commit(self, edit state: State, today: Day) {
   // What's saved is what the draft showed.
   claim if succeeds { state.shipments.row(@name) == @shipment }
+  claim state.keeps_all_but(old state, @name)
   claim if succeeds {
     state.has_moved(old state, @shipment.orders, :standing, :assigned)
   }

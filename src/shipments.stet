@@ -64,12 +64,18 @@ pub spec fn Shipment.has_order_for(self, id: GroupId, count: Bunches) -> Bool {
     and count <= found.bunches
 }
 
-// Whether this is `was` with `count` fewer of one group's bunches.
+// Whether this is `was` with `count` fewer of one group's bunches, and the same yields.
 pub spec fn Shipment.has_lost(self, was: Shipment, id: GroupId, count: Bunches) -> Bool {
-  (@status, @terms, @max_age) == (was.status, was.terms, was.max_age) and every other: GroupId {
+  has_fewer = every other: GroupId {
     taken_from(was.orders, other) - taken_from(@orders, other)
       == if other == id { count } else { 0 }
   }
+
+  keeps_yields = every order in @orders {
+    any earlier in was.orders { order == Order { ..earlier, bunches: order.bunches } }
+  }
+
+  has_fewer and keeps_yields and (@status, @terms, @max_age) == (was.status, was.terms, was.max_age)
 }
 
 // Takes lost bunches out of an order. Nothing replaces them, so the shipment may be left short.

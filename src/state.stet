@@ -121,6 +121,8 @@ pub fn State.set_rotation(edit self, rotation: Rotation) {
   }
 
   @rotations.insert(rotation.first_week, rotation.colors)
+
+  // Each group keeps a right color: the later weeks by the new rotation, and the rest by their own.
   prove every week: Week {
     if week >= rotation.first_week {
       @is_in_force(rotation.first_week, week) and @gives_color(week, rotation.color_of(week))
@@ -376,7 +378,7 @@ pub spec fn State.has_moved(self, was: State, orders: [Order], from: Fate, to: F
 }
 
 // Whether the settings and readings are as they were, and so is every shipment but one.
-spec fn State.keeps_all_but(self, was: State, name: Name) -> Bool {
+pub spec fn State.keeps_all_but(self, was: State, name: Name) -> Bool {
   identical(self, State { ..was, groups: @groups, shipments: @shipments })
     and @groups.has_same_origin(was.groups)
     and @shipments.differs_only_at(was.shipments, name)
