@@ -98,12 +98,34 @@ A *group* is the bunches that were tagged in one field in one ISO week. Names ha
 
 ## What's proved
 
-- In every group, the bunches tagged equal those standing, assigned, harvested or lost. Only standing bunches can be assigned.
-- A count or a loss changes no group but the one for the week and field that it's given, whatever the colors.
-- No shipment, drafted or saved, has fruit that's over its age limit on its cutting day, even after a late cut or a new limit. A draft has the grower's limit for its voyage, and a longer voyage never has a higher limit.
-- Of the groups that it's offered, the selection takes only mature fruit, and leaves no usable fruit behind while it takes younger. It's short only if there's no more, and takes no bunch beyond the one that fills the shipment. Finding those groups and adding up their warmth are only tested.
-- A commit saves the shipment exactly as it was drafted.
+These hold for a new plantation and after every write, including any kind that's added later:
 
-These are checked on every write, and nothing is saved if one is broken: each group's assigned and harvested bunches are those in the shipments' orders, a waiting shipment has the grower's current limit, a harvested one never changes, and nor does a group's color.
+- In every group, the bunches tagged equal those standing, assigned, harvested or lost.
+- No bunch is promised to two shipments. A group's assigned bunches are exactly those in the waiting shipments' orders, and its harvested ones those in the harvested shipments'.
+- Each group has the color that the rotations give its week, and never changes it.
+- No shipment has fruit that's over its age limit on its cutting day, even after a late cut. A waiting shipment has the grower's current limit for its voyage, and a longer voyage never has a higher limit.
+- A harvested shipment never changes.
 
-The rest is only tested. That includes sign-in and roles, reading requests and printing replies, the calendar, the outlook, noticing a stale draft, sessions that act at once, and that confirmed writes survive a crash. One test compares the server with a model that follows each bunch, and test/largest.py runs a shipment of 52,000 orders.
+These hold for each request, once it has been read:
+
+- **A draft** has the grower's limit, and takes only standing fruit that will be mature and within that limit on the cutting day. That's by the recorded counts, yields and target, and the sum of the daily temperatures. It goes by week and then by field, and passes over no such fruit. It's short only if there's no more, and takes no bunch beyond the one that fills the shipment. It's refused only for a name in use, a day out of range or a voyage with no limit.
+- **A commit** saves the session's draft exactly, assigns just its bunches, and changes nothing else. What it saves is full, and meets a draft's rules by the records at that moment. A full draft that would be drafted the same again is accepted.
+- **`TAG`, `RECOUNT`, `LOSS` and `FOUND`** change their own week and field's group by just the number that they're given, and no other group, whatever the colors. A loss of assigned bunches also comes out of that shipment's order. Each is accepted exactly when it's valid, which includes having its week's color.
+- **A cancel or a harvest** frees or harvests just that shipment's bunches. Each is accepted exactly when the shipment is waiting and, for a harvest, the day isn't early, in the future or past the limit.
+- **`RIBBONS` and `LIMITS`** are refused exactly when they'd change a tagged week's color, or leave a waiting shipment over its limit or without one. They, `FIELD` and `TEMP` change no counts and no orders.
+- A request to commit, cancel or change the grower's settings is only run for a manager. Drafts and queries save nothing, and a write only succeeds once the store has confirmed it.
+
+The proofs stop here:
+
+- They take the store's word for what its tables hold, and that it keeps what it confirms and discards what's refused.
+- "Accepted" means that the plantation's rules don't refuse it. They don't rule out a panic, a failed save, or a false alarm from one of the checks below. Each of those fails the request.
+- They start from an empty plantation. Records that an earlier version saved aren't compared with each other at startup.
+- They trust the date, and the role that sign-in found.
+
+## What's checked or tested
+
+The rules above on orders and counts, colors, the grower's limit and harvested shipments are also checked at run time, on the rows that each write affects. Nothing is saved if one is broken, and a test trips each check.
+
+The rest is only tested. That includes sign-in, reading a request and passing it to the right operation, what replies and cursors show, the calendar, the outlook, sessions that act at once, and that confirmed writes survive a crash.
+
+One test sends every kind of write, at random, to the server and to a model that follows each bunch, while two managers hold drafts. After each step it compares the reason for any refusal, `HISTORY`, `BUNCHES`, `SHIPMENTS`, `ORDERS` and `OUTLOOK`, and it compares the records again after a power failure. test/largest.py runs a shipment of 52,000 orders through the built server.
