@@ -63,6 +63,8 @@ Connect with `nc 127.0.0.1 7070`, and type the lines that begin with `>`:
 
 A request is a line of words, and the first has to be `LOGIN token`. The reply is `OK …` or `ERR word explanation`. If it has `rows=N`, that many lines follow. A refused request changes no records. After `ERR maybe_saved` or no reply, check the records before you send a write again, since a repeated `LOSS` or `FOUND` counts twice.
 
+You may send many lines at once. Each is answered before the next is run, and one that's refused doesn't stop the rest. Read all the replies before you hang up, or the later lines may not be run.
+
 A *group* is the bunches that were tagged in one field in one ISO week. Names have 1 to 32 of `a-z`, `0-9`, `-` and `_`. Ages and voyages are in days, and temperatures in °C.
 
 | For managers | |

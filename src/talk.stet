@@ -26,6 +26,9 @@ pub fn handle_connection(edit connection: listener.Connection, staff: Staff, dat
     connection.mark_idle()  // A shutdown doesn't wait for a connection that is between requests.
     line = connection.read_line(max_line_size)
     connection.send("{session.respond(line, dates.today())}\n")
+
+    // `send` holds replies back during a batch, and a crash would lose those of saved writes.
+    connection.flush()
   }
 }
 
