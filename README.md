@@ -61,7 +61,7 @@ Connect with `nc 127.0.0.1 7070`, and type the lines that begin with `>`:
 
 ## The protocol
 
-A request is a line of words, and the first has to be `LOGIN token`. The reply is `OK …` or `ERR word explanation`. If it has `rows=N`, that many lines follow. A refused request changes no records. After `ERR maybe_saved` or no reply, check the records before you send a write again, since a repeated `LOSS` or `FOUND` counts twice.
+A request is a line of words, and the first has to be `LOGIN token`. The reply is `OK …` or `ERR word explanation`. If it has `rows=N`, that many lines follow. A refused request changes no records. After `ERR maybe_saved` or no reply, check the records before you send a write again, since a repeated `LOSS` or `FOUND` counts twice. A write that got no reply may still be waiting for the disk, so first get an `OK` for a harmless one, such as repeating a `TEMP`.
 
 You may send many lines at once. Each is answered before the next is run, and one that's refused doesn't stop the rest. Read all the replies before you hang up, or the later lines may not be run.
 

@@ -1,5 +1,7 @@
 import tasks
-import server/scenarios { power_loss, send_sigterm, set_disk_fault, start, wait, write_bytes }
+import server/scenarios {
+  close, kill, power_loss, send_sigterm, set_disk_fault, start, wait, write_bytes,
+}
 import ./scenes {
   clerk_token, load, outcome, rows, send, set_clock, sign_in, with_fruit, with_server,
 }
@@ -32,6 +34,33 @@ test "a write that can't be saved says so" {
     expect outcome("manager", "FIELD north 1") == "not_saved"
     set_disk_fault(:ok)
     load("manager", ["FIELD north 1"])
+  })
+}
+
+test "after maybe_saved, what the records show isn't changed by a crash" {
+  with_fruit(() => {
+    set_disk_fault(:error)
+    expect outcome("clerk", "LOSS north 2026-W41 red 1") == "maybe_saved"
+    shown = send("clerk", "COUNT")
+
+    if each(true, false) { kill() } else { power_loss() }
+    set_disk_fault(:ok)
+    start([])
+    sign_in("later", clerk_token)
+    expect send("later", "COUNT") == shown
+  })
+}
+
+test "a write that got no reply is in the records by the time that a later one is confirmed" {
+  with_fruit(() => {
+    set_disk_fault(:slow(15s))
+    expect outcome("clerk", "LOSS north 2026-W41 red 1") == "no reply"
+    close("clerk")
+    expect send("manager", "COUNT").ends_with(" lost=0")
+
+    set_disk_fault(:ok)
+    load("manager", ["TEMP 2027-01-06 20 30"])
+    expect send("manager", "COUNT").ends_with(" lost=1")
   })
 }
 
