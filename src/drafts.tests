@@ -1,4 +1,4 @@
-import server/scenarios
+import server/scenarios { write_bytes }
 import ./scenes { load, outcome, rows, send, with_fruit }
 
 with scenarios
@@ -56,6 +56,17 @@ test "a refused draft ends the last one, and closes its cursors" {
 
     load("clerk", ["DRAFT ship 2027-01-07 5 10", "ROLLBACK", "FETCH other 1"])
     expect outcome("clerk", "OPEN c ORDERS") == "no_draft"
+  })
+}
+
+test "a DRAFT that isn't UTF-8 ends the last one too" {
+  with_fruit(() => {
+    load("manager", ["DRAFT ship 2027-01-07 100 10"])
+
+    // This is a no-break space in Latin-1, as a spreadsheet might paste it.
+    reply = write_bytes("manager", concat(["DRAFT ship 2027-01-07 100", [0xa0], "20\n"]), 1s)
+    expect outcome("manager", "COMMIT ship") == "no_draft"
+    expect reply.bytes().starts_with("ERR syntax ")
   })
 }
 
