@@ -70,6 +70,21 @@ test "a DRAFT that isn't UTF-8 ends the last one too" {
   })
 }
 
+test "whatever bytes are added to a DRAFT, the last one can't be committed" (
+  bytes: List<u8>,
+  position: u8,
+) {
+  with_fruit(() => {
+    load("manager", ["DRAFT ship 2027-01-07 100 10"])
+
+    rest = "other 2027-01-07 100 20\n"
+    at = Int(position) % rest.size
+    _ = write_bytes("manager", concat(["DRAFT ", rest[..at], bytes, rest[at..]]), 1s)
+    _ = send("manager", "COMMIT ship")
+    expect rows("clerk", "SHIPMENTS").is_empty()
+  })
+}
+
 test "a draft goes stale only when its orders would change" {
   with_fruit(() => {
     load("manager", ["DRAFT ship 2027-01-07 100 10"])
