@@ -98,8 +98,8 @@ pub fn parse_login(line: [u8]) -> Str? {
 }
 
 // Splits a line into its verb and its arguments. Returns none if it doesn't begin with a verb.
-pub fn split(line: [u8]) -> (Verb, List<Str>)? {
-  words = (try line.utf8()).words().list()
+pub fn split(line: Str) -> (Verb, List<Str>)? {
+  words = line.words().list()
   verb = try Verb.from_name((try words.first()).lower_ascii())
   (verb, copy words[1..])
 }

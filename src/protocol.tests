@@ -18,7 +18,8 @@ test "any arguments are read or refused, without a panic" (
 }
 
 test "a line that isn't text has no verb" {
-  expect split([0xff, 0xfe]) is none
+  bytes: List<u8> = [0xff, 0xfe]
+  expect split(bytes.utf8_lossy()) is none
   expect split("  ") is none
   expect split(" quit ") is some((:quit, []))
 }

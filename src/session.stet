@@ -30,7 +30,8 @@ pub fn Session.respond(edit self, line: [u8], today: Day) -> Text {
   claim before Session.run(_, request, _) { old @role is :manager or not request.is_for_managers() }
   claim @role == old @role
 
-  @run_line(line, today) catch e {
+  // No argument allows U+FFFD, so a byte that isn't UTF-8 is refused like any other mistake.
+  @run_line(line.utf8_lossy(), today) catch e {
     match e {
       SyntaxError(syntax) => "ERR syntax expected {syntax.expected}"
       Rejection(reason) => "ERR {reason.name} {reason.explanation}"
@@ -45,7 +46,7 @@ fn describe_failed_save(failure: error.Error) -> Text {
   "ERR maybe_saved check the records before you send that again"
 }
 
-fn Session.run_line(edit self, line: [u8], today: Day) -> Text {
+fn Session.run_line(edit self, line: Str, today: Day) -> Text {
   (verb, words) = protocol.split(line) else fail Rejection.unknown_command
   if not @role.includes(verb.role) { fail Rejection.forbidden }
 
