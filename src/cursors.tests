@@ -30,6 +30,12 @@ test "a color's groups are listed by week, with their ages" {
   })
 }
 
+test "a mistyped field is refused, even before anything is tagged" {
+  with_plantation(() => {
+    expect outcome("clerk", "OPEN c BUNCHES field=nroth") == "no_field"
+  })
+}
+
 test "a cursor belongs to one session, and doesn't see later changes" {
   with_plantation(() => {
     expect send("clerk", "OPEN c FIELDS") == "OK total=2 columns=field,boxes_per_bunch"
