@@ -56,8 +56,8 @@ pub fn warmth(state: State, week: Week, today: Day) -> Text {
 pub fn bunches(state: State, filter: Filter, today: Day) -> Sheet {
   var sheet = Sheet("week,color,field,age,warmth,standing,assigned")
   var all_groups = state.groups.all()
-  oldest = all_groups.next() else return sheet
-  by_week = state.warmth_on(today, oldest.key().0)
+  oldest = all_groups.next().map(row => row.key().0) else today.week()
+  by_week = state.warmth_on(today, oldest)
   for_each_group(state, filter, ((week, field), group) => {
     if not group.is_on_plants() { return }
 
