@@ -106,7 +106,7 @@ These hold for a new plantation and after every write, including any kind that's
 - No bunch is promised to two shipments. A group's assigned bunches are exactly those in the waiting shipments' orders, and its harvested ones those in the harvested shipments'.
 - Each group has the color that the rotations give its week, and never changes it.
 - No shipment has fruit that's over its age limit on its cutting day, even after a late cut. A waiting shipment has the grower's current limit for its voyage, and a longer voyage never has a higher limit.
-- A harvested shipment never changes.
+- A shipment is harvested under the limit that the grower has at that moment, and never changes afterward.
 
 These hold for each request, once it has been read:
 

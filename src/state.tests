@@ -82,6 +82,13 @@ test "a shipment can't have another limit than the grower's" {
   expect broken_by(state => state.add_shipment("next", shipment_with_limit(98))) is none
   expect broken_by(state => state.add_shipment("next", shipment_with_limit(99))) == rule
   expect broken_by(state => { state.age_limits = [] }) == rule
+
+  stretched = broken_by(state => {
+    _ = state.shipments.update("ship", shipment => shipment.set_max_age(365))
+    state.harvest("ship", today.plus(30), today.plus(30))
+  })
+
+  expect stretched == rule
 }
 
 test "a group can't change color" {

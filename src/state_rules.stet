@@ -26,9 +26,10 @@ pub State is saved_state.Stored {
 
     tx.guard_rule("a waiting shipment has the grower's limit", limits_match(before, after))
 
-    // The guards look at the rows that changed. This is about all of them, and is proved instead.
+    // The guards look at the rows that changed. These are about all of them, and are proved.
     if not tx.skips_proof {
       proved require if before.is_valid() { after.is_valid() }
+      proved require if before.is_valid() { after.harvests_meet_limits(before) }
     }
   }
 }
@@ -83,6 +84,16 @@ spec fn State.has_current_limits(self) -> Bool {
   every name: Name {
     if @waiting(name) is some(shipment) {
       age_limits.max_age_for(@age_limits, shipment.terms.voyage) == shipment.max_age
+    }
+  }
+}
+
+// Whether each shipment that a change harvests is within the limit that the grower had for it.
+spec fn State.harvests_meet_limits(self, before: State) -> Bool {
+  every name: Name {
+    if @shipments.row(name) is some(shipment) and shipment.status is :harvested {
+      before.shipments.row(name)?.status == :harvested
+        or age_limits.max_age_for(before.age_limits, shipment.terms.voyage) == shipment.max_age
     }
   }
 }
