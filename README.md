@@ -114,7 +114,7 @@ These hold for each request, once it has been read:
 - **A commit** saves the session's draft exactly, assigns just its bunches, and changes nothing else. What it saves is full, and meets a draft's rules by the records at that moment. A full draft that would be drafted the same again is accepted.
 - **`TAG`, `RECOUNT`, `LOSS` and `FOUND`** change their own week and field's group by just the number that they're given, and no other group, whatever the colors. A loss of assigned bunches also comes out of that shipment's order. Each is accepted exactly when it's valid, which includes having its week's color.
 - **A cancel or a harvest** frees or harvests just that shipment's bunches. Each is accepted exactly when the shipment is waiting and, for a harvest, the day isn't early, in the future or past the limit.
-- **`RIBBONS` and `LIMITS`** are refused exactly when they'd change a tagged week's color, or leave a waiting shipment over its limit or without one. They, `FIELD` and `TEMP` change no counts and no orders.
+- **`RIBBONS` and `LIMITS`** are refused exactly when they'd change a tagged week's color, or leave a waiting shipment over its limit or without one. `FIELD` is refused only for a 1,001st field, and `TEMP` only for a day that's still to come. None of the four changes any counts or orders.
 - A request to commit, cancel or change the grower's settings is only run for a manager. Drafts and queries save nothing, and a write only succeeds once the store has confirmed it.
 
 The proofs stop here:

@@ -59,6 +59,7 @@ pub fn State.set_field(edit self, name: Name, box_yield: BoxYield) {
   claim identical(self, State { ..old self, fields: @fields })
   claim @fields.differs_only_at(old @fields, name)
   claim if succeeds { @fields.row(name) == Field { box_yield } }
+  claim succeeds == ((old @fields).row(name) is not none or (old @fields).size() < 1_000)
 
   if @fields.size() >= max_fields and not @fields.has(name) { fail Rejection.too_many_fields }
   @fields.put(name, Field { box_yield })
