@@ -110,7 +110,7 @@ These hold for a new plantation and after every write, including any kind that's
 
 These hold for each request, once it has been read:
 
-- **A draft** has the grower's limit, and takes only standing fruit that will be mature and within that limit on the cutting day. That's by the recorded counts, yields and target, and the sum of the daily temperatures. It goes by week and then by field, and passes over no such fruit. It's short only if there's no more, and takes no bunch beyond the one that fills the shipment. It's refused only for a name in use, a day out of range or a voyage with no limit.
+- **A draft** has the grower's limit, and takes only standing fruit that will be mature and within that limit on the cutting day. That's by the recorded counts, yields and target, and the sum of the daily temperatures. It goes by week and then by field, and passes over no such fruit. It's short only if there's no more, and takes no bunch beyond the one that fills the shipment. It's refused only for a name in use, a day out of range or a voyage with no limit. The session then holds a draft for the terms that it asked for, or none if it was refused.
 - **A commit** saves the session's draft exactly, assigns just its bunches, and changes nothing else. What it saves is full, and meets a draft's rules by the records at that moment. A full draft that would be drafted the same again is accepted.
 - **`TAG`, `RECOUNT`, `LOSS` and `FOUND`** change their own week and field's group by just the number that they're given, and no other group, whatever the colors. A loss of assigned bunches also comes out of that shipment's order. Each is accepted exactly when it's valid, which includes having its week's color.
 - **A cancel or a harvest** frees or harvests just that shipment's bunches. Each is accepted exactly when the shipment is waiting and, for a harvest, the day isn't early, in the future or past the limit.

@@ -47,6 +47,9 @@ fn describe_failed_save(failure: error.Error) -> Text {
 }
 
 fn Session.run_line(edit self, line: Str, today: Day) -> Text {
+  // A DRAFT that's refused leaves nothing to commit.
+  claim if fails and protocol.split(line) is some((:draft, _)) { @draft is none }
+
   (verb, words) = protocol.split(line) else fail Rejection.unknown_command
   if not @role.includes(verb.role) { fail Rejection.forbidden }
 
@@ -61,6 +64,13 @@ fn Session.run(edit self, request: Request, today: Day) -> Text {
     fails or saved_state.Database.change returned _
   } else {
     saved_state.Database.change never called
+  }
+
+  // The session's draft is for the terms that it last asked for.
+  claim if request is :draft(name, terms) and succeeds {
+    @draft is some(held) and held.name == name and held.shipment.terms == terms
+  } else {
+    @draft is none or @draft == old @draft
   }
 
   // What's committed is this session's draft, and only under its own name.
