@@ -1,4 +1,4 @@
-import server/scenarios { write_bytes }
+import server/scenarios { send_sigterm, start, wait, write_bytes }
 import ./scenes { clerk_token, manager_token, outcome, send, with_server }
 
 with scenarios
@@ -43,5 +43,27 @@ test "a session outlives a typing mistake, and ends at QUIT" {
     reply = write_bytes("clerk", "QUIT\nHELP\n", 1s)
     expect reply.bytes() == "OK\n"
     expect reply.is_closed()
+  })
+}
+
+test "a restart with other staff demotes a manager, and shuts out a removed token" {
+  with_server(() => {
+    send_sigterm()
+    start(["TOKENS=ana:another-token-for-tests,luis:{manager_token}"])
+    expect send("demoted", "LOGIN {manager_token}").starts_with("OK role=clerk ")
+    expect outcome("demoted", "FIELD north 1") == "forbidden"
+    for token in [clerk_token, "ana", "another-token", "ana:another-token-for-tests"] {
+      expect outcome(token, "LOGIN {token}") == "denied"
+    }
+  })
+}
+
+test "a session is closed after 30 idle minutes" {
+  with_server(() => {
+    wait(29m)
+    expect outcome("manager", "HELP") == "OK"
+    wait(2m)
+    expect outcome("manager", "HELP") == "OK"
+    expect write_bytes("clerk", "", 1s).is_closed()
   })
 }
