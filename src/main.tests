@@ -89,6 +89,9 @@ test "whatever fails, a commit happens whole or not at all, and a confirmed one 
     reply = simulate(() => outcome("manager", "COMMIT ship"))
 
     sign_in("later", clerk_token)
+
+    // A commit that got no reply may still be waiting for the disk, and this write follows it.
+    if reply == "no reply" { load("later", ["TEMP 2027-01-06 20 30"]) }
     counts = send("later", "COUNT")
     if rows("later", "SHIPMENTS").is_empty() {
       expect reply != "OK" and counts.contains(" standing=650 assigned=0 ")
