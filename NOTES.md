@@ -6,6 +6,10 @@
 - **What if the grower lowers an age limit after a commit?** The new limits apply to every shipment that isn't cut yet. They're refused while such a shipment would break them, so the manager has to cancel it first.
 - **May a shipment be committed short?** No. The draft says how many boxes there are, and the manager can draft that many.
 - **Does a box yield depend on age?** Not here. Each field has one expected number of boxes per bunch.
+- **Should a shipment be stopped if cold weather leaves its fruit immature after the commit?** It isn't. Its `ORDERS` show the lower warmth with no warning, and `HARVEST` accepts it. It could be flagged, or refused.
+- **Should an overdue shipment's `ORDERS` warn the crew?** They don't. They show the ages on the planned day, even if the fruit is too old by now, and only the `HARVEST` after the cut is refused.
+- **Should a `LOSS` or `FOUND` have a slip number, so that it's safe to send twice?** It has none. After a lost reply, the clerk has to work out from the counts whether it was saved, which is hard if others are changing the same group.
+- **Should an earlier rotation be able to end where a later one begins?** It can't. `RIBBONS` replaces all the later ones, so load past rotations oldest first, before tagging the weeks after them.
 
 ## Rules that must always hold
 1. The bunches that were tagged always equal those standing, assigned, harvested or lost.
@@ -29,4 +33,5 @@
 - A harvest can be late if its fruit was still within the limit, but not early. It's final, so record its losses first.
 - Bunches stay assigned past their cutting day until a `HARVEST` or a `CANCEL`. Those that are too old stay standing until a `LOSS`.
 - A plantation may have 1,000 fields, a group 10 million bunches, and a shipment 100 million boxes. Voyages and age limits go up to 365 days, an outlook to 52 weeks, and dates from 2000 to 2999.
+- `LIMITS` fails as `not_saved` while the waiting shipments take over 64 MB, which is about 1.5 million orders.
 - A session may have 16 cursors with 100,000 rows in all, and fetch 10,000 at a time. It's closed after 30 idle minutes, or a line of over 4,096 bytes.

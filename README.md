@@ -63,7 +63,7 @@ Connect with `nc 127.0.0.1 7070`, and type the lines that begin with `>`:
 
 A request is a line of words, and the first has to be `LOGIN token`. The reply is `OK …` or `ERR word explanation`. If it has `rows=N`, that many lines follow. A refused request changes no records. After `ERR maybe_saved` or no reply, check the records before you send a write again, since a repeated `LOSS` or `FOUND` counts twice. A write that got no reply may still be waiting for the disk, so first get an `OK` for a harmless one, such as repeating a `TEMP`.
 
-You may send many lines at once. Each is answered before the next is run, and one that's refused doesn't stop the rest. Read all the replies before you hang up, or the later lines may not be run.
+You may send many lines at once. Each is answered before the next is run, and one that's refused doesn't stop the rest. Read all the replies before you hang up, or you won't know which lines were run.
 
 A *group* is the bunches that were tagged in one field in one ISO week. Names have 1 to 32 of `a-z`, `0-9`, `-` and `_`. Ages and voyages are in days, and temperatures in °C.
 
@@ -128,6 +128,6 @@ The proofs stop here:
 
 The rules above on orders and counts, colors, the grower's limit and harvested shipments are also checked at run time, on the rows that each write affects. Nothing is saved if one is broken, and a test trips each check.
 
-The rest is only tested. That includes sign-in, reading a request and passing it to the right operation, what replies and cursors show, the calendar, the outlook, sessions that act at once, and that confirmed writes survive a crash.
+The rest is only tested. That includes sign-in, reading a request and passing it to the right operation, what `MATURITY` changes, what replies and cursors show, the calendar, the outlook, sessions that act at once, and that confirmed writes survive a crash.
 
 One test sends every kind of write, at random, to the server and to a model that follows each bunch, while two managers hold drafts. After each step it compares the reason for any refusal, `HISTORY`, `BUNCHES`, `SHIPMENTS`, `ORDERS` and `OUTLOOK`, and it compares the records again after a power failure. test/largest.py runs a shipment of 52,000 orders through the built server.
