@@ -1,15 +1,9 @@
 # Notes
 
 ## Open questions about the spec
-- **How old is a group?** A ribbon only gives the week. Age and warmth are counted from that week's Monday, so no bunch is older than its group. One that was tagged late in the week has up to six days less warmth than its group.
-- **What does a day with no temperature count for?** The grower's usual temperature, whether the day is still to come or a clerk missed it. A draft says how many past days it had to guess.
-- **What if the grower lowers an age limit after a commit?** The new limits apply to every shipment that isn't cut yet. They're refused while such a shipment would break them, so the manager has to cancel it first.
-- **May a shipment be committed short?** No. The draft says how many boxes there are, and the manager can draft that many.
-- **Does a box yield depend on age?** Not here. Each field has one expected number of boxes per bunch.
 - **Should a shipment be stopped if cold weather leaves its fruit immature after the commit?** It isn't. Its `ORDERS` show the lower warmth with no warning, and `HARVEST` accepts it. It could be flagged, or refused.
 - **Should an overdue shipment's `ORDERS` warn the crew?** They don't. They show the ages on the planned day, even if the fruit is too old by now, and only the `HARVEST` after the cut is refused.
 - **Should a `LOSS` or `FOUND` have a slip number, so that it's safe to send twice?** It has none. After a lost reply, the clerk has to work out from the counts whether it was saved, which is hard if others are changing the same group.
-- **Should an earlier rotation be able to end where a later one begins?** It can't. `RIBBONS` replaces all the later ones, so load past rotations oldest first, before tagging the weeks after them.
 
 ## Rules that must always hold
 1. The bunches that were tagged always equal those standing, assigned, harvested or lost.
@@ -21,13 +15,19 @@
 7. What the server has confirmed is never lost.
 
 ## Other rules
+- Age and warmth count from the Monday of a group's week, so no bunch is older than its group. One that was tagged late in the week has up to six days less warmth.
 - A write names a group by week and color, and is refused if they disagree. A color alone never picks a group to change.
 - A new rotation is refused if it would change the color of a tagged week.
+- `RIBBONS` replaces all the later rotations, so past ones are loaded oldest first, before the weeks after them are tagged.
 - Temperatures are for the whole plantation. Neither they nor a week's count can be loaded ahead of time.
+- A day with no reading has the grower's usual temperature, whether it's still to come or a clerk missed it. A draft says how many past days it had to guess.
 - A cutting day's own warmth doesn't count toward that cut.
+- Yield doesn't depend on age. Each field has one expected number of boxes per bunch.
 - Groups of the same week are cut in the order of their fields' names.
 - A cutting day is from today to 365 days ahead. A voyage that's longer than any in `LIMITS` is refused.
 - A `DRAFT` ends the session's last one, even if it's refused. A draft's cursors close when it ends, and it ends with its session.
+- No shipment is committed short. The draft says how many boxes there are, and the manager can draft that many.
+- New limits apply to every waiting shipment. They're refused while one would break them, so the manager has to cancel it first.
 - Later temperatures, yields and `MATURITY` don't change a committed shipment. Its `ORDERS` show the warmth as it's now known.
 - Assigned bunches that are lost aren't replaced. The shipment shows as short, and can be canceled and drafted again.
 - A harvest can be late if its fruit was still within the limit, but not early. It's final, so record its losses first.
