@@ -1,6 +1,6 @@
 // Helpers for tests that run the real main on a simulated network, disk and clock.
 import time
-import server/scenarios { move_clock, write_bytes }
+import server/scenarios { close, move_clock, send_sigterm, start, write_bytes }
 import ./main
 
 pub const manager_token = "manager-token-for-tests"
@@ -49,6 +49,34 @@ pub fn with_fruit(scenario: fn()) {
     ])
     scenario()
   })
+}
+
+// One shipment is waiting to be cut on 2027-01-08, with a limit of 98 days. It has all 100 of the
+// red bunches, and 60 of the 120 white ones.
+pub fn with_antwerp(scenario: fn()) {
+  with_server(() => {
+    load("manager", [
+      "FIELD north 1.25",
+      "RIBBONS 2026-W41 red blue white green",
+      "LIMITS 10:98 20:87",
+      "TAG north 2026-W41 red 100",
+      "TAG north 2026-W43 white 120",
+      "DRAFT antwerp 2027-01-08 200 9",
+      "COMMIT antwerp",
+    ])
+    scenario()
+  })
+}
+
+// Restarts the server on the same records, and signs in "manager" and "clerk" again.
+pub fn restart_on(date: Str) {
+  send_sigterm()
+  set_clock("{date}T12:00:00Z")
+  start([])
+  for (connection, token) in [("manager", manager_token), ("clerk", clerk_token)] {
+    close(connection)
+    sign_in(connection, token)
+  }
 }
 
 pub fn sign_in(connection: Str, token: Str) { load(connection, ["LOGIN {token}"]) }

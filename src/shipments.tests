@@ -1,6 +1,9 @@
 import tasks
 import server/scenarios
-import ./scenes { load, manager_token, outcome, rows, send, set_clock, sign_in, with_fruit }
+import ./scenes {
+  load, manager_token, outcome, restart_on, rows, send, set_clock, sign_in, with_antwerp,
+  with_fruit,
+}
 
 with scenarios
 
@@ -125,5 +128,29 @@ test "later yields, temperatures and targets don't change a committed shipment" 
     load("manager", ["FIELD north 2", "TEMP 2027-01-06 5 9", "MATURITY 14 2000 26"])
     expect rows("clerk", "ORDERS ship") == ["2026-W41 red north 94 1116.00 8 10.00 1"]
     load("clerk", ["HARVEST ship 2027-01-07"])
+  })
+}
+
+test "an overdue shipment's orders show its fruit as it is today, until it's harvested" {
+  with_antwerp(() => {
+    expect rows("clerk", "ORDERS antwerp")
+      == ["2026-W41 red north 95 1140.00 100 125.00 0", "2026-W43 white north 81 972.00 60 75.00 0"]
+
+    restart_on("2027-01-11")
+    on_last_day = rows("clerk", "ORDERS antwerp")
+    expect on_last_day == [
+      "2026-W41 red north 98 1176.00 100 125.00 0",
+      "2026-W43 white north 84 1008.00 60 75.00 0",
+    ]
+
+    restart_on("2027-01-12")
+    expect rows("clerk", "ORDERS antwerp") == [
+      "2026-W41 red north 99 1188.00 100 125.00 0",
+      "2026-W43 white north 85 1020.00 60 75.00 0",
+    ]
+
+    expect outcome("clerk", "HARVEST antwerp 2027-01-12") == "too_old"
+    load("clerk", ["HARVEST antwerp 2027-01-11"])
+    expect rows("clerk", "ORDERS antwerp") == on_last_day
   })
 }
