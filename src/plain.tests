@@ -295,6 +295,14 @@ pub fn Model.summary(self, plan: Plan) -> Text {
     + "boxes={decimal(plan.boxes())} short={decimal(plan.short())} unread_days={unread_days}"
 }
 
+// The day on which it was cut, or else the first on which it still can be.
+fn Model.day_of_cut(self, plan: Plan) -> Int {
+  var day = plan.ask.cutting_day
+  while not plan.is_cut and day < @today { day += 1 }
+
+  day
+}
+
 pub fn Model.orders(self, plan: Plan) -> List<Text> {
   plan.places().map(place => {
     picks = plan.picks.filter(pick => pick.place == place)
@@ -305,7 +313,7 @@ pub fn Model.orders(self, plan: Plan) -> List<Text> {
         and @colors[other.week] == @colors[place.week]
     })
 
-    "{@growth(place, plan.ask.cutting_day)} {picks.size} {boxes} {lookalikes}"
+    "{@growth(place, @day_of_cut(plan))} {picks.size} {boxes} {lookalikes}"
   })
 }
 
