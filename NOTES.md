@@ -2,7 +2,7 @@
 
 ## Open questions about the spec
 - **Should a shipment be stopped if cold weather leaves its fruit immature after the commit?** It isn't. Its `ORDERS` show the lower warmth with no warning, and `HARVEST` accepts it. It could be flagged, or refused.
-- **Should an overdue shipment's `ORDERS` warn the crew?** They don't. They show the ages on the planned day, even if the fruit is too old by now, and only the `HARVEST` after the cut is refused.
+- **Should an overdue shipment's `ORDERS` warn the crew?** They show today's ages, but don't flag those that are over the limit.
 - **Should a `LOSS` or `FOUND` have a slip number, so that it's safe to send twice?** It has none. After a lost reply, the clerk has to work out from the counts whether it was saved, which is hard if others are changing the same group.
 
 ## Rules that must always hold

@@ -94,7 +94,7 @@ A *group* is the bunches that were tagged in one field in one ISO week. Names ha
 |-|-|
 | `BUNCHES [filters]` | The groups that are on the plants, with today's age and warmth. The filters are `color=`, `field=`, `from=week` and `through=week` |
 | `HISTORY [filters]` | What has become of each group |
-| `ORDERS [shipment]` | The cutting orders of the draft, or of a shipment. `lookalikes` warns the crew of how many other weeks hang in that field with that color |
+| `ORDERS [shipment]` | The cutting orders of the draft, or of a shipment. Age and warmth are for the cutting date or today, whichever is later, or for the day that a harvested shipment was cut. `lookalikes` warns the crew of how many other weeks hang in that field with that color |
 | `OUTLOOK weeks` | For the draft's cutting day and each week after it, the boxes that are `ready` for such a voyage and those `expiring` within a week, before and after the draft. It supposes that nothing else is cut |
 | `SHIPMENTS [first-date]`, `TEMPS first-date last-date`, `FIELDS`, `SETTINGS` | Those records |
 

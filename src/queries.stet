@@ -80,11 +80,11 @@ pub fn history(state: State, filter: Filter) -> Sheet {
   sheet
 }
 
-// Lists a shipment's cutting orders, with each group's age and warmth on the cutting day.
-pub fn orders(state: State, shipment: Shipment) -> Sheet {
+// Lists a shipment's cutting orders, with each group's age and warmth on the day of the cut.
+pub fn orders(state: State, shipment: Shipment, today: Day) -> Sheet {
   var sheet = Sheet("week,color,field,age,warmth,bunches,boxes,lookalikes")
   oldest = shipment.orders.first() else return sheet
-  day = shipment.terms.cutting_day
+  day = shipment.day_of_cut(today)
   by_week = state.warmth_on(day, oldest.week)
   for order in shipment.orders {
     Order { week, field, bunches: to_cut, .. } = order

@@ -146,9 +146,9 @@ fn Session.answer(self, state: State, query: Query, today: Day) -> Sheet {
   match query {
     :bunches(filter) => queries.bunches(state, filter, today)
     :history(filter) => queries.history(state, filter)
-    :draft_orders => queries.orders(state, @current_draft(state, today).shipment)
+    :draft_orders => queries.orders(state, @current_draft(state, today).shipment, today)
     :outlook(weeks) => outlook.of_draft(state, @current_draft(state, today).shipment, weeks)
-    :orders(name) => queries.orders(state, state.shipment(name))
+    :orders(name) => queries.orders(state, state.shipment(name), today)
     :shipments(first) => queries.shipments_from(state, first)
     :fields => queries.fields(state)
     :settings => queries.settings(state)

@@ -42,6 +42,11 @@ pub fn Shipment.boxes(self) -> Boxes { @orders.sum(order => order.boxes()) }
 // The boxes that its orders aren't expected to fill.
 pub fn Shipment.shortfall(self) -> Boxes { Boxes.units(max(100 * @terms.size - @boxes().units, 0)) }
 
+// The day on which it was cut, or else the first on which it still can be.
+pub fn Shipment.day_of_cut(self, today: Day) -> Day {
+  if @status is :waiting and @terms.cutting_day < today { today } else { @terms.cutting_day }
+}
+
 fn Shipment.is_within(self, max_age: Days, day: Day) -> Bool {
   @orders.all(order => order.week.age_on(day) <= max_age)
 }
