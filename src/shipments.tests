@@ -154,3 +154,21 @@ test "an overdue shipment's orders show its fruit as it is today, until it's har
     expect rows("clerk", "ORDERS antwerp") == on_last_day
   })
 }
+
+test "fruit that a cold spell leaves immature has a warning, and may still be harvested" {
+  with_antwerp(() => {
+    for day in 1..=6 { load("clerk", ["TEMP 2027-01-0{day} 10 18"]) }
+
+    expect rows("clerk", "ORDERS antwerp")[1] == "2026-W43 white north 81 900.00 60 75.00 0 none"
+
+    load("clerk", ["TEMP 2027-01-07 10 18"])
+    expect rows("clerk", "ORDERS antwerp")[1]
+      == "2026-W43 white north 81 888.00 60 75.00 0 immature"
+    expect rows("clerk", "SHIPMENTS")[0].ends_with(" 2027-01-11 0 60")
+
+    restart_on("2027-01-09")
+    expect rows("clerk", "ORDERS antwerp")[1] == "2026-W43 white north 82 900.00 60 75.00 0 none"
+    load("clerk", ["HARVEST antwerp 2027-01-08"])
+    expect rows("clerk", "ORDERS antwerp")[1] == "2026-W43 white north 81 888.00 60 75.00 0 none"
+  })
+}
