@@ -256,12 +256,31 @@ pub fn Model.history(self) -> List<Text> {
   })
 }
 
+fn Model.warning(self, plan: Plan, place: Place) -> Text {
+  is_waiting = @shipments.has(plan.ask.ship) and not plan.is_cut
+  day = @day_of_cut(plan)
+  if is_waiting and place.age(day) > plan.max_age { return "too_old" }
+  if is_waiting and @warmth(place, day) < @target { return "immature" }
+  "none"
+}
+
+fn Plan.cut_by(self) -> Text {
+  if @is_cut or @picks.is_empty() { return "-" }
+  var day = 0
+  while @picks.all(pick => pick.place.age(day + 1) <= @max_age) { day += 1 }
+
+  "{date_of(day)}"
+}
+
 pub fn Model.shipment_rows(self) -> List<Text> {
   @shipments_by_name().map(plan => {
     Ask { ship, cutting_day, boxes, voyage } = plan.ask
     status = if plan.is_cut { "harvested" } else { "waiting" }
+    too_old = plan.picks.count(pick => @warning(plan, pick.place) == "too_old")
+    immature = plan.picks.count(pick => @warning(plan, pick.place) == "immature")
     "{ship.name} {status} {date_of(cutting_day)} {boxes} {voyage} {plan.max_age} "
-      + "{plan.picks.size} {decimal(plan.boxes())} {decimal(plan.short())}"
+      + "{plan.picks.size} {decimal(plan.boxes())} {decimal(plan.short())} "
+      + "{plan.cut_by()} {too_old} {immature}"
   })
 }
 
@@ -313,7 +332,7 @@ pub fn Model.orders(self, plan: Plan) -> List<Text> {
         and @colors[other.week] == @colors[place.week]
     })
 
-    "{@growth(place, @day_of_cut(plan))} {picks.size} {boxes} {lookalikes}"
+    "{@growth(place, @day_of_cut(plan))} {picks.size} {boxes} {lookalikes} " + @warning(plan, place)
   })
 }
 
