@@ -1,8 +1,6 @@
 # Notes
 
 ## Open questions about the spec
-- **Should a shipment be stopped if cold weather leaves its fruit immature after the commit?** It isn't. Its `ORDERS` show the lower warmth with no warning, and `HARVEST` accepts it. It could be flagged, or refused.
-- **Should an overdue shipment's `ORDERS` warn the crew?** They show today's ages, but don't flag those that are over the limit.
 - **Should a `LOSS` or `FOUND` have a slip number, so that it's safe to send twice?** It has none. After a lost reply, the clerk has to work out from the counts whether it was saved, which is hard if others are changing the same group.
 
 ## Rules that must always hold
@@ -13,6 +11,7 @@
 5. No bunch is promised to two shipments.
 6. Nothing changes until a manager commits, and what's committed is exactly what the draft showed.
 7. What the server has confirmed is never lost.
+8. A waiting shipment's order says `none` exactly when its fruit is mature and within the limit on the first day that it can still be cut.
 
 ## Other rules
 - Age and warmth count from the Monday of a group's week, so no bunch is older than its group. One that was tagged late in the week has up to six days less warmth.
@@ -29,6 +28,7 @@
 - No shipment is committed short. The draft says how many boxes there are, and the manager can draft that many.
 - New limits apply to every waiting shipment. They're refused while one would break them, so the manager has to cancel it first.
 - Later temperatures, yields and `MATURITY` don't change a committed shipment. Its `ORDERS` show the warmth as it's now known.
+- A warning changes no records and stops no `HARVEST`, so cutting immature fruit is the manager's choice.
 - Assigned bunches that are lost aren't replaced. The shipment shows as short, and can be canceled and drafted again.
 - A harvest can be late if its fruit was still within the limit, but not early. It's final, so record its losses first.
 - Bunches stay assigned past their cutting day until a `HARVEST` or a `CANCEL`. Those that are too old stay standing until a `LOSS`.

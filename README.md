@@ -40,11 +40,11 @@ Connect with `nc 127.0.0.1 7070`, and type the lines that begin with `>`:
     > DRAFT antwerp 2027-01-08 200 9
     OK max_age=98 orders=2 bunches=160 boxes=200.00 short=0.00 unread_days=93
     > OPEN cut ORDERS
-    OK total=2 columns=week,color,field,age,warmth,bunches,boxes,lookalikes
+    OK total=2 columns=week,color,field,age,warmth,bunches,boxes,lookalikes,warning
     > FETCH cut 10
     OK rows=2 left=0
-    2026-W41 red north 95 1140.75 96 120.00 1
-    2026-W42 blue north 88 1056.75 64 80.00 0
+    2026-W41 red north 95 1140.75 96 120.00 1 none
+    2026-W42 blue north 88 1056.75 64 80.00 0 none
     > OPEN weeks OUTLOOK 3
     OK total=3 columns=date,ready_before,ready_after,expiring_before,expiring_after
     > FETCH weeks 10
@@ -94,9 +94,10 @@ A *group* is the bunches that were tagged in one field in one ISO week. Names ha
 |-|-|
 | `BUNCHES [filters]` | The groups that are on the plants, with today's age and warmth. The filters are `color=`, `field=`, `from=week` and `through=week` |
 | `HISTORY [filters]` | What has become of each group |
-| `ORDERS [shipment]` | The cutting orders of the draft, or of a shipment. Age and warmth are for the cutting date or today, whichever is later, or for the day that a harvested shipment was cut. `lookalikes` warns the crew of how many other weeks hang in that field with that color |
+| `ORDERS [shipment]` | The cutting orders of the draft, or of a shipment. Age and warmth are for the cutting date or today, whichever is later, or for the day that a harvested shipment was cut. `lookalikes` warns the crew of how many other weeks hang in that field with that color. A waiting shipment's `warning` is `too_old` if the age is over its limit, or else `immature` if the warmth is under the current `MATURITY` target. Any other order's is `none` |
 | `OUTLOOK weeks` | For the draft's cutting day and each week after it, the boxes that are `ready` for such a voyage and those `expiring` within a week, before and after the draft. It supposes that nothing else is cut |
-| `SHIPMENTS [first-date]`, `TEMPS first-date last-date`, `FIELDS`, `SETTINGS` | Those records |
+| `SHIPMENTS [first-date]` | Each shipment's terms and totals. `cut_by` is the last date on which all its fruit is within its limit, and `too_old` and `immature` count the bunches in orders with each warning. They read `- 0 0` if it's harvested or has no orders left |
+| `TEMPS first-date last-date`, `FIELDS`, `SETTINGS` | Those records |
 
 ## What's proved
 

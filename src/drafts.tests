@@ -10,9 +10,9 @@ test "a draft takes the oldest fruit that its voyage allows, and holds none of i
 
     // North has red ribbons from two weeks, and the order says so.
     expect rows("clerk", "ORDERS") == [
-      "2026-W41 red north 94 1128.00 100 125.00 1",
-      "2026-W41 red south 94 1128.00 50 50.00 0",
-      "2026-W42 blue north 87 1044.00 21 26.25 0",
+      "2026-W41 red north 94 1128.00 100 125.00 1 none",
+      "2026-W41 red south 94 1128.00 50 50.00 0 none",
+      "2026-W42 blue north 87 1044.00 21 26.25 0 none",
     ]
     expect send("clerk", "COUNT").contains(" assigned=0 ")
     expect outcome("manager", "OPEN c ORDERS") == "no_draft"
@@ -22,9 +22,9 @@ test "a draft takes the oldest fruit that its voyage allows, and holds none of i
 test "a longer voyage gets younger fruit, and ages are those on the cutting day" {
   with_fruit(() => {
     load("clerk", ["DRAFT ship 2027-01-07 5 11"])
-    expect rows("clerk", "ORDERS") == ["2026-W42 blue north 87 1044.00 4 5.00 0"]
+    expect rows("clerk", "ORDERS") == ["2026-W42 blue north 87 1044.00 4 5.00 0 none"]
     load("clerk", ["DRAFT ship 2027-01-08 5 11"])
-    expect rows("clerk", "ORDERS") == ["2026-W43 white south 81 972.00 5 5.00 0"]
+    expect rows("clerk", "ORDERS") == ["2026-W43 white south 81 972.00 5 5.00 0 none"]
   })
 }
 

@@ -3,10 +3,10 @@ import ./calendar { Day, Week }
 import ./cursors { Sheet }
 import ./groups { Group, GroupId }
 import ./rejection { Rejection }
-import ./selection { Order }
 import ./shipments { Shipment }
 import ./state { State }
 import ./units { Name }
+import ./warnings { bunches_with, Condition }
 
 // Which groups a query is about. A part that's none matches all of them.
 pub data Filter {
@@ -82,29 +82,36 @@ pub fn history(state: State, filter: Filter) -> Sheet {
 
 // Lists a shipment's cutting orders, with each group's age and warmth on the day of the cut.
 pub fn orders(state: State, shipment: Shipment, today: Day) -> Sheet {
-  var sheet = Sheet("week,color,field,age,warmth,bunches,boxes,lookalikes")
-  oldest = shipment.orders.first() else return sheet
-  day = shipment.day_of_cut(today)
-  by_week = state.warmth_on(day, oldest.week)
-  for order in shipment.orders {
-    Order { week, field, bunches: to_cut, .. } = order
+  var sheet = Sheet("week,color,field,age,warmth,bunches,boxes,lookalikes,warning")
+  for condition in warnings.inspect(state, shipment, today) {
+    Condition { order, age, warmth: total, warning } = condition
     group = state.group_of(order)
-    growth = "{week.age_on(day)} {by_week.of(week)}"
-    lookalikes = state.lookalikes(field, group)
-    sheet.add("{week} {group.color} {field} {growth} {to_cut} {order.boxes()} {lookalikes}")
+    fruit = "{order.week} {group.color} {order.field} {age} {total}"
+    cautions = "{state.lookalikes(order.field, group)} {warning?.name else "none"}"
+    sheet.add("{fruit} {order.bunches} {order.boxes()} {cautions}")
   }
 
   sheet
 }
 
-pub fn shipments_from(state: State, first: Day?) -> Sheet {
-  var sheet = Sheet("shipment,status,cutting_date,size,voyage,max_age,bunches,boxes,short")
+// A shipment's cells for cut_by, too_old and immature.
+fn warning_cells(state: State, shipment: Shipment, today: Day) -> Text {
+  cut_by = shipment.cut_by() else return "- 0 0"
+  conditions = warnings.inspect(state, shipment, today)
+  "{cut_by} {bunches_with(conditions, :too_old)} {bunches_with(conditions, :immature)}"
+}
+
+pub fn shipments_from(state: State, first: Day?, today: Day) -> Sheet {
+  var sheet = Sheet(
+    "shipment,status,cutting_date,size,voyage,max_age,bunches,boxes,short,cut_by,too_old,immature"
+  )
   for row in state.shipments.all() {
     shipment = row.value()
     if first is some(day) and shipment.terms.cutting_day < day { continue }
     terms = "{shipment.terms.cutting_day} {shipment.terms.size} {shipment.terms.voyage}"
     totals = "{shipment.bunches()} {shipment.boxes()} {shipment.shortfall()}"
-    sheet.add("{row.key()} {shipment.status.name} {terms} {shipment.max_age} {totals}")
+    cautions = warning_cells(state, shipment, today)
+    sheet.add("{row.key()} {shipment.status.name} {terms} {shipment.max_age} {totals} {cautions}")
   }
 
   sheet

@@ -149,7 +149,7 @@ fn Session.answer(self, state: State, query: Query, today: Day) -> Sheet {
     :draft_orders => queries.orders(state, @current_draft(state, today).shipment, today)
     :outlook(weeks) => outlook.of_draft(state, @current_draft(state, today).shipment, weeks)
     :orders(name) => queries.orders(state, state.shipment(name), today)
-    :shipments(first) => queries.shipments_from(state, first)
+    :shipments(first) => queries.shipments_from(state, first, today)
     :fields => queries.fields(state)
     :settings => queries.settings(state)
     :temperatures(first, last) => queries.temperatures(state, first, last)

@@ -1,6 +1,6 @@
 // A shipment and its cutting orders. Only this module can make one or change it.
 import bytes { Bytes }
-import ./calendar { Day, Days }
+import ./calendar { Day, Days, Week }
 import ./groups { GroupId }
 import ./rejection { Rejection }
 import ./selection { Lot, Order, taken_from, Window }
@@ -45,6 +45,14 @@ pub fn Shipment.shortfall(self) -> Boxes { Boxes.units(max(100 * @terms.size - @
 // The day on which it was cut, or else the first on which it still can be.
 pub fn Shipment.day_of_cut(self, today: Day) -> Day {
   if @status is :waiting and @terms.cutting_day < today { today } else { @terms.cutting_day }
+}
+
+pub fn Shipment.oldest_week(self) -> Week? { @orders.min_by(order => order.week.number)?.week }
+
+// The last day on which all of its fruit is within the limit, if it has any left to cut.
+pub fn Shipment.cut_by(self) -> Day? {
+  if @status is :harvested { return none }
+  (try @oldest_week()).monday().plus(@max_age)
 }
 
 fn Shipment.is_within(self, max_age: Days, day: Day) -> Bool {

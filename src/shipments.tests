@@ -15,14 +15,17 @@ test "a commit saves the draft's orders, and a cancel frees their bunches" {
     load("manager", ["COMMIT first"])
     expect outcome("manager", "COMMIT first") == "no_draft"
     expect rows("clerk", "ORDERS first") == shown
-    expect rows("clerk", "SHIPMENTS") == ["first waiting 2027-01-07 150 10 98 125 150.00 0.00"]
+    expect rows("clerk", "SHIPMENTS")
+      == ["first waiting 2027-01-07 150 10 98 125 150.00 0.00 2027-01-11 0 0"]
     expect outcome("clerk", "LOSS north 2026-W41 red 1") == "too_few"
     expect outcome("clerk", "RECOUNT north 2026-W41 red 0") == "already_used"
 
     expect outcome("manager", "DRAFT first 2027-01-07 10 10") == "shipment_exists"
     load("manager", ["DRAFT second 2027-01-07 30 10"])
-    expect rows("manager", "ORDERS")
-      == ["2026-W41 red south 94 1128.00 25 25.00 0", "2026-W42 blue north 87 1044.00 4 5.00 0"]
+    expect rows("manager", "ORDERS") == [
+      "2026-W41 red south 94 1128.00 25 25.00 0 none",
+      "2026-W42 blue north 87 1044.00 4 5.00 0 none",
+    ]
 
     load("manager", ["CANCEL first"])
     expect send("clerk", "COUNT").contains(" standing=650 assigned=0 ")
@@ -53,7 +56,8 @@ test "a new age limit reaches drafts and committed shipments" {
     expect outcome("manager", "LIMITS 10:86") == "too_old"
     expect outcome("manager", "LIMITS 9:98") == "no_limit"
     load("manager", ["LIMITS 10:87"])
-    expect rows("clerk", "SHIPMENTS") == ["ship waiting 2027-01-07 10 10 87 8 10.00 0.00"]
+    expect rows("clerk", "SHIPMENTS")
+      == ["ship waiting 2027-01-07 10 10 87 8 10.00 0.00 2027-01-07 0 0"]
   })
 }
 
@@ -82,8 +86,9 @@ test "a loss of assigned bunches leaves their shipment short" {
     expect outcome("clerk", "LOSS north 2026-W45 red 1 ship") == "too_few"
     load("clerk", ["LOSS south 2026-W41 red 25 ship", "LOSS north 2026-W41 red 4 ship"])
 
-    expect rows("clerk", "ORDERS ship") == ["2026-W41 red north 94 1128.00 96 120.00 1"]
-    expect rows("clerk", "SHIPMENTS") == ["ship waiting 2027-01-07 150 10 98 96 120.00 30.00"]
+    expect rows("clerk", "ORDERS ship") == ["2026-W41 red north 94 1128.00 96 120.00 1 none"]
+    expect rows("clerk", "SHIPMENTS")
+      == ["ship waiting 2027-01-07 150 10 98 96 120.00 30.00 2027-01-11 0 0"]
     expect send("clerk", "COUNT")
       .ends_with("tagged=650 standing=525 assigned=96 harvested=0 lost=29")
   })
@@ -111,14 +116,16 @@ test "a late cut has to be within the age limit" {
     set_clock("2027-01-20T12:00:00Z")
     expect outcome("clerk", "HARVEST ship 2027-01-12") == "too_old"
     load("clerk", ["HARVEST ship 2027-01-11"])
-    expect rows("clerk", "SHIPMENTS") == ["ship harvested 2027-01-11 150 10 98 125 150.00 0.00"]
+    expect rows("clerk", "SHIPMENTS")
+      == ["ship harvested 2027-01-11 150 10 98 125 150.00 0.00 - 0 0"]
   })
 }
 
 test "shipments can be listed from a cutting day on" {
   with_fruit(() => {
     load("manager", ["DRAFT a 2027-01-07 5 10", "COMMIT a", "DRAFT b 2027-01-08 5 10", "COMMIT b"])
-    expect rows("clerk", "SHIPMENTS 2027-01-08") == ["b waiting 2027-01-08 5 10 98 4 5.00 0.00"]
+    expect rows("clerk", "SHIPMENTS 2027-01-08")
+      == ["b waiting 2027-01-08 5 10 98 4 5.00 0.00 2027-01-11 0 0"]
   })
 }
 
@@ -126,32 +133,39 @@ test "later yields, temperatures and targets don't change a committed shipment" 
   with_fruit(() => {
     load("manager", ["DRAFT ship 2027-01-07 10 10", "COMMIT ship"])
     load("manager", ["FIELD north 2", "TEMP 2027-01-06 5 9", "MATURITY 14 2000 26"])
-    expect rows("clerk", "ORDERS ship") == ["2026-W41 red north 94 1116.00 8 10.00 1"]
+    expect rows("clerk", "ORDERS ship") == ["2026-W41 red north 94 1116.00 8 10.00 1 immature"]
     load("clerk", ["HARVEST ship 2027-01-07"])
   })
 }
 
 test "an overdue shipment's orders show its fruit as it is today, until it's harvested" {
   with_antwerp(() => {
-    expect rows("clerk", "ORDERS antwerp")
-      == ["2026-W41 red north 95 1140.00 100 125.00 0", "2026-W43 white north 81 972.00 60 75.00 0"]
+    expect rows("clerk", "ORDERS antwerp") == [
+      "2026-W41 red north 95 1140.00 100 125.00 0 none",
+      "2026-W43 white north 81 972.00 60 75.00 0 none",
+    ]
+
+    expect rows("clerk", "SHIPMENTS")
+      == ["antwerp waiting 2027-01-08 200 9 98 160 200.00 0.00 2027-01-11 0 0"]
 
     restart_on("2027-01-11")
     on_last_day = rows("clerk", "ORDERS antwerp")
     expect on_last_day == [
-      "2026-W41 red north 98 1176.00 100 125.00 0",
-      "2026-W43 white north 84 1008.00 60 75.00 0",
+      "2026-W41 red north 98 1176.00 100 125.00 0 none",
+      "2026-W43 white north 84 1008.00 60 75.00 0 none",
     ]
 
     restart_on("2027-01-12")
     expect rows("clerk", "ORDERS antwerp") == [
-      "2026-W41 red north 99 1188.00 100 125.00 0",
-      "2026-W43 white north 85 1020.00 60 75.00 0",
+      "2026-W41 red north 99 1188.00 100 125.00 0 too_old",
+      "2026-W43 white north 85 1020.00 60 75.00 0 none",
     ]
 
+    expect rows("clerk", "SHIPMENTS")[0].ends_with(" 2027-01-11 100 0")
     expect outcome("clerk", "HARVEST antwerp 2027-01-12") == "too_old"
     load("clerk", ["HARVEST antwerp 2027-01-11"])
     expect rows("clerk", "ORDERS antwerp") == on_last_day
+    expect rows("clerk", "SHIPMENTS")[0].ends_with(" - 0 0")
   })
 }
 
@@ -170,5 +184,33 @@ test "fruit that a cold spell leaves immature has a warning, and may still be ha
     expect rows("clerk", "ORDERS antwerp")[1] == "2026-W43 white north 82 900.00 60 75.00 0 none"
     load("clerk", ["HARVEST antwerp 2027-01-08"])
     expect rows("clerk", "ORDERS antwerp")[1] == "2026-W43 white north 81 888.00 60 75.00 0 none"
+  })
+}
+
+test "fruit that's both too old and immature only counts as too old" {
+  with_antwerp(() => {
+    restart_on("2027-01-12")
+    load("manager", ["MATURITY 14 1200 26"])
+    expect rows("clerk", "ORDERS antwerp") == [
+      "2026-W41 red north 99 1188.00 100 125.00 0 too_old",
+      "2026-W43 white north 85 1020.00 60 75.00 0 immature",
+    ]
+
+    expect rows("clerk", "SHIPMENTS")[0].ends_with(" 2027-01-11 100 60")
+    expect send("clerk", "OPEN a ORDERS antwerp").ends_with(",lookalikes,warning")
+    expect send("clerk", "OPEN b SHIPMENTS").ends_with(",short,cut_by,too_old,immature")
+  })
+}
+
+test "a shipment's last day and warnings are for the orders that it has left" {
+  with_antwerp(() => {
+    restart_on("2027-01-12")
+    load("clerk", ["LOSS north 2026-W41 red 100 antwerp"])
+    expect rows("clerk", "SHIPMENTS")[0].ends_with(" 2027-01-25 0 0")
+    restart_on("2099-12-31")
+    expect rows("clerk", "SHIPMENTS")[0].ends_with(" 2027-01-25 60 0")
+    load("clerk", ["LOSS north 2026-W43 white 60 antwerp"])
+    expect rows("clerk", "SHIPMENTS") == ["antwerp waiting 2027-01-08 200 9 98 0 0.00 200.00 - 0 0"]
+    expect rows("clerk", "ORDERS antwerp").is_empty()
   })
 }
