@@ -2,8 +2,8 @@
 import sim
 import server/scenarios { move_clock, power_loss, start }
 import ./plain {
-  all_places, Ask, color_names, date_of, field_names, Limit, Model, Place, Plan, Refusal, Ship,
-  week_name, weeks,
+  all_places, Ask, color_names, date_of, field_names, Limit, Model, Place, Plan, Refusal, Report,
+  Ship, week_name, weeks,
 }
 import ./scenes { load, manager_token, outcome, rows, send, sign_in, with_plantation }
 
@@ -28,13 +28,49 @@ fn draw_color(model: Model, place: Place) -> Text {
   if Sim.below(6) < 5 { model.colors[place.week] } else { sim.one_of(color_names) }
 }
 
+fn send_report(edit model: Model, report: Report, slip: Text?) {
+  verb = if report.is_loss { "LOSS" } else { "FOUND" }
+  var request = "{verb} {label(report.place, report.color)} {report.count}"
+  if report.ship is some(ship) { request.add(" {ship.name}") }
+  if slip is some(name) { request.add(" slip={name}") }
+  connection = sim.one_of(["manager", "clerk"])
+  expected = model.report(report, slip) catch refusal {
+    expect (request, outcome(connection, request)) == (request, refusal.name)
+    return
+  }
+
+  expect (request, send(connection, request)) == (request, expected)
+}
+
+fn draw_slip() -> Text? {
+  if Sim.below(3) == 0 { none } else { "s{Sim.below(20)}" }
+}
+
+// Sends a used slip again, with its first report or with one part of that drawn anew.
+fn reuse_slip(edit model: Model) {
+  if model.slips.is_empty() { return }
+  used = sim.one_of(model.slips.entry_list())
+  var report = copy used.value
+  match Sim.below(10) {
+    0 => report.place.field = Sim.below(2)
+    1 => report.place.week = Sim.below(weeks)
+    2 => report.color = sim.one_of(color_names)
+    3 => report.count = between(1, 3)
+    4 if report.is_loss => report.ship = sim.one_of(Ship.all)
+    5 => report = Report { ..report, is_loss: Sim.below(2) == 0, ship: none }
+    else => {}
+  }
+
+  send_report(edit model, report, used.key)
+}
+
 fn change_count(edit model: Model) {
   place = sim.one_of(all_places())
   color = draw_color(model, place)
   group = label(place, color)
   count = between(1, 3)
   match Sim.below(5) {
-    0 | 1 => expect_same("LOSS {group} {count}", () => model.lose(place, color, count))
+    0 | 1 => send_report(edit model, Report { is_loss: true, place, color, count }, draw_slip())
     2 => expect_same("TAG {group} {count}", () => model.tag(place, color, count))
     3 => {
       tagged = between(0, 7)
@@ -44,11 +80,8 @@ fn change_count(edit model: Model) {
       lost_at = sim.one_of(
         model.bunches.filter(bunch => bunch.fate is :lost).map(bunch => bunch.place) + [place]
       )
-      its_color = draw_color(model, lost_at)
-      expect_same(
-        "FOUND {label(lost_at, its_color)} {count}",
-        () => model.find(lost_at, its_color, count),
-      )
+      report = Report { is_loss: false, place: lost_at, color: draw_color(model, lost_at), count }
+      send_report(edit model, report, draw_slip())
     }
   }
 }
@@ -105,8 +138,7 @@ fn change_shipment(edit model: Model) {
       place = sim.one_of(picks.map(pick => pick.place) + [sim.one_of(all_places())])
       color = draw_color(model, place)
       count = between(1, 3)
-      request = "LOSS {label(place, color)} {count} {ship.name}"
-      expect_same(request, () => model.lose_assigned(place, color, count, ship))
+      send_report(edit model, Report { is_loss: true, place, color, count, ship }, draw_slip())
     }
     1 => expect_same("CANCEL {ship.name}", () => model.cancel(ship))
     else => {
@@ -173,7 +205,7 @@ fn compare_records(model: Model, connection: Str) {
 
 // A draft that isn't committed at once is held through the writes that follow.
 fn take_step(edit model: Model, edit desk: Desk) {
-  match Sim.below(16) {
+  match Sim.below(18) {
     0..=3 => {
       desk.draft_anew(model)
       if Sim.below(3) == 0 { desk.commit(edit model) }
@@ -183,6 +215,7 @@ fn take_step(edit model: Model, edit desk: Desk) {
     9..=11 => change_count(edit model)
     12..=13 => change_setting(edit model)
     14 => load_temperature(edit model)
+    15..=16 => reuse_slip(edit model)
     else => pass_days(edit model)
   }
 }
@@ -203,7 +236,7 @@ test "the server agrees with the model" (_seed: u8) with scenarios {
     var desks = [Desk { connection: "first" }, Desk { connection: "second" }]
     for desk in desks { sign_in(desk.connection, manager_token) }
 
-    for _ in 0..60 {
+    for _ in 0..68 {
       take_step(edit model, edit desks[Sim.below(2)])
       compare_records(model, "clerk")
       for desk in desks { desk.compare_draft(model) }

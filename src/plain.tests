@@ -25,6 +25,7 @@ pub type Refusal =
   | too_old
   | too_early
   | harvested
+  | slip_used
 
 pub type Ship = alpha | beta | gamma
 pub type Fate = standing | assigned(Ship) | harvested(Ship) | lost
@@ -38,6 +39,9 @@ pub data Pick { place: Place, box_yield: Int }
 
 pub data Plan { ask: Ask, max_age: Int, picks: List<Pick>, is_cut: Bool = false }
 
+// A LOSS or a FOUND.
+pub data Report { is_loss: Bool, place: Place, color: Text, count: Int, ship: Ship? = none }
+
 pub data Model {
   today: Int = 94,
   bunches: List<Bunch> = [],  // by week, and then by field
@@ -49,6 +53,7 @@ pub data Model {
   usual: Int = 26,
   limits: List<Limit> = [Limit { voyage: 10, max_age: 98 }, Limit { voyage: 20, max_age: 87 }],
   shipments: Map<Ship, Plan> = Map(),
+  slips: Map<Text, Report> = Map(),
 }
 
 pub fn all_places() -> List<Place> {
@@ -153,12 +158,12 @@ pub fn Model.recount(edit self, place: Place, color: Str, count: Int) {
   while @tagged(place) < count { @add_bunch(place) }
 }
 
-pub fn Model.lose(edit self, place: Place, color: Str, count: Int) {
+fn Model.lose(edit self, place: Place, color: Str, count: Int) {
   @check_group(place, color)
   @move_some(place, count, :standing, :lost)
 }
 
-pub fn Model.find(edit self, place: Place, color: Str, count: Int) {
+fn Model.find(edit self, place: Place, color: Str, count: Int) {
   @check_group(place, color)
   @move_some(place, count, :lost, :standing)
 }
@@ -210,7 +215,7 @@ pub fn Model.cancel(edit self, ship: Ship) {
   _ = @shipments.swap_remove(ship)
 }
 
-pub fn Model.lose_assigned(edit self, place: Place, color: Str, count: Int, ship: Ship) {
+fn Model.lose_assigned(edit self, place: Place, color: Str, count: Int, ship: Ship) {
   var plan = @waiting(ship)
   @check_group(place, color)
   @move_some(place, count, :assigned(ship), :lost)
@@ -227,6 +232,26 @@ pub fn Model.harvest(edit self, ship: Ship, day: Int) {
   for pick in plan.picks { @move_some(pick.place, 1, :assigned(ship), :harvested(ship)) }
 
   @shipments[ship] = Plan { ..plan, ask: Ask { ..plan.ask, cutting_day: day }, is_cut: true }
+}
+
+// ## Slips
+
+// Returns the reply.
+pub fn Model.report(edit self, report: Report, slip: Text?) -> Text {
+  if slip is some(name) and @slips.has(name) {
+    if @slips.get(name) == report { return "OK repeated=yes" }
+    fail Refusal.slip_used
+  }
+
+  Report { is_loss, place, color, count, ship } = report
+  match ship {
+    some(named) => @lose_assigned(place, color, count, named)
+    none if is_loss => @lose(place, color, count)
+    none => @find(place, color, count)
+  }
+
+  if slip is some(name) { @slips[name] = report }
+  "OK"
 }
 
 // ## What the server should print
