@@ -1,7 +1,7 @@
 # Notes
 
 ## Open questions about the spec
-- **Should a `LOSS` or `FOUND` have a slip number, so that it's safe to send twice?** It has none. After a lost reply, the clerk has to work out from the counts whether it was saved, which is hard if others are changing the same group.
+None.
 
 ## Rules that must always hold
 1. The bunches that were tagged always equal those standing, assigned, harvested or lost.
@@ -12,6 +12,7 @@
 6. Nothing changes until a manager commits, and what's committed is exactly what the draft showed.
 7. What the server has confirmed is never lost.
 8. A waiting shipment's order says `none` exactly when its fruit is mature and within the limit on the first day that it can still be cut.
+9. A slip changes the counts once at most, however often and by whomever it's sent, even at the same moment or across a crash. After any `OK` for it, it has changed them exactly once.
 
 ## Other rules
 - Age and warmth count from the Monday of a group's week, so no bunch is older than its group. One that was tagged late in the week has up to six days less warmth.
@@ -30,6 +31,7 @@
 - Later temperatures, yields and `MATURITY` don't change a committed shipment. Its `ORDERS` show the warmth as it's now known.
 - A warning changes no records and stops no `HARVEST`, so cutting immature fruit is the manager's choice.
 - Assigned bunches that are lost aren't replaced. The shipment shows as short, and can be canceled and drafted again.
+- A repeated slip gets `OK repeated=yes` whatever has since become of its group or shipment. `slip_used` comes ahead of every refusal but `syntax`.
 - A harvest can be late if its fruit was still within the limit, but not early. It's final, so record its losses first.
 - Bunches stay assigned past their cutting day until a `HARVEST` or a `CANCEL`. Those that are too old stay standing until a `LOSS`.
 - A plantation may have 1,000 fields, a group 10 million bunches, and a shipment 100 million boxes. Voyages and age limits go up to 365 days, an outlook to 52 weeks, and dates from 2000 to 2999.

@@ -27,7 +27,7 @@ Connect with `nc 127.0.0.1 7070`, and type the lines that begin with `>`:
     OK
     > TAG north 2026-W45 red 110
     OK
-    > LOSS north 2026-W41 red 4
+    > LOSS north 2026-W41 red 4 slip=ana-1
     OK
     > TEMP 2027-01-06 22.5 31
     OK
@@ -61,7 +61,11 @@ Connect with `nc 127.0.0.1 7070`, and type the lines that begin with `>`:
 
 ## The protocol
 
-A request is a line of words, and the first has to be `LOGIN token`. The reply is `OK …` or `ERR word explanation`. If it has `rows=N`, that many lines follow. A refused request changes no records. After `ERR maybe_saved` or no reply, check the records before you send a write again, since a repeated `LOSS` or `FOUND` counts twice. A write that got no reply may still be waiting for the disk, so first get an `OK` for a harmless one, such as repeating a `TEMP`.
+A request is a line of words, and the first has to be `LOGIN token`. The reply is `OK …` or `ERR word explanation`. If it has `rows=N`, that many lines follow. A refused request changes no records.
+
+**Clerks should end every `LOSS` and `FOUND` with a new slip,** as in `slip=luis-17`. After `ERR maybe_saved` or no reply, send the same line again. It counts once, and the reply is `OK repeated=yes` if it was already saved. Any other request with that slip gets `ERR slip_used`. A refused request doesn't use its slip up. Both commands and all the staff share one set of slips, which is kept for good, so begin yours with your name.
+
+Without a slip, a `LOSS` or `FOUND` that's sent twice counts twice. So after `ERR maybe_saved` or no reply to any write that has no slip, check the records before you send it again. A write that got no reply may still be waiting for the disk, so first get an `OK` for a harmless one, such as repeating a `TEMP`.
 
 You may send many lines at once. Each is answered before the next is run, and one that's refused doesn't stop the rest. Read all the replies before you hang up, or you won't know which lines were run.
 
@@ -80,8 +84,8 @@ A *group* is the bunches that were tagged in one field in one ISO week. Names ha
 |-|-|
 | `TAG field week color bunches` | Loads a new group |
 | `RECOUNT field week color bunches` | Corrects the number that was tagged. 0 removes the group |
-| `LOSS field week color bunches [shipment]` | Records a loss of standing bunches, or of those assigned to that shipment |
-| `FOUND field week color bunches` | Takes back a loss, and the bunches are standing again |
+| `LOSS field week color bunches [shipment] [slip=name]` | Records a loss of standing bunches, or of those assigned to that shipment |
+| `FOUND field week color bunches [slip=name]` | Takes back a loss, and the bunches are standing again |
 | `TEMP date low high` | Records or corrects a day's temperatures |
 | `HARVEST shipment date` | Records that its orders were cut |
 | `DRAFT shipment cutting-date boxes voyage` | Plans a shipment, in place of the session's last draft. It holds no bunches |

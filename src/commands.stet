@@ -2,9 +2,10 @@
 // request is rejected, so none has to undo its earlier edits.
 import ./calendar { Day }
 import ./protocol { Command }
+import ./reports { Outcome }
 import ./state { State }
 
-pub fn run(edit state: State, command: Command, today: Day) {
+pub fn run(edit state: State, command: Command, today: Day) -> Outcome {
   match command {
     :set_field(name, box_yield) => state.set_field(name, box_yield)
     :set_rotation(rotation) => state.set_rotation(rotation)
@@ -13,10 +14,10 @@ pub fn run(edit state: State, command: Command, today: Day) {
     :set_reading(day, reading) => state.set_reading(day, reading, today)
     :tag(label, count) => state.tag(label, count, today)
     :recount(label, count) => state.recount(label, count)
-    :lose(label, count) => state.lose(label, count)
-    :lose_assigned(label, count, name) => state.lose_assigned(label, count, name)
-    :find(label, count) => state.find(label, count)
+    :report(report, slip) => return state.record(report, slip)
     :cancel(name) => state.cancel(name)
     :harvest(name, day) => state.harvest(name, day, today)
   }
+
+  :applied
 }

@@ -7,6 +7,7 @@ import ./cursors
 import ./groups { Label }
 import ./outlook
 import ./queries { Filter }
+import ./reports { Report }
 import ./ribbons { Rotation }
 import ./shipments { Terms }
 import ./units { BoxYield, Bunches, Name }
@@ -23,8 +24,8 @@ pub table Verb | role: Role | usage: Str {
   warmth       | :clerk     | "WARMTH week"
   tag          | :clerk     | "TAG field week color bunches"
   recount      | :clerk     | "RECOUNT field week color bunches"
-  loss         | :clerk     | "LOSS field week color bunches [shipment]"
-  found        | :clerk     | "FOUND field week color bunches"
+  loss         | :clerk     | "LOSS field week color bunches [shipment] [slip=name]"
+  found        | :clerk     | "FOUND field week color bunches [slip=name]"
   count        | :clerk     | "COUNT [color=name] [field=name] [from=week] [through=week]"
   draft        | :clerk     | "DRAFT shipment cutting-date boxes voyage-days"
   rollback     | :clerk     | "ROLLBACK"
@@ -47,9 +48,7 @@ pub type Command =
   | set_reading(day: Day, reading: Reading)
   | tag(label: Label, count: Bunches)
   | recount(label: Label, count: Bunches)
-  | lose(label: Label, count: Bunches)
-  | lose_assigned(label: Label, count: Bunches, shipment: Name)
-  | find(label: Label, count: Bunches)
+  | report(report: Report, slip: Name?)
   | cancel(shipment: Name)
   | harvest(shipment: Name, day: Day)
 
@@ -121,14 +120,10 @@ pub fn parse(verb: Verb, words: [Str]) -> Request {
       :change(:tag(arguments.label(field, week, color), arguments.bunches(count)))
     (:recount, [field, week, color, count]) =>
       :change(:recount(arguments.label(field, week, color), arguments.bunches(count, least: 0)))
-    (:loss, [field, week, color, count]) =>
-      :change(:lose(arguments.label(field, week, color), arguments.bunches(count)))
-    (:loss, [field, week, color, count, shipment]) => {
-      label = arguments.label(field, week, color)
-      :change(:lose_assigned(label, arguments.bunches(count), arguments.name(shipment)))
+    (:loss | :found, _) => {
+      (rest, slip) = split_slip(words)
+      :change(:report(parse_report(verb, rest), slip.map(word => arguments.name(word))))
     }
-    (:found, [field, week, color, count]) =>
-      :change(:find(arguments.label(field, week, color), arguments.bunches(count)))
     (:count, _) => :count(arguments.filter(words))
     (:draft, [name, day, boxes, voyage]) =>
       :draft(arguments.name(name), arguments.terms(day, boxes, voyage))
@@ -148,6 +143,25 @@ pub fn parse(verb: Verb, words: [Str]) -> Request {
 
 fn parse_rotation(week: Str, colors: [Str]) -> Rotation {
   Rotation { first_week: arguments.week(week), colors: arguments.colors(colors) }
+}
+
+// Takes any "slip=name" off the end of some arguments.
+fn split_slip(words: [Str]) -> ([Str], Str?) {
+  slip = words.last()?.strip_prefix("slip=") else return (words, none)
+  (words[..words.size - 1], slip)
+}
+
+fn parse_report(verb: Verb, words: [Str]) -> Report {
+  most_words = if verb is :loss { 5 } else { 4 }
+  if not (4 <= words.size <= most_words) { fail SyntaxError { expected: verb.usage } }
+  label = arguments.label(words[0], words[1], words[2])
+  count = arguments.bunches(words[3])
+  kind: reports.Kind = match words.get(4) {
+    some(shipment) => :assigned_loss(arguments.name(shipment))
+    none => if verb is :loss { :standing_loss } else { :found }
+  }
+
+  Report { label, count, kind }
 }
 
 fn parse_query(kind: Str, words: [Str]) -> Query {

@@ -2,6 +2,7 @@
 const samples: List<Text> = [
   "north", "2026-W53", "2999-W53", "2000-01-01", "0", "1", "-1", "1.25", "99999999999999999999",
   "10:98", ":", "from=2027-W01", "color=", "=", "é", "BUNCHES", "OUTLOOK", "TEMPS", "-W", "é-W01",
+  "slip=", "slip=a1",
 ]
 
 test "any arguments are read or refused, without a panic" (
@@ -10,7 +11,7 @@ test "any arguments are read or refused, without a panic" (
   extra: Text,
 ) {
   all_words = samples + [extra]
-  words: List<Str> = picks.first_items(5).map(pick => all_words[pick % all_words.size][..])
+  words: List<Str> = picks.first_items(6).map(pick => all_words[pick % all_words.size][..])
   _ = parse(verb, words) catch e {
     expect not e.expected.is_empty()
     return

@@ -11,6 +11,7 @@ pub table Rejection | explanation: Str {
   already_tagged    | "that would change the color of a week that has been tagged"
   already_used      | "more bunches than that are already assigned, harvested or lost"
   too_few           | "there aren't that many such bunches"
+  slip_used         | "that slip was used for a different request"
   past              | "the cutting day has passed"
   too_far           | "the cutting day is over a year away"
   no_limit          | "no LIMITS cover a voyage that long"

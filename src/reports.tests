@@ -1,6 +1,6 @@
 import tasks
 import server/scenarios { kill, power_loss, set_disk_fault, start }
-import ./scenes { clerk_token, outcome, send, sign_in, with_antwerp }
+import ./scenes { clerk_token, load, outcome, rows, send, sign_in, with_antwerp }
 
 with scenarios
 
@@ -24,6 +24,56 @@ test "a loss that's sent again with its slip counts once" {
 
     expect send("rosa", "COUNT")
       == "OK groups=2 tagged=220 standing=56 assigned=160 harvested=0 lost=4"
+  })
+}
+
+test "a refused request doesn't use its slip up" {
+  with_antwerp(() => {
+    expect outcome("clerk", "LOSS north 2026-W43 white 61 slip=a2") == "too_few"
+    for reply in ["OK", "OK repeated=yes"] {
+      expect send("clerk", "LOSS north 2026-W43 white 6 slip=a2") == reply
+      expect send("clerk", "FOUND north 2026-W43 white 6 slip=a3") == reply
+    }
+
+    expect send("clerk", "COUNT").ends_with(" lost=0")
+  })
+}
+
+test "a slip outlasts its shipment and its group" {
+  with_antwerp(() => {
+    assigned_loss = "LOSS north 2026-W41 red 100 antwerp slip=a4"
+    expect send("clerk", assigned_loss) == "OK"
+    expect rows("clerk", "SHIPMENTS")[0].ends_with(" 60 75.00 125.00 2027-01-25 0 0")
+    load("manager", ["CANCEL antwerp"])
+    expect send("clerk", assigned_loss) == "OK repeated=yes"
+    expect send("clerk", "COUNT").ends_with(" lost=100")
+
+    load("clerk", [loss, "FOUND north 2026-W43 white 4", "RECOUNT north 2026-W43 white 0"])
+    expect send("clerk", loss) == "OK repeated=yes"
+    expect outcome("clerk", "LOSS west 2026-W43 black 4 nowhere slip=a1") == "slip_used"
+  })
+}
+
+test "a slip is one name at the end of a LOSS or a FOUND, as HELP shows" {
+  with_antwerp(() => {
+    load("clerk", [loss])
+    for request in [
+      "LOSS north 2026-W43 white 4 slip=",
+      "LOSS north 2026-W43 white 4 slip=A1",
+      "LOSS north 2026-W43 white 4 slip={"a".repeat(33)}",
+      "LOSS north 2026-W43 white 4 slip=a1 antwerp",
+      "LOSS north 2026-W43 white 4 slip=a1 slip=a1",
+      "LOSS north 2026-W43 white 0 slip=a1",
+      "LOSS slip=a1",
+      "FOUND north 2026-W43 white 4 antwerp slip=a1",
+      "TAG north 2026-W42 blue 4 slip=a1",
+    ] {
+      expect (request, outcome("clerk", request)) == (request, "syntax")
+    }
+
+    help = send("clerk", "HELP")
+    expect help.contains("\nLOSS field week color bunches [shipment] [slip=name]\n")
+    expect help.contains("\nFOUND field week color bunches [slip=name]\n")
   })
 }
 

@@ -80,8 +80,10 @@ fn Session.run(edit self, request: Request, today: Day) -> Text {
 
   match request {
     :change(command) => {
-      database.change(rules.no_caller(), (state, _) => commands.run(edit state, command, today))
-      "OK"
+      // A repeat goes through the store too, so that its OK waits for the first request's save.
+      outcome =
+        database.change(rules.no_caller(), (state, _) => commands.run(edit state, command, today))
+      if outcome is :repeated { "OK repeated=yes" } else { "OK" }
     }
     :color(week) => "OK color={database.state().color_of(week)}"
     :warmth(week) => "OK {queries.warmth(database.state(), week, today)}"

@@ -7,6 +7,7 @@ import ./age_limits { AgeLimits }
 import ./calendar { Day, Week }
 import ./groups { Fate, Group, GroupId, Label }
 import ./rejection { Rejection }
+import ./reports { Outcome, Report }
 import ./ribbons { Colors, Rotation }
 import ./selection { Order, taken_from }
 import ./shipments { Shipment, Status }
@@ -43,6 +44,9 @@ pub type State {
   pub readonly age_limits: AgeLimits = [],
   pub readonly shipments: store.Table<Name, Shipment, store.InMemory, ShipmentIndexes> =
     store.Table(),
+
+  // The report that used each slip.
+  pub readonly slips: store.Table<Name, Report> = store.Table(),
 }
 
 pub State is store.Tables
@@ -321,7 +325,7 @@ pub fn State.recount(edit self, label: Label, count: Bunches) {
   if count == 0 { @groups.remove(label.id()) } else { @groups.put(label.id(), group) }
 }
 
-pub fn State.lose(edit self, label: Label, count: Bunches) {
+fn State.lose(edit self, label: Label, count: Bunches) {
   claim @differs_only_in(old self, label.id())
   claim if (old self).labeled(label) is some(was) and count <= was.standing {
     succeeds and @labeled(label) is some(now) and now.has_moved(was, count, :standing, :lost)
@@ -334,7 +338,7 @@ pub fn State.lose(edit self, label: Label, count: Bunches) {
   @groups.put(label.id(), group)
 }
 
-pub fn State.find(edit self, label: Label, count: Bunches) {
+fn State.find(edit self, label: Label, count: Bunches) {
   claim @differs_only_in(old self, label.id())
   claim if (old self).labeled(label) is some(was) and count <= was.lost {
     succeeds and @labeled(label) is some(now) and now.has_moved(was, count, :lost, :standing)
@@ -438,7 +442,7 @@ pub fn State.cancel(edit self, name: Name) {
   @shipments.remove(name)
 }
 
-pub fn State.lose_assigned(edit self, label: Label, count: Bunches, name: Name) {
+fn State.lose_assigned(edit self, label: Label, count: Bunches, name: Name) {
   claim if succeeds and (old self).is_valid() { @is_valid() }
   claim @groups.differs_only_at(old @groups, label.id()) and @keeps_all_but(old self, name)
   claim if fails { identical(self, old self) }
@@ -487,4 +491,22 @@ pub fn State.harvest(edit self, name: Name, day: Day, today: Day) {
   }
 
   @shipments.put(name, shipment)
+}
+
+// ## Reports and their slips
+
+pub fn State.record(edit self, report: Report, slip: Name?) -> Outcome {
+  if slip is some(name) and @slips.get(name) is some(first) {
+    if report != first { fail Rejection.slip_used }
+    return :repeated
+  }
+
+  match report.kind {
+    :standing_loss => @lose(report.label, report.count)
+    :assigned_loss(shipment) => @lose_assigned(report.label, report.count, shipment)
+    :found => @find(report.label, report.count)
+  }
+
+  if slip is some(name) { @slips.insert(name, report) }
+  :applied
 }

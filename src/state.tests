@@ -111,3 +111,13 @@ test "a group can't have another color than its week's, whichever of the two is 
   expect broken_by(state => state.rotations.put(red.week, ["blue", "red"])) == rule
   expect broken_by(state => state.rotations.remove(red.week)) == rule
 }
+
+test "a used slip can't be freed, or given to another report" {
+  rule = "a used slip is kept for good"
+  loss = Report { label: red, count: 4, kind: :standing_loss }
+  var used = with_waiting_ship()
+  _ = used.record(loss, "a1")
+  expect broken_from(used, state => { _ = state.record(loss, "a2") }) is none
+  expect broken_from(used, state => state.slips.remove("a1")) == rule
+  expect broken_from(used, state => state.slips.put("a1", Report { ..loss, count: 5 })) == rule
+}

@@ -26,6 +26,10 @@ pub State is saved_state.Stored {
 
     tx.guard_rule("a waiting shipment has the grower's limit", limits_match(before, after))
 
+    slips_are_fixed = after.slips.all_old_rows(before.slips, _ => false)
+    kept_slips = tx.keeps_rule("a used slip is kept for good", slips_are_fixed)
+    proved require kept_slips
+
     // The guards look at the rows that changed. These are about all of them, and are proved.
     if not tx.skips_proof {
       proved require if before.is_valid() { after.is_valid() }
