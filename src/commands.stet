@@ -6,6 +6,12 @@ import ./reports { Outcome }
 import ./state { State }
 
 pub fn run(edit state: State, command: Command, today: Day) -> Outcome {
+  // A slip is used up by any command that succeeds with it, and then changes nothing.
+  claim if command is :report(report, some(slip)) {
+    (fails or state.slips.row(slip) == report)
+      and ((old state).slips.row(slip) is none or identical(state, old state))
+  }
+
   match command {
     :set_field(name, box_yield) => state.set_field(name, box_yield)
     :set_rotation(rotation) => state.set_rotation(rotation)

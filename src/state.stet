@@ -495,7 +495,61 @@ pub fn State.harvest(edit self, name: Name, day: Day, today: Day) {
 
 // ## Reports and their slips
 
+// Whether there are as many such bunches as a report says.
+spec fn State.has_bunches_for(self, report: Report) -> Bool {
+  @labeled(report.label) is some(group) and match report.kind {
+    :standing_loss => report.count <= group.standing
+    :assigned_loss(name) =>
+      @waiting(name) is some(shipment) and shipment.has_order_for(report.label.id(), report.count)
+    :found => report.count <= group.lost
+  }
+}
+
+// Whether the records, apart from the slips, are `was` with a report counted once.
+spec fn State.has_counted(self, was: State, report: Report) -> Bool {
+  id = report.label.id()
+  has_moved = was.labeled(report.label) is some(earlier)
+    and @labeled(report.label) is some(now)
+    and match report.kind {
+      :standing_loss => now.has_moved(earlier, report.count, :standing, :lost)
+      :assigned_loss(_) => now.has_moved(earlier, report.count, :assigned, :lost)
+      :found => now.has_moved(earlier, report.count, :lost, :standing)
+    }
+
+  has_right_orders = if report.kind is :assigned_loss(name) {
+    @shipments.differs_only_at(was.shipments, name)
+      and was.waiting(name) is some(whole)
+      and @waiting(name) is some(left)
+      and left.has_lost(whole, id, report.count)
+  } else {
+    identical(@shipments, was.shipments)
+  }
+
+  has_moved
+    and has_right_orders
+    and @groups.differs_only_at(was.groups, id)
+    and identical(self, State { ..was, groups: @groups, shipments: @shipments, slips: @slips })
+}
+
 pub fn State.record(edit self, report: Report, slip: Name?) -> Outcome {
+  claim if slip is some(name) and (old @slips).row(name) is some(first) {
+    identical(self, old self)
+      and if report == first { succeeds and result is :repeated } else { fails Rejection.slip_used }
+  } else if (old self).has_bunches_for(report) {
+    succeeds and result is :applied and @has_counted(old self, report)
+  } else {
+    fails and identical(self, old self)
+  }
+
+  // An accepted report has used up its own slip, and no other.
+  claim if slip is some(name) {
+    @slips.differs_only_at(old @slips, name) and (fails or @slips.row(name) == report)
+  } else {
+    identical(@slips, old @slips)
+  }
+
+  claim if succeeds and (old self).is_valid() { @is_valid() }
+
   if slip is some(name) and @slips.get(name) is some(first) {
     if report != first { fail Rejection.slip_used }
     return :repeated
