@@ -44,6 +44,12 @@ pub fn Shipment.shortfall(self) -> Boxes { Boxes.units(max(100 * @terms.size - @
 
 // The day on which it was cut, or else the first on which it still can be.
 pub fn Shipment.day_of_cut(self, today: Day) -> Day {
+  claim if @status is :waiting {
+    result.number == max(@terms.cutting_day.number, today.number)
+  } else {
+    result == @terms.cutting_day
+  }
+
   if @status is :waiting and @terms.cutting_day < today { today } else { @terms.cutting_day }
 }
 
@@ -51,6 +57,12 @@ pub fn Shipment.oldest_week(self) -> Week? { @orders.min_by(order => order.week.
 
 // The last day on which all of its fruit is within the limit, if it has any left to cut.
 pub fn Shipment.cut_by(self) -> Day? {
+  claim (result is none) == (@status is :harvested or @orders.is_empty())
+  claim if result is some(last) {
+    last >= @terms.cutting_day
+      and every day: Day { @may_be_cut_on(day) == (@terms.cutting_day <= day <= last) }
+  }
+
   if @status is :harvested { return none }
   (try @oldest_week()).monday().plus(@max_age)
 }

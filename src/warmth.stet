@@ -71,6 +71,8 @@ pub fn WarmthByWeek.new(
   claim every week: Week {
     if oldest.number <= week.number and 7 * week.number <= day.number {
       result.has(week, accumulated(readings, maturity, week, day))
+    } else {
+      result.lacks(week)
     }
   }
 
@@ -80,6 +82,8 @@ pub fn WarmthByWeek.new(
     invariant every week: Week {
       if number <= 7 * week.number <= day.number {
         totals.get(week)?.units == accumulated(readings, maturity, week, day)
+      } else {
+        totals.get(week) is none
       }
     }
 
@@ -94,6 +98,8 @@ pub fn WarmthByWeek.new(
 pub spec fn WarmthByWeek.has(self, week: Week, hundredths: Int) -> Bool {
   @totals.get(week) is some(total) and total.units == hundredths
 }
+
+pub spec fn WarmthByWeek.lacks(self, week: Week) -> Bool { @totals.get(week) is none }
 
 pub fn WarmthByWeek.of(self, week: Week) -> DegreeDays {
   @totals.get(week) else panic("the week is one of those that were asked for")
