@@ -21,9 +21,9 @@ GROUPS = len(FIELDS) * len(MONDAYS)
 TAGGED = 1000 * GROUPS
 
 
-def start_server():
+def start_server(today=TODAY):
     command = [os.environ["PROGRAM"], "--listen", f"127.0.0.1:{PORT}"]
-    command += ["--managers", "ana", "--today", str(TODAY)]
+    command += ["--managers", "ana", "--today", str(today)]
     server = subprocess.Popen(
         command, env=os.environ | {"TOKENS": f"ana:{TOKEN}"}, stdout=subprocess.PIPE
     )
@@ -94,7 +94,20 @@ try:
     manager = Client()
     assert manager.rows("ORDERS ship") == orders
     manager.timed("LIMITS 365:364")
-    manager.timed(f"LOSS {FIELDS[0]} {week_of(MONDAYS[0])} red 1 ship")
+    loss = f"LOSS {FIELDS[0]} {week_of(MONDAYS[0])} red 1 ship slip={'s' * 32}"
+    manager.timed(loss)
+
+    # A day later, the oldest week is over the limit, and the youngest has 96 degree-days.
+    server.kill()
+    server.wait()
+    server = start_server(TODAY + datetime.timedelta(days=1))
+    manager = Client()
+    manager.timed(loss, "OK repeated=yes")
+    manager.send("MATURITY 14 97 26")
+    warnings = [order[-1] for order in manager.rows("ORDERS ship")]
+    assert warnings == ["too_old"] * 1000 + ["none"] * 50_000 + ["immature"] * 1000
+    assert manager.rows("SHIPMENTS")[0][-3:] == [str(TODAY), "999999", "1000000"]
+
     manager.timed(f"HARVEST ship {TODAY}")
     totals = f"groups={GROUPS} tagged={TAGGED} standing=0 assigned=0 harvested={TAGGED - 1} lost=1"
     manager.timed("COUNT", f"OK {totals}")
