@@ -112,12 +112,15 @@ These hold for a new plantation and after every write, including any kind that's
 - Each group has the color that the rotations give its week, and never changes it.
 - No shipment has fruit that's over its age limit on its cutting day, even after a late cut. A waiting shipment has the grower's current limit for its voyage, and a longer voyage never has a higher limit.
 - A shipment is harvested under the limit that the grower has at that moment, and never changes afterward.
+- A used slip is never freed, or given to another request.
 
 These hold for each request, once it has been read:
 
 - **A draft** has the grower's limit, and takes only standing fruit that will be mature and within that limit on the cutting day. That's by the recorded counts, yields and target, and the sum of the daily temperatures. It goes by week and then by field, and passes over no such fruit. It's short only if there's no more, and takes no bunch beyond the one that fills the shipment. It's refused only for a name in use, a day out of range or a voyage with no limit. The session then holds a draft for the terms that it asked for, or none if it was refused.
 - **A commit** saves the session's draft exactly, assigns just its bunches, and changes nothing else. What it saves is full, and meets a draft's rules by the records at that moment. A full draft that would be drafted the same again is accepted.
-- **`TAG`, `RECOUNT`, `LOSS` and `FOUND`** change their own week and field's group by just the number that they're given, and no other group, whatever the colors. A loss of assigned bunches also comes out of that shipment's order. Each is accepted exactly when it's valid, which includes having its week's color.
+- **`TAG`, `RECOUNT`, `LOSS` and `FOUND`** change their own week and field's group by just the number that they're given, and no other group, whatever the colors. A loss of assigned bunches also comes out of that shipment's order. Each is accepted exactly when it's valid, which includes having its week's color. The exception is a request with a used slip.
+- **A slip** is used up by the `LOSS` or `FOUND` that's accepted with it, and not by one that's refused. A request with a used slip changes nothing. It succeeds as a repeat if it's the same as the first, and is otherwise refused as `slip_used`.
+- **A waiting shipment's order** has no warning exactly when its fruit is mature and within the limit on the cutting date or today, whichever is later. It's `too_old` exactly when the fruit is over the limit. A harvested shipment's orders have none, and `cut_by` is the last date for which the limit allows a harvest. Printing these, and adding up the warned bunches for `SHIPMENTS`, is only tested.
 - **A cancel or a harvest** frees or harvests just that shipment's bunches. Each is accepted exactly when the shipment is waiting and, for a harvest, the day isn't early, in the future or past the limit.
 - **`RIBBONS` and `LIMITS`** are refused exactly when they'd change a tagged week's color, or leave a waiting shipment over its limit or without one. `FIELD` is refused only for a 1,001st field, and `TEMP` only for a day that's still to come. None of the four changes any counts or orders.
 - A request to commit, cancel or change the grower's settings is only run for a manager. Drafts and queries save nothing, and a write only succeeds once the store has confirmed it.
@@ -131,8 +134,8 @@ The proofs stop here:
 
 ## What's checked or tested
 
-The rules above on orders and counts, colors, the grower's limit and harvested shipments are also checked at run time, on the rows that each write affects. Nothing is saved if one is broken, and a test trips each check.
+The rules above on orders and counts, colors, the grower's limit, harvested shipments and keeping slips are also checked at run time, on the rows that each write affects. Nothing is saved if one is broken, and a test trips each check.
 
-The rest is only tested. That includes sign-in, reading a request and passing it to the right operation, what `MATURITY` changes, what replies and cursors show, the calendar, the outlook, sessions that act at once, and that confirmed writes survive a crash.
+The rest is only tested. That includes sign-in, reading a request and passing it to the right operation, what `MATURITY` changes, what replies and cursors show, the calendar, the outlook, sessions that act at once, and that confirmed writes and their slips survive a crash.
 
 One test sends every kind of write, at random, to the server and to a model that follows each bunch, while two managers hold drafts. After each step it compares the reason for any refusal, `HISTORY`, `BUNCHES`, `SHIPMENTS`, `ORDERS` and `OUTLOOK`, and it compares the records again after a power failure. test/largest.py runs a shipment of 52,000 orders through the built server.
