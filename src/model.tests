@@ -242,6 +242,13 @@ test "the server agrees with the model" (_seed: u8) with scenarios {
       for desk in desks { desk.compare_draft(model) }
     }
 
+    // The steps above seldom leave committed fruit immature, and a long cold spell does.
+    for days_ago in 1..=21 {
+      load("clerk", ["TEMP {date_of(model.today - days_ago)} 10 10"])
+      model.means[model.today - days_ago] = 10
+      if days_ago % 7 == 0 { compare_records(model, "clerk") }
+    }
+
     power_loss()
     start([])
     sign_in("later", manager_token)
