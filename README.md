@@ -120,7 +120,7 @@ These hold for each request, once it has been read:
 - **A commit** saves the session's draft exactly, assigns just its bunches, and changes nothing else. What it saves is full, and meets a draft's rules by the records at that moment. A full draft that would be drafted the same again is accepted.
 - **`TAG`, `RECOUNT`, `LOSS` and `FOUND`** change their own week and field's group by just the number that they're given, and no other group, whatever the colors. A loss of assigned bunches also comes out of that shipment's order. Each is accepted exactly when it's valid, which includes having its week's color. The exception is a request with a used slip.
 - **A slip** is used up by the `LOSS` or `FOUND` that's accepted with it, and not by one that's refused. A request with a used slip changes nothing. It succeeds as a repeat if it's the same as the first, and is otherwise refused as `slip_used`.
-- **A waiting shipment's order** has no warning exactly when its fruit is mature and within the limit on the cutting date or today, whichever is later. It's `too_old` exactly when the fruit is over the limit. A harvested shipment's orders have none, and `cut_by` is the last date for which the limit allows a harvest. Printing these, and adding up the warned bunches for `SHIPMENTS`, is only tested.
+- **A waiting shipment's order** has no warning exactly when its fruit is mature and within the limit on the cutting date or today, whichever is later. It's `too_old` exactly when the fruit is over the limit. The shipment's `cut_by` is the last date for which the limit allows a harvest, and once it's harvested its orders have no warnings. Printing these, and adding up the warned bunches for `SHIPMENTS`, is only tested.
 - **A cancel or a harvest** frees or harvests just that shipment's bunches. Each is accepted exactly when the shipment is waiting and, for a harvest, the day isn't early, in the future or past the limit.
 - **`RIBBONS` and `LIMITS`** are refused exactly when they'd change a tagged week's color, or leave a waiting shipment over its limit or without one. `FIELD` is refused only for a 1,001st field, and `TEMP` only for a day that's still to come. None of the four changes any counts or orders.
 - A request to commit, cancel or change the grower's settings is only run for a manager. Drafts and queries save nothing, and a write only succeeds once the store has confirmed it.
