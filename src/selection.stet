@@ -1,7 +1,7 @@
 // Chooses the bunches that fill a shipment.
 import ./calendar { Day, Days, Week }
 import ./groups { GroupId }
-import ./units { Boxes, BoxYield, Bunches, Name, ShipmentSize }
+import ./units { Boxes, BoxYield, Bunches, Name }
 import ./warmth { DegreeDays, TargetWarmth }
 
 // A group's standing bunches, with the warmth that they'll have had by the cutting day.
@@ -24,6 +24,8 @@ pub data Order { week: Week, field: Name, bunches: Bunches, box_yield: BoxYield 
 pub fn Order.group_id(self) -> GroupId { (@week, @field) }
 
 pub fn Order.boxes(self) -> Boxes { @box_yield * @bunches }
+
+pub fn total_boxes(orders: [Order]) -> Boxes { orders.sum(order => order.boxes()) }
 
 // The bunches that some orders take from one group.
 pub spec fn taken_from(orders: [Order], id: GroupId) -> Int {
@@ -61,7 +63,7 @@ pub spec fn orders_are_in_order(orders: [Order]) -> Bool {
 }
 
 // Lots of the same week are taken in the order given.
-pub fn select(lots: [Lot], window: Window, size: ShipmentSize) -> List<Order> {
+pub fn select(lots: [Lot], window: Window, wanted: Boxes) -> List<Order> {
   // Only standing fruit is taken, and only if it's mature and within the age limit.
   claim every order in result {
     any lot in lots { comes_from(order, lot) and window.admits(lot) }
@@ -75,12 +77,12 @@ pub fn select(lots: [Lot], window: Window, size: ShipmentSize) -> List<Order> {
   }
 
   // The shipment is only short if there's no more such fruit.
-  claim expected(result) >= 100 * size or every lot in lots {
+  claim expected(result) >= wanted.units or every lot in lots {
     if window.admits(lot) { takes_all_of(result, lot) }
   }
 
   // It would be short without its last bunch.
-  claim if result.last() is some(last) { expected(result) - last.box_yield.units < 100 * size }
+  claim if result.last() is some(last) { expected(result) - last.box_yield.units < wanted.units }
 
   // If a week's lots come in the order of their fields, that's the order in which they're used up.
   claim if lots_are_in_order(lots) {
@@ -95,25 +97,25 @@ pub fn select(lots: [Lot], window: Window, size: ShipmentSize) -> List<Order> {
   prove if lots_are_in_order(lots) { lots_are_in_order(ready) }
   oldest_first = ready.sorted_by(lot => lot.week.number)
   prove if lots_are_in_order(lots) { lots_are_in_order(oldest_first) }
-  fill(oldest_first, size)
+  fill(oldest_first, wanted)
 }
 
 // Takes whole lots from the front, and then as much of one as is still needed.
-fn fill(lots: [Lot], size: ShipmentSize) -> List<Order> {
+fn fill(lots: [Lot], wanted: Boxes) -> List<Order> {
   require lots.all(lot => lot.standing > 0)
   claim result.size <= lots.size
   claim every i in 0..result.size { comes_from(result[i], lots[i]) }
   claim every i in 0..result.size {
     result[i].bunches == lots[i].standing
-      or (i == result.size - 1 and expected(result) >= 100 * size)
+      or (i == result.size - 1 and expected(result) >= wanted.units)
   }
 
-  claim result.size == lots.size or expected(result) >= 100 * size
-  claim if result.last() is some(last) { expected(result) - last.box_yield.units < 100 * size }
+  claim result.size == lots.size or expected(result) >= wanted.units
+  claim if result.last() is some(last) { expected(result) - last.box_yield.units < wanted.units }
 
-  var orders = List<Order>(), missing = 100 * size  // in hundredths of a box
+  var orders = List<Order>(), missing = wanted.units  // in hundredths of a box
   for at, lot in lots {
-    invariant orders.size == at and missing == 100 * size - expected(orders)
+    invariant orders.size == at and missing == wanted.units - expected(orders)
 
     if missing <= 0 { break }
     bunches = min(lot.standing, missing.ceil_div(lot.box_yield.units))

@@ -5,8 +5,8 @@ fn lot_of(week: Int, field: Name, standing: Bunches, warmth: DegreeDays = 900) -
   Lot { week: Week { number: week }, field, standing, box_yield: 1.25, warmth }
 }
 
-fn chosen(lots: [Lot], size: ShipmentSize) -> Text {
-  select(lots, test_window, size)
+fn chosen(lots: [Lot], wanted: Boxes) -> Text {
+  select(lots, test_window, wanted)
     .map(order => "{order.week.number}/{order.field}={order.bunches}")
     .join(" ")
 }

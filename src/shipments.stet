@@ -10,6 +10,8 @@ import ./warmth { TargetWarmth }
 // What a shipment asks for.
 pub data Terms { cutting_day: Day, size: ShipmentSize, voyage: Days }
 
+fn Terms.boxes(self) -> Boxes { Boxes.units(100 * @size) }
+
 pub type Status = waiting | harvested
 
 pub type Shipment {
@@ -28,16 +30,16 @@ pub fn Shipment.new(terms: Terms, max_age: Days, target: TargetWarmth, lots: [Lo
   claim result.orders == selection.select(
     lots,
     Window { cutting_day: terms.cutting_day, max_age, target },
-    terms.size,
+    terms.boxes(),
   )
 
   window = Window { cutting_day: terms.cutting_day, max_age, target }
-  Shipment { terms, max_age, orders: selection.select(lots, window, terms.size) }
+  Shipment { terms, max_age, orders: selection.select(lots, window, terms.boxes()) }
 }
 
 pub fn Shipment.bunches(self) -> Int { @orders.sum(order => order.bunches) }
 
-pub fn Shipment.boxes(self) -> Boxes { @orders.sum(order => order.boxes()) }
+pub fn Shipment.boxes(self) -> Boxes { selection.total_boxes(@orders) }
 
 // The boxes that its orders aren't expected to fill.
 pub fn Shipment.shortfall(self) -> Boxes { Boxes.units(max(100 * @terms.size - @boxes().units, 0)) }
