@@ -1,15 +1,25 @@
 // A draft is a shipment that a session has planned, and that holds no bunches yet.
 import ./age_limits
+import ./amendments
 import ./calendar { Day, Days, Week }
+import ./changes
 import ./groups { GroupId }
 import ./rejection { Rejection }
-import ./selection { Lot }
+import ./selection { Lot, Order }
 import ./shipments { Shipment, Terms }
 import ./state { State }
 import ./units { Name }
 import ./warmth { accumulated }
 
-pub data Draft { name: Name, shipment: Shipment }
+pub data Draft {
+  name: Name,
+  shipment: Shipment,
+  original: Shipment? = none,  // for an amendment, the saved shipment that it was made from
+}
+
+pub fn Draft.old_orders(self) -> [Order] {
+  if @original is some(original) { original.orders } else { [] }
+}
 
 // Whether a group is mature on a shipment's cutting day, and within its age limit.
 spec fn is_fit(state: State, shipment: Shipment, week: Week) -> Bool {
@@ -75,11 +85,16 @@ pub fn plan(state: State, name: Name, terms: Terms, today: Day) -> Draft {
       and state.age_limits.any(limit => limit.voyage >= terms.voyage))
 
   if state.shipments.has(name) { fail Rejection.shipment_exists }
-  if terms.cutting_day < today { fail Rejection.past }
-  if terms.cutting_day > today.plus(calendar.max_days) { fail Rejection.too_far }
-  max_age = age_limits.max_age_for(state.age_limits, terms.voyage) else fail Rejection.no_limit
+  max_age = limit_for(state, terms, today)
   lots = lots_on(state, terms.cutting_day, max_age)
   Draft { name, shipment: Shipment(terms, max_age, state.maturity.target, lots) }
+}
+
+// Returns the age limit for some terms, and fails if they can't be planned today.
+pub fn limit_for(state: State, terms: Terms, today: Day) -> Days {
+  if terms.cutting_day < today { fail Rejection.past }
+  if terms.cutting_day > today.plus(calendar.max_days) { fail Rejection.too_far }
+  age_limits.max_age_for(state.age_limits, terms.voyage) else fail Rejection.no_limit
 }
 
 // Whether a lot has its group's standing bunches, its field's yield, and its warmth on a day.
@@ -128,9 +143,16 @@ pub fn lots_on(state: State, day: Day, max_age: Days) -> List<Lot> {
   lots
 }
 
-// Fails unless planning again would give the same orders. Changes to other groups don't matter.
+// Fails unless planning again would give the same orders, from the same original. Changes to other
+// groups don't matter.
 pub fn Draft.check_is_current(self, state: State, today: Day) {
-  if plan(state, @name, @shipment.terms, today) != self { fail Rejection.stale }
+  again = if @original is none {
+    plan(state, @name, @shipment.terms, today)
+  } else {
+    amendments.plan(state, @name, @shipment.terms, today)
+  }
+
+  if again != self { fail Rejection.stale }
 }
 
 spec fn Draft.is_full(self) -> Bool {
@@ -161,6 +183,9 @@ pub fn Draft.commit(self, edit state: State, today: Day) {
 
   @check_is_current(state, today)
   if @shipment.shortfall() > 0 { fail Rejection.short }
+
+  // Both steps are in one change to the store, so nothing can see or save the records in between.
+  if @original is not none { state.cancel(@name) }
   state.add_shipment(@name, @shipment)
 }
 

@@ -28,6 +28,7 @@ pub table Verb | role: Role | usage: Str {
   found        | :clerk     | "FOUND field week color bunches [slip=name]"
   count        | :clerk     | "COUNT [color=name] [field=name] [from=week] [through=week]"
   draft        | :clerk     | "DRAFT shipment cutting-date boxes voyage-days"
+  amend        | :clerk     | "AMEND shipment cutting-date boxes voyage-days"
   rollback     | :clerk     | "ROLLBACK"
   commit       | :manager   | "COMMIT shipment"
   cancel       | :manager   | "CANCEL shipment"
@@ -75,6 +76,7 @@ pub type Request =
   | warmth(Week)
   | count(Filter)
   | draft(name: Name, terms: Terms)
+  | amend(name: Name, terms: Terms)
   | rollback
   | commit(shipment: Name)
   | open(cursor: Name, query: Query)
@@ -127,6 +129,8 @@ pub fn parse(verb: Verb, words: [Str]) -> Request {
     (:count, _) => :count(arguments.filter(words))
     (:draft, [name, day, boxes, voyage]) =>
       :draft(arguments.name(name), arguments.terms(day, boxes, voyage))
+    (:amend, [name, day, boxes, voyage]) =>
+      :amend(arguments.name(name), arguments.terms(day, boxes, voyage))
     (:rollback, []) => :rollback
     (:commit, [name]) => :commit(arguments.name(name))
     (:cancel, [name]) => :change(:cancel(arguments.name(name)))

@@ -16,8 +16,8 @@ pub table Rejection | explanation: Str {
   too_far           | "the cutting day is over a year away"
   no_limit          | "no LIMITS cover a voyage that long"
   no_draft          | "this session has no such draft"
-  stale             | "the records have changed, so DRAFT again"
-  short             | "the draft doesn't fill its shipment, so DRAFT a smaller one"
+  stale             | "the records have changed, so DRAFT or AMEND again"
+  short             | "the draft doesn't fill its shipment, so DRAFT or AMEND with fewer boxes"
   shipment_exists   | "a shipment has that name already"
   no_shipment       | "there's no such shipment"
   too_old           | "a shipment's fruit would be over its age limit"

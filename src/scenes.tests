@@ -68,6 +68,14 @@ pub fn with_antwerp(scenario: fn()) {
   })
 }
 
+// The same, with 50 blue bunches standing that are older than the shipment's white ones.
+pub fn with_spare_blue(scenario: fn()) {
+  with_antwerp(() => {
+    load("manager", ["TAG north 2026-W42 blue 50"])
+    scenario()
+  })
+}
+
 // Restarts the server on the same records, and signs in "manager" and "clerk" again.
 pub fn restart_on(date: Str) {
   send_sigterm()

@@ -4,8 +4,10 @@ import error
 import server/rules
 import server/saved_state
 import ./access { Role }
+import ./amendments
 import ./arguments { SyntaxError }
 import ./calendar { Day }
+import ./changes
 import ./commands
 import ./cursors { Cursors, Sheet }
 import ./drafts { Draft }
@@ -47,14 +49,14 @@ fn describe_failed_save(failure: error.Error) -> Text {
 }
 
 fn Session.run_line(edit self, line: Str, today: Day) -> Text {
-  // A DRAFT that's refused leaves nothing to commit.
-  claim if fails and protocol.split(line) is some((:draft, _)) { @draft is none }
+  // A DRAFT or an AMEND that's refused leaves nothing to commit.
+  claim if fails and protocol.split(line) is some((:draft | :amend, _)) { @draft is none }
 
   (verb, words) = protocol.split(line) else fail Rejection.unknown_command
   if not @role.includes(verb.role) { fail Rejection.forbidden }
 
-  // Even a malformed DRAFT ends the last one, so that it can't be mistaken for the new one.
-  if verb is :draft { @end_draft() }
+  // Even a malformed DRAFT or AMEND ends the last draft, which could be mistaken for the new one.
+  if verb is :draft | :amend { @end_draft() }
   @run(protocol.parse(verb, words), today)
 }
 
@@ -93,6 +95,12 @@ fn Session.run(edit self, request: Request, today: Day) -> Text {
       draft = drafts.plan(state, name, terms, today)
       @draft = draft
       "OK {draft.summary(state, today)}"
+    }
+    :amend(name, terms) => {
+      state = database.state()
+      draft = amendments.plan(state, name, terms, today)
+      @draft = draft
+      "OK {draft.summary(state, today)} {changes.totals(draft)}"
     }
     :rollback => {
       if @draft is none { fail Rejection.no_draft }

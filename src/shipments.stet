@@ -3,6 +3,7 @@ import bytes { Bytes }
 import ./calendar { Day, Days, Week }
 import ./groups { GroupId }
 import ./rejection { Rejection }
+import ./reselection
 import ./selection { Lot, Order, taken_from, Window }
 import ./units { Boxes, Bunches, ShipmentSize }
 import ./warmth { TargetWarmth }
@@ -35,6 +36,17 @@ pub fn Shipment.new(terms: Terms, max_age: Days, target: TargetWarmth, lots: [Lo
 
   window = Window { cutting_day: terms.cutting_day, max_age, target }
   Shipment { terms, max_age, orders: selection.select(lots, window, terms.boxes()) }
+}
+
+pub fn Shipment.amended(
+  self,
+  terms: Terms,
+  max_age: Days,
+  target: TargetWarmth,
+  lots: [Lot],
+) -> Shipment {
+  window = Window { cutting_day: terms.cutting_day, max_age, target }
+  Shipment { terms, max_age, orders: reselection.reselect(@orders, lots, window, terms.boxes()) }
 }
 
 pub fn Shipment.bunches(self) -> Int { @orders.sum(order => order.bunches) }

@@ -361,7 +361,7 @@ fn State.waiting_names(self) -> List<Name> {
   @shipments.all_with_key(it => it.status, Status.waiting.name).keys()
 }
 
-fn State.waiting_shipment(self, name: Name) -> Shipment {
+pub fn State.waiting_shipment(self, name: Name) -> Shipment {
   shipment = @shipment(name)
   if shipment.status is :harvested { fail Rejection.harvested }
   shipment

@@ -1,0 +1,29 @@
+// Compares a draft's orders with those that it would replace.
+import ./drafts { Draft }
+import ./groups { GroupId }
+
+// The bunches that a shipment takes from one group, before and after a draft is committed.
+pub data Change { id: GroupId, before: Int = 0, after: Int = 0 }
+
+// Lists the groups whose number of bunches changes, by week and then by field.
+pub fn of_draft(draft: Draft) -> List<Change> {
+  var by_group = Map<GroupId, Change>()
+  for order in draft.old_orders() {
+    id = order.group_id()
+    by_group.get_or_insert(id, Change { id }).before += order.bunches
+  }
+
+  for order in draft.shipment.orders {
+    id = order.group_id()
+    by_group.get_or_insert(id, Change { id }).after += order.bunches
+  }
+
+  by_group.values().filter(change => change.before != change.after).sorted_by(change => change.id)
+}
+
+pub fn totals(draft: Draft) -> Text {
+  changes = of_draft(draft)
+  added = changes.sum(change => max(change.after - change.before, 0))
+  freed = changes.sum(change => max(change.before - change.after, 0))
+  "kept={draft.shipment.bunches() - added} added={added} freed={freed}"
+}
