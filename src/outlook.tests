@@ -1,5 +1,5 @@
 import server/scenarios
-import ./scenes { load, outcome, rows, with_fruit }
+import ./scenes { load, outcome, rows, with_fruit, with_spare_blue }
 
 with scenarios
 
@@ -37,5 +37,27 @@ test "a higher target makes each week's fruit ready later" {
       "2027-01-14 125.00 125.00 125.00 125.00",
       "2027-01-21 100.00 100.00 100.00 100.00",
     ]
+  })
+}
+
+test "the fruit that an amendment frees is standing after it" {
+  with_spare_blue(() => {
+    load("manager", ["AMEND antwerp 2027-01-08 100 9"])
+
+    // The ticket's first row leaves out the 20 red bunches that are freed. See NOTES.md.
+    expect rows("manager", "OUTLOOK 2")
+      == ["2027-01-08 137.50 237.50 0.00 25.00", "2027-01-15 137.50 212.50 62.50 62.50"]
+
+    load("manager", ["COMMIT antwerp", "DRAFT ghent 2027-01-08 5 9"])
+    expect rows("manager", "OUTLOOK 1") == ["2027-01-08 237.50 232.50 25.00 20.00"]
+  })
+}
+
+test "immature fruit that's freed is ready in a later week, at its field's current yield" {
+  with_spare_blue(() => {
+    // This frees the 60 white bunches, and adds 34 of the 50 blue ones.
+    load("manager", ["MATURITY 14 1000 26", "FIELD north 1.5", "AMEND antwerp 2027-01-09 200 9"])
+    expect rows("manager", "OUTLOOK 2")
+      == ["2027-01-09 75.00 24.00 0.00 0.00", "2027-01-16 165.00 204.00 75.00 24.00"]
   })
 }

@@ -157,7 +157,7 @@ fn Session.answer(self, state: State, query: Query, today: Day) -> Sheet {
     :bunches(filter) => queries.bunches(state, filter, today)
     :history(filter) => queries.history(state, filter)
     :draft_orders => queries.orders(state, @current_draft(state, today).shipment, today)
-    :outlook(weeks) => outlook.of_draft(state, @current_draft(state, today).shipment, weeks)
+    :outlook(weeks) => outlook.of_draft(state, @current_draft(state, today), weeks)
     :orders(name) => queries.orders(state, state.shipment(name), today)
     :shipments(first) => queries.shipments_from(state, first, today)
     :fields => queries.fields(state)
