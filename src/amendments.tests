@@ -77,7 +77,7 @@ test "another manager's commit makes an amendment stale, and a loss of other fru
     load("manager", ["AMEND antwerp 2027-01-08 100 9"])
     expect send("other", "AMEND antwerp 2027-01-09 200 9").ends_with(" added=0 freed=0")
     load("other", ["COMMIT antwerp"])
-    for request in ["COMMIT antwerp", "OPEN c ORDERS", "OPEN c OUTLOOK 1"] {
+    for request in ["COMMIT antwerp", "OPEN c CHANGES", "OPEN c ORDERS", "OPEN c OUTLOOK 1"] {
       expect outcome("manager", request) == "stale"
     }
 

@@ -1,6 +1,9 @@
 // Compares a draft's orders with those that it would replace.
+import ./cursors { Sheet }
 import ./drafts { Draft }
 import ./groups { GroupId }
+import ./selection { Window }
+import ./state { State }
 
 // The bunches that a shipment takes from one group, before and after a draft is committed.
 pub data Change { id: GroupId, before: Int = 0, after: Int = 0 }
@@ -26,4 +29,25 @@ pub fn totals(draft: Draft) -> Text {
   added = changes.sum(change => max(change.after - change.before, 0))
   freed = changes.sum(change => max(change.before - change.after, 0))
   "kept={draft.shipment.bunches() - added} added={added} freed={freed}"
+}
+
+// `fit` has the groups that the window admits.
+fn Change.reason(self, window: Window, fit: Set<GroupId>) -> Str {
+  if @after > @before { return "added" }
+  if fit.has(@id) { return "surplus" }
+  if @id.0.age_on(window.cutting_day) > window.max_age { "too_old" } else { "immature" }
+}
+
+pub fn explain(state: State, draft: Draft) -> Sheet {
+  window = draft.window(state)
+  lots = drafts.lots_on(state, window.cutting_day, window.max_age)
+  fit = Set.of(lots.filter(lot => window.admits(lot)).map(lot => lot.group_id()))
+  var sheet = Sheet("week,color,field,before,after,reason")
+  for change in of_draft(draft) {
+    (week, field) = change.id
+    color = state.groups.get(change.id)?.color else panic("a group with orders isn't removed")
+    sheet.add("{week} {color} {field} {change.before} {change.after} {change.reason(window, fit)}")
+  }
+
+  sheet
 }

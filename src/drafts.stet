@@ -5,7 +5,7 @@ import ./calendar { Day, Days, Week }
 import ./changes
 import ./groups { GroupId }
 import ./rejection { Rejection }
-import ./selection { Lot, Order }
+import ./selection { Lot, Order, Window }
 import ./shipments { Shipment, Terms }
 import ./state { State }
 import ./units { Name }
@@ -19,6 +19,14 @@ pub data Draft {
 
 pub fn Draft.old_orders(self) -> [Order] {
   if @original is some(original) { original.orders } else { [] }
+}
+
+pub fn Draft.window(self, state: State) -> Window {
+  Window {
+    cutting_day: @shipment.terms.cutting_day,
+    max_age: @shipment.max_age,
+    target: state.maturity.target,
+  }
 }
 
 // Whether a group is mature on a shipment's cutting day, and within its age limit.

@@ -22,13 +22,9 @@ fn Supply.add(edit self, boxes: Boxes, is_expiring: Bool) {
 pub fn of_draft(state: State, draft: Draft, weeks: Int) -> Sheet {
   var sheet = Sheet("date,ready_before,ready_after,expiring_before,expiring_after")
   taken = Map.of(changes.of_draft(draft), change => (change.id, change.after - change.before))
+  first = draft.window(state)
   for offset in 0..weeks {
-    window = Window {
-      cutting_day: draft.shipment.terms.cutting_day.plus(7 * offset),
-      max_age: draft.shipment.max_age,
-      target: state.maturity.target,
-    }
-
+    window = Window { ..first, cutting_day: first.cutting_day.plus(7 * offset) }
     (before, after) = supply(state, window, taken)
     sheet.add(
       "{window.cutting_day} {before.ready} {after.ready} {before.expiring} {after.expiring}"

@@ -58,6 +58,7 @@ pub type Query =
   | bunches(Filter)
   | history(Filter)
   | draft_orders
+  | changes
   | outlook(weeks: Int)
   | orders(shipment: Name)
   | shipments(first: Day?)
@@ -65,10 +66,10 @@ pub type Query =
   | settings
   | temperatures(first: Day, last: Day)
 
-pub fn Query.is_about_draft(self) -> Bool { self is :draft_orders | :outlook(_) }
+pub fn Query.is_about_draft(self) -> Bool { self is :draft_orders | :changes | :outlook(_) }
 
-const query_usage = "BUNCHES [filters], HISTORY [filters], TEMPS first-date last-date, "
-  + "ORDERS [shipment], OUTLOOK weeks, SHIPMENTS [first-date], FIELDS or SETTINGS"
+pub const query_usage = "BUNCHES [filters], HISTORY [filters], TEMPS first-date last-date, "
+  + "ORDERS [shipment], CHANGES, OUTLOOK weeks, SHIPMENTS [first-date], FIELDS or SETTINGS"
 
 pub type Request =
   | change(Command)
@@ -174,6 +175,7 @@ fn parse_query(kind: Str, words: [Str]) -> Query {
     ("HISTORY", _) => :history(arguments.filter(words))
     ("ORDERS", []) => :draft_orders
     ("ORDERS", [name]) => :orders(arguments.name(name))
+    ("CHANGES", []) => :changes
     ("OUTLOOK", [weeks]) => :outlook(arguments.whole_number(weeks, 1, outlook.max_weeks, "weeks"))
     ("SHIPMENTS", []) => :shipments(none)
     ("SHIPMENTS", [first]) => :shipments(arguments.day(first))

@@ -131,7 +131,8 @@ fn Session.run(edit self, request: Request, today: Day) -> Text {
       "OK"
     }
     :help => {
-      usages = Verb.all.filter(verb => @role.includes(verb.role)).map(verb => "{verb.usage}")
+      var usages = Verb.all.filter(verb => @role.includes(verb.role)).map(verb => "{verb.usage}")
+      usages.push("A query is {protocol.query_usage}")
       with_rows("OK rows={usages.size}", usages)
     }
     :quit => {
@@ -157,6 +158,7 @@ fn Session.answer(self, state: State, query: Query, today: Day) -> Sheet {
     :bunches(filter) => queries.bunches(state, filter, today)
     :history(filter) => queries.history(state, filter)
     :draft_orders => queries.orders(state, @current_draft(state, today).shipment, today)
+    :changes => changes.explain(state, @current_draft(state, today))
     :outlook(weeks) => outlook.of_draft(state, @current_draft(state, today), weeks)
     :orders(name) => queries.orders(state, state.shipment(name), today)
     :shipments(first) => queries.shipments_from(state, first, today)
