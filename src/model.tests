@@ -2,13 +2,13 @@
 import sim
 import server/scenarios { move_clock, power_loss, start }
 import ./plain {
-  all_places, Ask, color_names, date_of, field_names, Limit, Model, Place, Plan, Refusal, Report,
+  all_places, Ask, color_names, date_of, Draft, field_names, Limit, Model, Place, Refusal, Report,
   Ship, week_name, weeks,
 }
 import ./scenes { load, manager_token, outcome, rows, send, sign_in, with_plantation }
 
 // A manager's connection, and the draft that it should be holding.
-data Desk { connection: Text, draft: Plan? = none }
+data Desk { connection: Text, draft: Draft? = none }
 
 fn between(least: Int, most: Int) -> Int { least + Sim.below(most - least + 1) }
 
@@ -157,22 +157,31 @@ fn draw_ask(model: Model) -> Ask {
   }
 }
 
-fn Desk.draft_anew(edit self, model: Model) {
-  ask = draw_ask(model)
+// It's usually for a saved shipment, and keeps each of its terms about half the time.
+fn draw_amendment(model: Model) -> Ask {
+  fresh = draw_ask(model)
+  var ask = sim.one_of(model.shipments.values().map(plan => plan.ask) + [fresh])
+  if Sim.below(2) == 0 { ask.cutting_day = fresh.cutting_day }
+  if Sim.below(2) == 0 { ask.boxes = fresh.boxes }
+  if Sim.below(2) == 0 { ask.voyage = fresh.voyage }
+  ask
+}
+
+fn Desk.ask_for(edit self, model: Model, verb: Str, ask: Ask) {
   reply =
-    send(@connection, "DRAFT {ask.ship.name} {date_of(ask.cutting_day)} {ask.boxes} {ask.voyage}")
+    send(@connection, "{verb} {ask.ship.name} {date_of(ask.cutting_day)} {ask.boxes} {ask.voyage}")
   @draft = none
-  plan = model.draft(ask) catch refusal {
+  draft = (if verb == "AMEND" { model.amend(ask) } else { model.draft(ask) }) catch refusal {
     expect reply.starts_with("ERR {refusal.name} ")
     return
   }
 
-  expect reply == "OK {model.summary(plan)}"
-  @draft = plan
+  expect reply == "OK {model.summary(draft)}"
+  @draft = draft
 }
 
 fn Desk.commit(edit self, edit model: Model) {
-  ship = @draft?.ask.ship else Ship.alpha
+  ship = @draft?.plan.ask.ship else Ship.alpha
   expect_same("COMMIT {ship.name}", () => {
     model.commit(@draft)
     @draft = none
@@ -180,14 +189,16 @@ fn Desk.commit(edit self, edit model: Model) {
 }
 
 fn Desk.compare_draft(self, model: Model) {
-  plan = model.current(@draft) catch refusal {
+  draft = model.current(@draft) catch refusal {
     expect outcome(@connection, "OPEN c ORDERS") == refusal.name
+    expect outcome(@connection, "OPEN c CHANGES") == refusal.name
     expect outcome(@connection, "OPEN c OUTLOOK 3") == refusal.name
     return
   }
 
-  expect rows(@connection, "ORDERS") == model.orders(plan)
-  expect rows(@connection, "OUTLOOK 3") == model.outlook(plan, 3)
+  expect rows(@connection, "ORDERS") == model.orders(draft.plan)
+  expect rows(@connection, "CHANGES") == model.changes(draft)
+  expect rows(@connection, "OUTLOOK 3") == model.outlook(draft.plan, 3)
 }
 
 fn compare_records(model: Model, connection: Str) {
@@ -205,9 +216,9 @@ fn compare_records(model: Model, connection: Str) {
 
 // A draft that isn't committed at once is held through the writes that follow.
 fn take_step(edit model: Model, edit desk: Desk) {
-  match Sim.below(18) {
+  match Sim.below(22) {
     0..=3 => {
-      desk.draft_anew(model)
+      desk.ask_for(model, "DRAFT", draw_ask(model))
       if Sim.below(3) == 0 { desk.commit(edit model) }
     }
     4..=5 => desk.commit(edit model)
@@ -216,6 +227,10 @@ fn take_step(edit model: Model, edit desk: Desk) {
     12..=13 => change_setting(edit model)
     14 => load_temperature(edit model)
     15..=16 => reuse_slip(edit model)
+    17..=20 => {
+      desk.ask_for(model, "AMEND", draw_amendment(model))
+      if Sim.below(3) == 0 { desk.commit(edit model) }
+    }
     else => pass_days(edit model)
   }
 }
@@ -236,7 +251,7 @@ test "the server agrees with the model" (_seed: u8) with scenarios {
     var desks = [Desk { connection: "first" }, Desk { connection: "second" }]
     for desk in desks { sign_in(desk.connection, manager_token) }
 
-    for _ in 0..68 {
+    for _ in 0..84 {
       take_step(edit model, edit desks[Sim.below(2)])
       compare_records(model, "clerk")
       for desk in desks { desk.compare_draft(model) }
@@ -247,6 +262,11 @@ test "the server agrees with the model" (_seed: u8) with scenarios {
       load("clerk", ["TEMP {date_of(model.today - days_ago)} 10 10"])
       model.means[model.today - days_ago] = 10
       if days_ago % 7 == 0 { compare_records(model, "clerk") }
+    }
+
+    for _, plan in model.shipments {
+      desks[0].ask_for(model, "AMEND", Ask { ..plan.ask, cutting_day: model.today })
+      desks[0].compare_draft(model)
     }
 
     power_loss()

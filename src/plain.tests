@@ -39,6 +39,9 @@ pub data Pick { place: Place, box_yield: Int }
 
 pub data Plan { ask: Ask, max_age: Int, picks: List<Pick>, is_cut: Bool = false }
 
+// An amendment also has the shipment that was amended.
+pub data Draft { plan: Plan, amended: Plan? = none }
+
 // A LOSS or a FOUND.
 pub data Report { is_loss: Bool, place: Place, color: Text, count: Int, ship: Ship? = none }
 
@@ -69,10 +72,12 @@ fn Model.warmth(self, place: Place, cutting_day: Int) -> Int {
   total
 }
 
+fn Model.is_fit(self, place: Place, day: Int, max_age: Int) -> Bool {
+  place.age(day) <= max_age and @warmth(place, day) >= @target
+}
+
 fn Model.is_ready(self, bunch: Bunch, day: Int, max_age: Int) -> Bool {
-  bunch.fate is :standing
-    and bunch.place.age(day) <= max_age
-    and @warmth(bunch.place, day) >= @target
+  bunch.fate is :standing and @is_fit(bunch.place, day, max_age)
 }
 
 fn Model.count(self, place: Place, test: fn(Fate) -> Bool) -> Int {
@@ -174,32 +179,66 @@ fn Plan.boxes(self) -> Int { @picks.sum(pick => pick.box_yield) }
 
 fn Plan.short(self) -> Int { max(100 * @ask.boxes - @boxes(), 0) }
 
-pub fn Model.draft(self, ask: Ask) -> Plan {
+fn Model.pick(self, bunch: Bunch) -> Pick {
+  Pick { place: bunch.place, box_yield: @yields[bunch.place.field] }
+}
+
+pub fn Model.draft(self, ask: Ask) -> Draft {
   if @shipments.has(ask.ship) { fail Refusal.shipment_exists }
   if ask.cutting_day < @today { fail Refusal.past }
   var plan = Plan { ask, max_age: max_age_in(@limits, ask.voyage), picks: [] }
   for bunch in @bunches {
     if plan.short() > 0 and @is_ready(bunch, ask.cutting_day, plan.max_age) {
-      plan.picks.push(Pick { place: bunch.place, box_yield: @yields[bunch.place.field] })
+      plan.picks.push(@pick(bunch))
     }
   }
 
-  plan
+  Draft { plan }
 }
 
-pub fn Model.current(self, draft: Plan?) -> Plan {
-  plan = draft else fail Refusal.no_draft
-  if @draft(plan.ask) != plan { fail Refusal.stale }
-  plan
+pub fn Model.amend(self, ask: Ask) -> Draft {
+  amended = @waiting(ask.ship)
+  if ask.cutting_day < @today { fail Refusal.past }
+  var plan = Plan { ask, max_age: max_age_in(@limits, ask.voyage), picks: [] }
+  fit = @bunches.filter(bunch => @is_fit(bunch.place, ask.cutting_day, plan.max_age))
+  for bunch in fit {
+    if bunch.fate == :assigned(ask.ship) { plan.picks.push(@pick(bunch)) }
+  }
+
+  for bunch in fit {
+    if bunch.fate is :standing and plan.short() > 0 { plan.picks.push(@pick(bunch)) }
+  }
+
+  plan.picks.sort_by(pick => (pick.place.week, pick.place.field))
+  while plan.picks.last() is some(last) and plan.boxes() - last.box_yield >= 100 * ask.boxes {
+    _ = plan.picks.pop()
+  }
+
+  Draft { plan, amended }
 }
 
-pub fn Model.commit(edit self, draft: Plan?) {
-  plan = @current(draft)
-  if plan.short() > 0 { fail Refusal.short }
+pub fn Model.current(self, held: Draft?) -> Draft {
+  draft = held else fail Refusal.no_draft
+  again = if draft.amended is none { @draft(draft.plan.ask) } else { @amend(draft.plan.ask) }
+  if again != draft { fail Refusal.stale }
+  draft
+}
+
+// Leaves a plan's ship with just that plan's bunches.
+fn Model.assign(edit self, plan: Plan) {
+  for edit bunch in @bunches {
+    if bunch.fate == :assigned(plan.ask.ship) { bunch.fate = :standing }
+  }
+
   for pick in plan.picks {
     @move_some(pick.place, 1, :standing, :assigned(plan.ask.ship))
   }
+}
 
+pub fn Model.commit(edit self, draft: Draft?) {
+  plan = @current(draft).plan
+  if plan.short() > 0 { fail Refusal.short }
+  @assign(plan)
   @shipments[plan.ask.ship] = plan
 }
 
@@ -329,7 +368,36 @@ fn Plan.places(self) -> List<Place> {
   all_places().filter(place => @picks.any(pick => pick.place == place))
 }
 
-pub fn Model.summary(self, plan: Plan) -> Text {
+// A place's bunches in the shipment before the draft, and after it.
+fn Draft.counts(self, place: Place) -> (Int, Int) {
+  old_picks = @amended?.picks else []
+  (old_picks.count(pick => pick.place == place), @plan.picks.count(pick => pick.place == place))
+}
+
+fn Draft.totals(self) -> Text {
+  was = @amended else return ""
+  kept = all_places().map(place => @counts(place)).sum(((before, after)) => min(before, after))
+  " kept={kept} added={@plan.picks.size - kept} freed={was.picks.size - kept}"
+}
+
+pub fn Model.changes(self, draft: Draft) -> List<Text> {
+  day = draft.plan.ask.cutting_day
+  all_places().filter_map(place => {
+    (before, after) = draft.counts(place)
+    reason = match (after - before).sign() {
+      0 => return none
+      1 => "added"
+      _ if place.age(day) > draft.plan.max_age => "too_old"
+      _ if @warmth(place, day) < @target => "immature"
+      else => "surplus"
+    }
+
+    "{@row_start(place)} {before} {after} {reason}"
+  })
+}
+
+pub fn Model.summary(self, draft: Draft) -> Text {
+  plan = draft.plan
   var unread_days = 0
   for day in 0..@today {
     if not @means.has(day) and plan.picks.any(pick => pick.place.age(day) >= 0) { unread_days += 1 }
@@ -337,6 +405,7 @@ pub fn Model.summary(self, plan: Plan) -> Text {
 
   "max_age={plan.max_age} orders={plan.places().size} bunches={plan.picks.size} "
     + "boxes={decimal(plan.boxes())} short={decimal(plan.short())} unread_days={unread_days}"
+    + draft.totals()
 }
 
 // The day on which it was cut, or else the first on which it still can be.
@@ -375,10 +444,7 @@ fn Model.supply(self, day: Int, max_age: Int) -> (Text, Text) {
 // Compares the plantation with one in which the draft's bunches really have been assigned.
 pub fn Model.outlook(self, plan: Plan, count: Size) -> List<Text> {
   var assigned = copy self
-  for pick in plan.picks {
-    assigned.move_some(pick.place, 1, :standing, :assigned(plan.ask.ship))
-  }
-
+  assigned.assign(plan)
   List.filled_by(count, week => {
     day = plan.ask.cutting_day + 7 * week
     (ready, expiring) = @supply(day, plan.max_age)
