@@ -1,4 +1,5 @@
-import server/scenarios
+import tasks
+import server/scenarios { power_loss, set_disk_fault, start }
 import ./scenes { load, manager_token, outcome, restart_on, rows, send, sign_in, with_spare_blue }
 
 with scenarios
@@ -131,5 +132,90 @@ test "a clerk can amend but not commit, and ROLLBACK drops an amendment" {
     load("manager", ["AMEND antwerp 2027-01-08 100 9", "ROLLBACK"])
     expect outcome("manager", "COMMIT antwerp") == "no_draft"
     expect rows("clerk", "SHIPMENTS") == [as_committed]
+  })
+}
+
+test "when two amendments and a loss race, the shipment ends up whole" {
+  with_spare_blue(() => {
+    sign_in("other", manager_token)
+    load("manager", ["AMEND antwerp 2027-01-08 100 9"])
+    load("other", ["AMEND antwerp 2027-01-09 50 9"])
+    requests = [
+      ("manager", "COMMIT antwerp"),
+      ("other", "COMMIT antwerp"),
+      ("clerk", "LOSS north 2026-W43 white 1 antwerp"),
+    ]
+    outcomes =
+      simulate(only: [], () => tasks.map(requests, ((who, request)) => outcome(who, request)))
+    (terms, bunches) = match outcomes.join(" ")[..] {
+      "OK stale too_few" => ("2027-01-08 100", 80)
+      "stale OK too_few" => ("2027-01-09 50", 40)
+      "stale stale OK" => ("2027-01-08 200", 159)
+      else => panic("exactly one of {outcomes} should have won")
+    }
+
+    expect rows("clerk", "SHIPMENTS")[0].starts_with("antwerp waiting {terms} 9 98 {bunches} ")
+    expect send("clerk", "COUNT").contains(" assigned={bunches} ")
+  })
+}
+
+test "no other draft is offered the kept bunches while an amendment is being committed" {
+  with_spare_blue(() => {
+    load("manager", ["AMEND antwerp 2027-01-08 100 9"])
+    draft_all = "DRAFT ghent 2027-01-08 1000 9"
+    (committed, offers) = simulate(
+      only: [],
+      () => tasks.all(
+        () => outcome("manager", "COMMIT antwerp"),
+        () => List.filled_by(3, _ => send("clerk", draft_all)),
+      ),
+    )
+
+    // Of the 270 bunches, antwerp has 160 before and 80 after.
+    expect committed == "OK"
+    expect offers.all(offer => offer.contains(" bunches=110 ") or offer.contains(" bunches=190 "))
+    expect send("clerk", draft_all).contains(" bunches=190 ")
+  })
+}
+
+fn records(connection: Str) -> List<Text> {
+  ["SHIPMENTS", "ORDERS antwerp", "HISTORY"].flat_map(query => rows(connection, query))
+}
+
+test "whatever fails, a shipment is all old or all new, and a confirmed amendment is kept" {
+  set_time_limit(120s)
+  with_spare_blue(() => {
+    before = records("clerk")
+    load("manager", ["AMEND antwerp 2027-01-09 150 15"])
+    reply = simulate(() => outcome("manager", "COMMIT antwerp"))
+
+    power_loss()
+    start([])
+    sign_in("later", manager_token)
+    after = records("later")
+    if after == before {
+      expect reply != "OK"
+    } else {
+      expect reply != "not_saved"
+      expect after == [
+        "antwerp waiting 2027-01-09 150 15 87 120 150.00 0.00 2027-01-14 0 0",
+        "2026-W43 white north 82 984.00 120 150.00 0 none",
+        "2026-W41 red north 100 100 0 0 0",
+        "2026-W42 blue north 50 50 0 0 0",
+        "2026-W43 white north 120 0 120 0 0",
+      ]
+    }
+  })
+}
+
+test "an amendment that couldn't be saved frees nothing, and can be committed later" {
+  with_spare_blue(() => {
+    before = records("clerk")
+    load("manager", ["AMEND antwerp 2027-01-08 100 9"])
+    set_disk_fault(:full)
+    expect outcome("manager", "COMMIT antwerp") == "not_saved"
+    expect records("clerk") == before
+    set_disk_fault(:ok)
+    load("manager", ["COMMIT antwerp"])
   })
 }
