@@ -2,6 +2,7 @@
 
 ## Open questions about the spec
 - **Is the first `OUTLOOK` row in case 3 of the ticket "Amend a committed shipment" a mistake?** It reads `2027-01-08 137.50 212.50 0.00 0.00`, but the ticket also says that "after" includes the freed fruit. That row counts the 60 freed white bunches and not the 20 red ones, which are 25 boxes, ready that day and too old a week later. The server follows the rule, and gives `2027-01-08 137.50 237.50 0.00 25.00`, which is what's standing after the commit.
+- **Should a session hold more than 100,000 rows, for the sake of `CHANGES`?** That limit is unchanged, so a longer answer is refused as `too_many_rows`. It takes over 940 fields and a date that moves by nearly a year. Such an amendment can still be read with `ORDERS`, and committed.
 
 ## Rules that must always hold
 1. The bunches that were tagged always equal those standing, assigned, harvested or lost.

@@ -88,6 +88,17 @@ try:
     manager.send(f"DRAFT ship {TODAY} {TAGGED} 365")
     manager.send("COMMIT ship")
 
+    # Keep every order, then free all but one bunch, and then add them all back.
+    for size, totals, reasons in [
+        (TAGGED, f"kept={TAGGED} added=0 freed=0", []),
+        (1, f"kept=1 added=0 freed={TAGGED - 1}", ["surplus"] * GROUPS),
+        (TAGGED, f"kept=1 added={TAGGED - 1} freed=0", ["added"] * GROUPS),
+    ]:
+        assert manager.send(f"AMEND ship {TODAY} {size} 365").endswith(totals)
+        assert [change[-1] for change in manager.rows("CHANGES")] == reasons
+        assert manager.rows("OUTLOOK 52")[0][2] == f"{TAGGED - size}.00"
+        manager.timed("COMMIT ship")
+
     server.kill()
     server.wait()
     server = start_server()
