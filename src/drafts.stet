@@ -30,7 +30,7 @@ pub fn Draft.window(self, state: State) -> Window {
 }
 
 // Whether a group is mature on a shipment's cutting day, and within its age limit.
-spec fn is_fit(state: State, shipment: Shipment, week: Week) -> Bool {
+pub spec fn is_fit(state: State, shipment: Shipment, week: Week) -> Bool {
   day = shipment.terms.cutting_day
   accumulated(state.readings, state.maturity, week, day) >= state.maturity.target.units
     and day.number - 7 * week.number <= shipment.max_age
@@ -79,6 +79,7 @@ pub fn plan(state: State, name: Name, terms: Terms, today: Day) -> Draft {
   // A draft is for what was asked, and has the grower's limit for that voyage.
   claim if succeeds {
     result.name == name
+      and result.original is none
       and result.shipment.terms == terms
       and age_limits.max_age_for(state.age_limits, terms.voyage) == result.shipment.max_age
   }
@@ -163,7 +164,7 @@ pub fn Draft.check_is_current(self, state: State, today: Day) {
   if again != self { fail Rejection.stale }
 }
 
-spec fn Draft.is_full(self) -> Bool {
+pub spec fn Draft.is_full(self) -> Bool {
   selection.expected(@shipment.orders) >= 100 * @shipment.terms.size
 }
 
@@ -172,20 +173,42 @@ pub fn Draft.commit(self, edit state: State, today: Day) {
   claim if succeeds { state.shipments.row(@name) == @shipment }
   claim state.keeps_all_but(old state, @name)
   claim if succeeds {
-    state.has_moved(old state, @shipment.orders, :standing, :assigned)
+    state.has_reassigned(old state, @old_orders(), @shipment.orders)
+  }
+
+  claim if succeeds and (old state).is_valid() { state.is_valid() }
+
+  // It only replaces the shipment that was amended, exactly as it was then.
+  claim if succeeds {
+    (old state).shipments.row(@name) == @original and (old state).waiting(@name) == @original
   }
 
   // Whatever has happened since it was drafted, it's full, and right for the records as they are.
   claim if succeeds {
     @is_full()
       and today <= @shipment.terms.cutting_day
-      and takes_only_fit_fruit(old state, @shipment)
-      and takes_oldest_first(old state, @shipment)
-      and takes_just_enough(old state, @shipment)
+      and if @original is none {
+        takes_only_fit_fruit(old state, @shipment)
+          and takes_oldest_first(old state, @shipment)
+          and takes_just_enough(old state, @shipment)
+      } else {
+        amendments.follows_rules(old state, self)
+      }
   }
 
-  // A full draft that would be drafted again is never refused.
+  // Amending again straight afterward, on the same terms, moves nothing.
+  claim if succeeds and @original is not none {
+    if amendments.plan(state, @name, @shipment.terms, today) returns again {
+      again.shipment == @shipment
+    }
+  }
+
+  // A full draft or amendment that would be planned again is never refused.
   claim if plan(old state, @name, @shipment.terms, today) returns again {
+    if again == self and @is_full() { succeeds }
+  }
+
+  claim if amendments.plan(old state, @name, @shipment.terms, today) returns again {
     if again == self and @is_full() { succeeds }
   }
 
@@ -195,6 +218,7 @@ pub fn Draft.commit(self, edit state: State, today: Day) {
   // Both steps are in one change to the store, so nothing can see or save the records in between.
   if @original is not none { state.cancel(@name) }
   state.add_shipment(@name, @shipment)
+  prove if @original is not none { amendments.is_settled(state, @shipment) }
 }
 
 pub fn Draft.summary(self, state: State, today: Day) -> Text {

@@ -25,7 +25,11 @@ pub fn Order.group_id(self) -> GroupId { (@week, @field) }
 
 pub fn Order.boxes(self) -> Boxes { @box_yield * @bunches }
 
-pub fn total_boxes(orders: [Order]) -> Boxes { orders.sum(order => order.boxes()) }
+pub fn total_boxes(orders: [Order]) -> Boxes {
+  claim result.units == expected(orders)
+
+  orders.sum(order => order.boxes())
+}
 
 // The bunches that some orders take from one group.
 pub spec fn taken_from(orders: [Order], id: GroupId) -> Int {
@@ -84,6 +88,8 @@ pub fn select(lots: [Lot], window: Window, wanted: Boxes) -> List<Order> {
   // It would be short without its last bunch.
   claim if result.last() is some(last) { expected(result) - last.box_yield.units < wanted.units }
 
+  claim if wanted <= 0 { result.is_empty() }
+
   // If a week's lots come in the order of their fields, that's the order in which they're used up.
   claim if lots_are_in_order(lots) {
     orders_are_in_order(result) and every lot in lots {
@@ -104,6 +110,7 @@ pub fn select(lots: [Lot], window: Window, wanted: Boxes) -> List<Order> {
 fn fill(lots: [Lot], wanted: Boxes) -> List<Order> {
   require lots.all(lot => lot.standing > 0)
   claim result.size <= lots.size
+  claim if wanted <= 0 { result.is_empty() }
   claim every i in 0..result.size { comes_from(result[i], lots[i]) }
   claim every i in 0..result.size {
     result[i].bunches == lots[i].standing

@@ -69,8 +69,11 @@ fn Session.run(edit self, request: Request, today: Day) -> Text {
   }
 
   // The session's draft is for the terms that it last asked for.
-  claim if request is :draft(name, terms) and succeeds {
-    @draft is some(held) and held.name == name and held.shipment.terms == terms
+  claim if request is :draft(name, terms) | :amend(name, terms) and succeeds {
+    @draft is some(held)
+      and held.name == name
+      and held.shipment.terms == terms
+      and (held.original is none) == (request is :draft(_, _))
   } else {
     @draft is none or @draft == old @draft
   }

@@ -45,6 +45,15 @@ pub fn Shipment.amended(
   target: TargetWarmth,
   lots: [Lot],
 ) -> Shipment {
+  proved require selection.lots_are_in_order(lots)
+  claim result.status is :waiting and result.terms == terms and result.max_age == max_age
+  claim result.orders == reselection.reselect(
+    @orders,
+    lots,
+    Window { cutting_day: terms.cutting_day, max_age, target },
+    terms.boxes(),
+  )
+
   window = Window { cutting_day: terms.cutting_day, max_age, target }
   Shipment { terms, max_age, orders: reselection.reselect(@orders, lots, window, terms.boxes()) }
 }

@@ -382,6 +382,24 @@ pub spec fn State.has_moved(self, was: State, orders: [Order], from: Fate, to: F
   }
 }
 
+// Whether each group is as it was, except that the bunches in `after` are assigned in place of
+// those in `before`.
+pub spec fn State.has_reassigned(self, was: State, before: [Order], after: [Order]) -> Bool {
+  every id: GroupId {
+    if was.groups.row(id) is some(earlier) {
+      @groups.row(id) is some(now)
+        and now.has_moved(
+          earlier,
+          taken_from(after, id) - taken_from(before, id),
+          :standing,
+          :assigned,
+        )
+    } else {
+      @groups.row(id) is none and taken_from(before, id) == 0 and taken_from(after, id) == 0
+    }
+  }
+}
+
 // Whether the settings and readings are as they were, and so is every shipment but one.
 pub spec fn State.keeps_all_but(self, was: State, name: Name) -> Bool {
   identical(self, State { ..was, groups: @groups, shipments: @shipments })
@@ -389,7 +407,7 @@ pub spec fn State.keeps_all_but(self, was: State, name: Name) -> Bool {
     and @shipments.differs_only_at(was.shipments, name)
 }
 
-spec fn State.waiting(self, name: Name) -> Shipment? {
+pub spec fn State.waiting(self, name: Name) -> Shipment? {
   shipment = try @shipments.row(name)
   if shipment.status is :waiting { shipment } else { none }
 }
