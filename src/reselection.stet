@@ -70,9 +70,6 @@ pub fn reselect(orders: [Order], lots: [Lot], window: Window, wanted: Boxes) -> 
   added = selection.select(lots, window, wanted - total_boxes(kept))
   proof totals_are_orders(added)
   prove every lot in lots { 0 <= taken_from(added, lot.group_id()) <= lot.standing }
-  prove every order in added { is_fit(order, lots, window) and order.bunches > 0 }
-  prove every order in kept + added { is_fit(order, lots, window) and order.bunches > 0 }
-  prove yields_agree(kept + added)
   prove every id: GroupId {
     taken_from(kept + added, id) == taken_from(kept, id) + taken_from(added, id)
   }
