@@ -1,6 +1,6 @@
 # Banana Ribbon Harvest Drafts
 
-A plantation server that keeps count of bunches by field and weekly ribbon. Clerks load counts, losses and daily temperatures. A session drafts a shipment, and the server picks mature bunches, oldest first, within the grower's age limit for that voyage. Cursors show the cutting orders and the effect on the coming weeks, and then a manager commits.
+A plantation server that keeps count of bunches by field and weekly ribbon. Clerks load counts, losses and daily temperatures. A session drafts a shipment, and the server picks mature bunches, oldest first, within the grower's age limit for that voyage. Cursors show the cutting orders and the effect on the coming weeks, and then a manager commits. Until it's cut, a shipment can be amended in the same way.
 
 ## Running it
 
@@ -56,6 +56,17 @@ Connect with `nc 127.0.0.1 7070`, and type the lines that begin with `>`:
     OK
     > COUNT
     OK groups=3 tagged=330 standing=166 assigned=160 harvested=0 lost=4
+    > LOSS north 2026-W41 red 20 antwerp slip=ana-2
+    OK
+    > AMEND antwerp 2027-01-09 200 9
+    OK max_age=98 orders=2 bunches=160 boxes=200.00 short=0.00 unread_days=93 kept=140 added=20 freed=0
+    > OPEN news CHANGES
+    OK total=1 columns=week,color,field,before,after,reason
+    > FETCH news 10
+    OK rows=1 left=0
+    2026-W42 blue north 64 84 added
+    > COMMIT antwerp
+    OK
     > QUIT
     OK
 
@@ -77,7 +88,7 @@ A *group* is the bunches that were tagged in one field in one ISO week. Names ha
 | `RIBBONS first-week color...` | Sets the rotation of colors from that week on |
 | `MATURITY base degree-days usual` | A day's warmth is its mean's excess over `base`, and fruit is mature at `degree-days`. `usual` is the mean of a day with no reading. It starts as `14 900 26` |
 | `LIMITS voyage:age...` | Sets the oldest fruit for voyages of up to each length |
-| `COMMIT shipment` | Assigns the draft's bunches. It's refused as `stale` if drafting again would give other orders or another limit |
+| `COMMIT shipment` | Saves the draft or amendment, and assigns its bunches. It's refused as `stale` if planning it again would give other orders or another limit |
 | `CANCEL shipment` | Removes a shipment that isn't cut yet, and frees its bunches |
 
 | For everyone | |
@@ -89,19 +100,35 @@ A *group* is the bunches that were tagged in one field in one ISO week. Names ha
 | `TEMP date low high` | Records or corrects a day's temperatures |
 | `HARVEST shipment date` | Records that its orders were cut |
 | `DRAFT shipment cutting-date boxes voyage` | Plans a shipment, in place of the session's last draft. It holds no bunches |
-| `ROLLBACK` | Drops the draft |
+| `AMEND shipment cutting-date boxes voyage` | The same for a waiting shipment, starting from its orders. See below |
+| `ROLLBACK` | Drops the draft or amendment |
 | `COLOR week`, `WARMTH week`, `COUNT [filters]` | Give a week's color, its warmth so far, and the totals of some groups |
 | `OPEN cursor query`, `FETCH cursor rows`, `CLOSE cursor` | Read a query's answer, as it was at `OPEN` |
-| `HELP`, `QUIT` | List the commands, and end the session |
+| `HELP`, `QUIT` | List the commands and queries, and end the session |
 
 | Query | Its rows |
 |-|-|
 | `BUNCHES [filters]` | The groups that are on the plants, with today's age and warmth. The filters are `color=`, `field=`, `from=week` and `through=week` |
 | `HISTORY [filters]` | What has become of each group |
 | `ORDERS [shipment]` | The cutting orders of the draft, or of a shipment. Age and warmth are for the cutting date or today, whichever is later, or for the day that a harvested shipment was cut. `lookalikes` warns the crew of how many other weeks hang in that field with that color. A waiting shipment's `warning` is `too_old` if the age is over its limit, or else `immature` if the warmth is under the current `MATURITY` target. Any other order's is `none` |
-| `OUTLOOK weeks` | For the draft's cutting day and each week after it, the boxes that are `ready` for such a voyage and those `expiring` within a week, before and after the draft. It supposes that nothing else is cut |
+| `CHANGES` | Each group whose number of bunches the draft changes, `before` and `after`. The `reason` is `added` for an increase, and otherwise the first that applies of `too_old`, `immature` and `surplus`. All of an ordinary draft is `added` |
+| `OUTLOOK weeks` | For the draft's cutting day and each week after it, the boxes that are `ready` for such a voyage and those `expiring` within a week, before and after the draft. "Before" is what's standing now, and "after" includes the fruit that an amendment frees. It supposes that nothing else is cut |
 | `SHIPMENTS [first-date]` | Each shipment's terms and totals. `cut_by` is the last date on which all its fruit is within its limit, and `too_old` and `immature` count the bunches in orders with each warning. They read `- 0 0` if it's harvested or has no orders left |
 | `TEMPS first-date last-date`, `FIELDS`, `SETTINGS` | Those records |
+
+### Amending a shipment
+
+`AMEND` works on any waiting shipment, even one that's overdue or has no orders left. The date may move either way, and the terms may all stay the same. After `syntax`, it's refused as `no_shipment`, `harvested`, `past`, `too_far` or `no_limit`, in that order.
+
+Fruit is *fit* if it will be mature on the new date, and within the current limit for the new voyage. Every bunch counts at its field's current yield. Starting from the shipment's orders, an amendment:
+
+1. frees the bunches that aren't fit, and keeps the others, even if older fruit is standing;
+2. adds fit standing bunches, by week and then by field, while it's short;
+3. frees a bunch of its last order, while it would still be full without it.
+
+The reply is `DRAFT`'s, followed by the bunches `kept`, `added` and `freed`. The amendment is now the session's draft, which `ORDERS`, `CHANGES` and `OUTLOOK` show. `ORDERS shipment` and `SHIPMENTS` show the old shipment until a manager's `COMMIT` replaces it, in one step. Freed bunches are then standing again, even if they're too old.
+
+`COMMIT` and the draft's queries are refused as sending that `AMEND` again would be. Otherwise they're `stale` if the saved shipment's terms, limit or orders have changed, or if amending again would give other orders or another limit. `COMMIT` then refuses a `short` amendment, and the shipment stays as it was.
 
 ## What's proved
 
@@ -116,8 +143,9 @@ These hold for a new plantation and after every write, including any kind that's
 
 These hold for each request, once it has been read:
 
-- **A draft** has the grower's limit, and takes only standing fruit that will be mature and within that limit on the cutting day. That's by the recorded counts, yields and target, and the sum of the daily temperatures. It goes by week and then by field, and passes over no such fruit. It's short only if there's no more, and takes no bunch beyond the one that fills the shipment. It's refused only for a name in use, a day out of range or a voyage with no limit. The session then holds a draft for the terms that it asked for, or none if it was refused.
-- **A commit** saves the session's draft exactly, assigns just its bunches, and changes nothing else. What it saves is full, and meets a draft's rules by the records at that moment. A full draft that would be drafted the same again is accepted.
+- **A `DRAFT`** has the grower's limit, and takes only standing fruit that will be mature and within that limit on the cutting day. That's by the recorded counts, yields and target, and the sum of the daily temperatures. It goes by week and then by field, and passes over no such fruit. It's short only if there's no more, and takes no bunch beyond the one that fills the shipment. It's refused only for a name in use, a day out of range or a voyage with no limit. The session then holds a draft for the terms that it asked for, or none if it was refused.
+- **An amendment** has the grower's limit, and only fit fruit that's standing or is the shipment's own, at the current yields. Its orders go by week and then by field, with one for each group and none empty. It frees a fit bunch only from the end, and only if it's full without it. It passes over no fit fruit to add any, is short only if there's no more, and would be short without its last bunch. It's refused only if the shipment isn't waiting, or for a day out of range or a voyage with no limit, and the session then holds no draft. That it stops adding as soon as it's full, rather than swap kept fruit for older, is only tested.
+- **A commit** saves the session's draft or amendment exactly, assigns just its bunches, frees the rest of the old shipment's, and changes nothing else. It replaces a shipment only if that's just as it was when amended. What it saves is full, and meets the rules above by the records at that moment. A full one that would be planned the same again is accepted. Straight after an amendment's commit, amending on the same terms gives the same orders.
 - **`TAG`, `RECOUNT`, `LOSS` and `FOUND`** change their own week and field's group by just the number that they're given, and no other group, whatever the colors. A loss of assigned bunches also comes out of that shipment's order. Each is accepted exactly when it's valid, which includes having its week's color. The exception is a request with a used slip.
 - **A slip** is used up by the `LOSS` or `FOUND` that's accepted with it, and not by one that's refused. A request with a used slip changes nothing. It succeeds as a repeat if it's the same as the first, and is otherwise refused as `slip_used`.
 - **A waiting shipment's order** has no warning exactly when its fruit is mature and within the limit on the cutting date or today, whichever is later. It's `too_old` exactly when the fruit is over the limit. The shipment's `cut_by` is the last date for which the limit allows a harvest, and once it's harvested its orders have no warnings. Printing these, and adding up the warned bunches for `SHIPMENTS`, is only tested.
@@ -136,6 +164,6 @@ The proofs stop here:
 
 The rules above on orders and counts, colors, the grower's limit, harvested shipments and keeping slips are also checked at run time, on the rows that each write affects. Nothing is saved if one is broken, and a test trips each check.
 
-The rest is only tested. That includes sign-in, reading a request and passing it to the right operation, what `MATURITY` changes, what replies and cursors show, the calendar, the outlook, sessions that act at once, and that confirmed writes and their slips survive a crash.
+The rest is only tested. That includes sign-in, reading a request and passing it to the right operation, what `MATURITY` changes, what replies and cursors show (including `CHANGES` and the bunches kept, added and freed), which of several refusals comes first, the calendar, the outlook, sessions that act at once, and that a crash leaves a shipment all old or all new and loses no confirmed write or slip.
 
-One test sends every kind of write, at random, to the server and to a model that follows each bunch, while two managers hold drafts. After each step it compares the reason for any refusal, `HISTORY`, `BUNCHES`, `SHIPMENTS`, `ORDERS` and `OUTLOOK`, and it compares the records again after a power failure. test/largest.py runs a shipment of 52,000 orders through the built server.
+One test sends every kind of write, at random, to the server and to a model that follows each bunch, while two managers hold drafts and amendments. After each step it compares the reason for any refusal, `HISTORY`, `BUNCHES`, `SHIPMENTS`, `ORDERS`, `CHANGES` and `OUTLOOK`, and it compares the records again after a power failure. test/largest.py runs a shipment of 52,000 orders through the built server, and amends it.
