@@ -1,8 +1,7 @@
 # Notes
 
 ## Open questions about the spec
-- **Is the first `OUTLOOK` row in case 3 of the ticket "Amend a committed shipment" a mistake?** It reads `2027-01-08 137.50 212.50 0.00 0.00`, but the ticket also says that "after" includes the freed fruit. That row counts the 60 freed white bunches and not the 20 red ones, which are 25 boxes, ready that day and too old a week later. The server follows the rule, and gives `2027-01-08 137.50 237.50 0.00 25.00`, which is what's standing after the commit.
-- **Should a session hold more than 100,000 rows, for the sake of `CHANGES`?** That limit is unchanged, so a longer answer is refused as `too_many_rows`. It takes over 940 fields and a date that moves by nearly a year. Such an amendment can still be read with `ORDERS`, and committed.
+- **What should a `LOSS` without a week do when it finds more than one week?** The ticket "Record a loss by its ribbon color" doesn't say, and it's usual wherever fruit hangs for longer than the colors take to come round. Picking one would break rule 2, so the server refuses it as `ambiguous`, and names the weeks. That's so even if only one of them has enough bunches, or any standing, since the fallen ones may be the other's. The clerk then sends the line with its week.
 
 ## Rules that must always hold
 1. The bunches that were tagged always equal those standing, assigned, harvested or lost.
@@ -17,10 +16,12 @@
 10. An amendment takes a bunch from its shipment only if that bunch is unfit, or the shipment is full without it.
 11. A shipment has all of its old terms and orders or all of its new ones, even across a crash, and the bunches that it keeps are never open to another shipment.
 12. Amending again on the same terms, straight after the commit, adds and frees nothing.
+13. A loss that's accepted without a week changes the counts and orders exactly as it would with the week in its reply.
 
 ## Other rules
 - Age and warmth count from the Monday of a group's week, so no bunch is older than its group. One that was tagged late in the week has up to six days less warmth.
-- A write names a group by week and color, and is refused if they disagree. A color alone never picks a group to change.
+- A write that names a group by week and color is refused if they disagree. Only a `LOSS` may leave the week out, and only if just one week fits.
+- A `LOSS` without a week that names a shipment looks only in that shipment's orders. Other weeks of that color in the field don't make it `ambiguous`.
 - A new rotation is refused if it would change the color of a tagged week.
 - `RIBBONS` replaces all the later rotations, so past ones are loaded oldest first, before the weeks after them are tagged.
 - Temperatures are for the whole plantation. Neither they nor a week's count can be loaded ahead of time.
@@ -37,7 +38,7 @@
 - Assigned bunches that are lost aren't replaced until the shipment is amended. Meanwhile it shows as short.
 - An order's yield is part of it. So a new yield for one of an amendment's orders makes it `stale`, even if it would have the same bunches.
 - `CHANGES` gives the reasons that apply when its cursor is opened. A reason that has changed since the `AMEND` doesn't make it `stale`.
-- A repeated slip gets `OK repeated=yes` whatever has since become of its group or shipment. `slip_used` comes ahead of every refusal but `syntax`.
+- A repeated slip gets `OK repeated=yes` whatever has since become of its group or shipment, and even if its color would now find another week. `slip_used` comes ahead of every refusal but `syntax`.
 - A harvest can be late if its fruit was still within the limit, but not early. It's final, so record its losses first.
 - Bunches stay assigned past their cutting day until they're harvested, or a `CANCEL` or an amendment frees them. Those that are too old stay standing until a `LOSS`.
 - A plantation may have 1,000 fields, a group 10 million bunches, and a shipment 100 million boxes. Voyages and age limits go up to 365 days, an outlook to 52 weeks, and dates from 2000 to 2999.
