@@ -30,7 +30,8 @@ test "a count that can't be right is refused, and changes nothing" {
       ("TAG west 2026-W41 red 1", "no_field"),
       ("TAG south 2026-W41 red 0", "syntax"),
       ("TAG south 2026-W41 red 10000001", "syntax"),
-      ("LOSS north red 1", "syntax"),
+      ("FOUND north red 1", "syntax"),
+      ("LOSS north red 61", "too_few"),
       ("LOSS north 2026-W45 red 1", "no_group"),
       ("LOSS north 2026-W41 blue 1", "wrong_color"),
       ("LOSS north 2026-W41 red 61", "too_few"),

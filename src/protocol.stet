@@ -7,7 +7,7 @@ import ./cursors
 import ./groups { Label }
 import ./outlook
 import ./queries { Filter }
-import ./reports { Report }
+import ./reports { ColorLoss, Report }
 import ./ribbons { Rotation }
 import ./shipments { Terms }
 import ./units { BoxYield, Bunches, Name }
@@ -24,7 +24,7 @@ pub table Verb | role: Role | usage: Str {
   warmth       | :clerk     | "WARMTH week"
   tag          | :clerk     | "TAG field week color bunches"
   recount      | :clerk     | "RECOUNT field week color bunches"
-  loss         | :clerk     | "LOSS field week color bunches [shipment] [slip=name]"
+  loss         | :clerk     | "LOSS field [week] color bunches [shipment] [slip=name]"
   found        | :clerk     | "FOUND field week color bunches [slip=name]"
   count        | :clerk     | "COUNT [color=name] [field=name] [from=week] [through=week]"
   draft        | :clerk     | "DRAFT shipment cutting-date boxes voyage-days"
@@ -50,6 +50,7 @@ pub type Command =
   | tag(label: Label, count: Bunches)
   | recount(label: Label, count: Bunches)
   | report(report: Report, slip: Name?)
+  | color_loss(loss: ColorLoss, slip: Name?)
   | cancel(shipment: Name)
   | harvest(shipment: Name, day: Day)
 
@@ -125,7 +126,11 @@ pub fn parse(verb: Verb, words: [Str]) -> Request {
       :change(:recount(arguments.label(field, week, color), arguments.bunches(count, least: 0)))
     (:loss | :found, _) => {
       (rest, slip) = split_slip(words)
-      :change(:report(parse_report(verb, rest), slip.map(word => arguments.name(word))))
+      if verb is :loss and leaves_week_out(rest) {
+        :change(:color_loss(parse_color_loss(rest), slip.map(word => arguments.name(word))))
+      } else {
+        :change(:report(parse_report(verb, rest), slip.map(word => arguments.name(word))))
+      }
     }
     (:count, _) => :count(arguments.filter(words))
     (:draft, [name, day, boxes, voyage]) =>
@@ -167,6 +172,21 @@ fn parse_report(verb: Verb, words: [Str]) -> Report {
   }
 
   Report { label, count, kind }
+}
+
+// A week is never a name, since it has a capital W. Looking for the number as well means that a
+// mistyped week, as in "north 2026-w42 blue 4", is still refused as one.
+fn leaves_week_out(words: [Str]) -> Bool {
+  3 <= words.size <= 4 and Name.of(words[1]) is not none and words[2].bytes.all(c => c.is_digit())
+}
+
+fn parse_color_loss(words: [Str]) -> ColorLoss {
+  ColorLoss {
+    field: arguments.name(words[0]),
+    color: arguments.name(words[1]),
+    count: arguments.bunches(words[2]),
+    shipment: words.get(3).map(word => arguments.name(word)),
+  }
 }
 
 fn parse_query(kind: Str, words: [Str]) -> Query {

@@ -1,13 +1,35 @@
 // A report is a LOSS or a FOUND. One that's sent with a slip is kept, so that it only counts once.
 import bytes { Bytes }
+import ./calendar { Week }
 import ./groups { Label }
 import ./units { Bunches, Name }
 
-pub data Report { label: Label, count: Bunches, kind: Kind }
+pub data Report {
+  label: Label,
+  count: Bunches,
+  kind: Kind,
+  is_by_color: Bool = false,  // The request left the week out, and the server found it.
+}
 
 pub type Kind = standing_loss | assigned_loss(shipment: Name) | found
 
 pub Report is Bytes
 
+// A LOSS that leaves its week out.
+pub data ColorLoss { field: Name, color: Name, count: Bunches, shipment: Name? }
+
+// The report that it makes, once its week has been found.
+pub fn ColorLoss.in_week(self, week: Week) -> Report {
+  Report {
+    label: Label { field: @field, week, color: @color },
+    count: @count,
+    kind: if @shipment is some(name) { :assigned_loss(name) } else { :standing_loss },
+    is_by_color: true,
+  }
+}
+
+// Why a ColorLoss has no week.
+pub type WeekError = no_group | ambiguous(weeks: List<Week>)
+
 // What became of a write that wasn't refused. Only a report with a slip can be a repeat.
-pub type Outcome = applied | repeated
+pub type Outcome = applied | applied_to(Week) | repeated

@@ -1,6 +1,8 @@
 import tasks
 import server/scenarios { kill, power_loss, set_disk_fault, start }
-import ./scenes { clerk_token, load, outcome, rows, send, sign_in, with_antwerp }
+import ./scenes {
+  clerk_token, load, outcome, restart_on, rows, send, sign_in, with_antwerp, with_server,
+}
 
 with scenarios
 
@@ -72,7 +74,7 @@ test "a slip is one name at the end of a LOSS or a FOUND, as HELP shows" {
     }
 
     help = send("clerk", "HELP")
-    expect help.contains("\nLOSS field week color bunches [shipment] [slip=name]\n")
+    expect help.contains("\nLOSS field [week] color bunches [shipment] [slip=name]\n")
     expect help.contains("\nFOUND field week color bunches [slip=name]\n")
   })
 }
@@ -143,5 +145,187 @@ test "a slip that's confirmed after maybe_saved and a restart is really on the d
     sign_in("later", clerk_token)
     expect outcome("later", loss) == "OK"
     expect_one_loss_after_power_cut(true)
+  })
+}
+
+// ## Losses that leave their week out
+
+// antwerp has all 100 of north's red bunches, and 20 of its 120 blue ones. east has 30 white ones.
+fn with_three_colors(scenario: fn()) {
+  with_server(() => {
+    load("manager", [
+      "FIELD north 1.25",
+      "FIELD east 1.5",
+      "RIBBONS 2026-W41 red blue white green",
+      "LIMITS 10:98 20:87",
+      "TAG north 2026-W41 red 100",
+      "TAG north 2026-W42 blue 120",
+      "TAG east 2026-W43 white 30",
+      "DRAFT antwerp 2027-01-08 150 9",
+      "COMMIT antwerp",
+    ])
+    scenario()
+  })
+}
+
+// Expects each request to be refused for one reason, and to leave the counts and orders alone.
+fn expect_refused(reason: Str, requests: [Str]) {
+  before = (rows("clerk", "HISTORY"), rows("clerk", "SHIPMENTS"))
+  for request in requests {
+    expect (request, outcome("clerk", request)) == (request, reason)
+  }
+
+  expect (rows("clerk", "HISTORY"), rows("clerk", "SHIPMENTS")) == before
+}
+
+test "a loss of standing bunches may leave its week out, and no other write may" {
+  with_three_colors(() => {
+    expect send("clerk", "LOSS north blue 4") == "OK week=2026-W42"
+    expect send("clerk", "COUNT")
+      == "OK groups=3 tagged=250 standing=126 assigned=120 harvested=0 lost=4"
+    expect send("clerk", "LOSS north 2026-W42 blue 1") == "OK"
+    expect_refused("syntax", ["FOUND north blue 5", "TAG east blue 5", "RECOUNT north blue 130"])
+    expect send("clerk", "FOUND north 2026-W42 blue 5") == "OK"
+  })
+}
+
+test "a loss by color only takes assigned bunches if it names their shipment" {
+  with_three_colors(() => {
+    expect_refused("too_few", ["LOSS north red 1"])
+    expect send("clerk", "LOSS north red 20 antwerp") == "OK week=2026-W41"
+    expect rows("clerk", "SHIPMENTS")
+      == ["antwerp waiting 2027-01-08 150 9 98 100 125.00 25.00 2027-01-11 0 0"]
+  })
+}
+
+test "a loss by color that finds no bunches is refused" {
+  with_three_colors(() => {
+    expect_refused("no_group", [
+      "LOSS north white 1",
+      "LOSS west red 1",
+      "LOSS east white 1 antwerp",
+    ])
+    expect_refused("no_shipment", ["LOSS north white 1 ghent"])
+    expect send("clerk", "COUNT").ends_with(" lost=0")
+
+    expect send("clerk", "LOSS north white 1")
+      == "ERR no_group that field has no bunches of that color on the plants, or none in that shipment"
+    expect send("clerk", "LOSS north 2026-W43 white 1")
+      == "ERR no_group nothing was tagged in that field in that week"
+  })
+}
+
+test "a loss by color with a bad number or form is refused" {
+  with_three_colors(() => {
+    expect_refused("too_few", ["LOSS north blue 101", "LOSS north blue 21 antwerp"])
+    expect_refused("syntax", [
+      "LOSS north blue 0",
+      "LOSS north blue",
+      "LOSS north 2026-W42 4",
+      "LOSS north 2026-W42 4 antwerp",
+      "LOSS north blue 10000001",
+      "LOSS north blue 4 antwerp ghent",
+      "LOSS north blue 4 slip=a1 antwerp",
+      "LOSS north blue 4 slip=",
+    ])
+    for week in ["2026-w42", "2026-W99", "42"] {
+      expect send("clerk", "LOSS north {week} blue 4")
+        == "ERR syntax expected a week, such as 2027-W01"
+    }
+
+    expect send("clerk", "LOSS north blue 100") == "OK week=2026-W42"
+  })
+}
+
+test "a color or a shipment may have a number for its name" {
+  with_three_colors(() => {
+    load("manager", ["RIBBONS 2026-W44 7", "TAG north 2026-W44 7 50"])
+    load("manager", [
+      "DRAFT 5 2027-01-15 130 9",
+      "COMMIT 5",
+      "AMEND 5 2027-01-15 200 9",
+      "COMMIT 5",
+    ])
+    expect send("clerk", "LOSS north 7 1") == "OK week=2026-W44"
+    expect send("clerk", "LOSS north 7 2 5") == "OK week=2026-W44"
+    expect send("clerk", "LOSS north 2026-W44 7 5") == "OK"
+    expect rows("clerk", "HISTORY color=7") == ["2026-W44 7 north 50 20 22 0 8"]
+  })
+}
+
+test "with a slip, a line with a week and a line without one are different requests" {
+  with_three_colors(() => {
+    expect_refused("too_few", ["LOSS east white 31 slip=luis-1"])
+    expect send("clerk", "LOSS east white 3 slip=luis-1") == "OK week=2026-W43"
+    expect send("clerk", "LOSS north 2026-W42 blue 3 slip=luis-2") == "OK"
+
+    restart_on("2027-01-07")
+    expect send("clerk", "LOSS east white 3 slip=luis-1") == "OK repeated=yes"
+    expect_refused("slip_used", [
+      "LOSS east 2026-W43 white 3 slip=luis-1",
+      "LOSS east white 4 slip=luis-1",
+      "LOSS west white 3 slip=luis-1",
+      "LOSS east black 3 slip=luis-1",
+      "LOSS east white 3 ghent slip=luis-1",
+      "LOSS north blue 3 slip=luis-2",
+    ])
+    expect rows("clerk", "HISTORY field=east") == ["2026-W43 white east 30 27 0 0 3"]
+  })
+}
+
+test "a loss by color doesn't find bunches that have been cut" {
+  with_three_colors(() => {
+    restart_on("2027-01-08")
+    load("clerk", ["HARVEST antwerp 2027-01-08"])
+    expect_refused("no_group", ["LOSS north red 1"])
+    expect_refused("harvested", ["LOSS north blue 1 antwerp", "LOSS north white 1 antwerp"])
+    expect send("clerk", "LOSS north blue 1") == "OK week=2026-W42"
+  })
+}
+
+test "a loss by color never chooses between weeks, even if only one has enough bunches standing" {
+  with_three_colors(() => {
+    load("clerk", ["TAG north 2026-W45 red 10", "TAG north 2026-W46 blue 5"])
+    expect_refused("ambiguous", [
+      "LOSS north blue 1",
+      "LOSS north blue 6",
+      "LOSS north blue 500",
+      "LOSS north red 1 slip=a1",
+    ])
+    expect send("clerk", "LOSS north red 1")
+      == "ERR ambiguous give the week, which could be 2026-W41 or 2026-W45"
+    expect send("clerk", "LOSS north 2026-W45 red 1 slip=a1") == "OK"
+
+    // The shipment has only one week of red, and once that's gone, so does the field.
+    expect send("clerk", "LOSS north red 100 antwerp") == "OK week=2026-W41"
+    expect_refused("no_group", ["LOSS north red 1 antwerp"])
+    expect send("clerk", "LOSS north red 1") == "OK week=2026-W45"
+  })
+}
+
+test "a loss by color never chooses between two of a shipment's orders" {
+  with_three_colors(() => {
+    load("manager", ["MATURITY 14 600 26", "TAG north 2026-W45 red 10"])
+    load("manager", ["AMEND antwerp 2027-01-08 325 9", "COMMIT antwerp"])
+    expect_refused("ambiguous", ["LOSS north red 1 antwerp", "LOSS north red 50 antwerp"])
+    expect send("clerk", "LOSS north red 1 antwerp").ends_with(" 2026-W41 or 2026-W45")
+    expect send("clerk", "LOSS north blue 1 antwerp") == "OK week=2026-W42"
+  })
+}
+
+test "a resent loss by color is a repeat, whichever weeks it would now find" {
+  with_three_colors(() => {
+    request = "LOSS east white 30 slip=a1"
+    expect send("clerk", request) == "OK week=2026-W43"
+    expect send("clerk", request) == "OK repeated=yes"
+    for week in ["2026-W47", "2026-W51"] {
+      load("clerk", ["TAG east {week} white 40"])
+      expect send("clerk", request) == "OK repeated=yes"
+    }
+
+    assigned_loss = "LOSS north red 2 antwerp slip=a2"
+    load("manager", [assigned_loss, "CANCEL antwerp"])
+    expect send("clerk", assigned_loss) == "OK repeated=yes"
+    expect send("clerk", "COUNT").ends_with(" lost=32")
   })
 }

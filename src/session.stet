@@ -15,6 +15,7 @@ import ./outlook
 import ./protocol { Query, Request, Verb }
 import ./queries
 import ./rejection { Rejection }
+import ./reports { WeekError }
 import ./state { database, State }
 
 pub type Session {
@@ -37,8 +38,18 @@ pub fn Session.respond(edit self, line: [u8], today: Day) -> Text {
     match e {
       SyntaxError(syntax) => "ERR syntax expected {syntax.expected}"
       Rejection(reason) => "ERR {reason.name} {reason.explanation}"
+      WeekError(reason) => describe_missing_week(reason)
       error.Error(failure) => describe_failed_save(failure)
     }
+  }
+}
+
+fn describe_missing_week(reason: WeekError) -> Text {
+  match reason {
+    :no_group =>
+      "ERR no_group that field has no bunches of that color on the plants, or none in that shipment"
+    :ambiguous(weeks) =>
+      "ERR ambiguous give the week, which could be {weeks.map(week => "{week}").join(" or ")}"
   }
 }
 
@@ -88,7 +99,11 @@ fn Session.run(edit self, request: Request, today: Day) -> Text {
       // A repeat goes through the store too, so that its OK waits for the first request's save.
       outcome =
         database.change(rules.no_caller(), (state, _) => commands.run(edit state, command, today))
-      if outcome is :repeated { "OK repeated=yes" } else { "OK" }
+      match outcome {
+        :applied => "OK"
+        :applied_to(week) => "OK week={week}"
+        :repeated => "OK repeated=yes"
+      }
     }
     :color(week) => "OK color={database.state().color_of(week)}"
     :warmth(week) => "OK {queries.warmth(database.state(), week, today)}"

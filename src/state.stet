@@ -7,7 +7,7 @@ import ./age_limits { AgeLimits }
 import ./calendar { Day, Week }
 import ./groups { Fate, Group, GroupId, Label }
 import ./rejection { Rejection }
-import ./reports { Outcome, Report }
+import ./reports { ColorLoss, Outcome, Report, WeekError }
 import ./ribbons { Colors, Rotation }
 import ./selection { Order, taken_from }
 import ./shipments { Shipment, Status }
@@ -581,4 +581,38 @@ pub fn State.record(edit self, report: Report, slip: Name?) -> Outcome {
 
   if slip is some(name) { @slips.insert(name, report) }
   :applied
+}
+
+// ## Losses that leave their week out
+
+// The weeks that a loss could be from, oldest first.
+fn State.weeks_for(self, loss: ColorLoss) -> List<Week> {
+  name = loss.shipment else {
+    ids = @groups.all_with_key(it => it.on_plants, (loss.field, loss.color)).keys()
+    return ids.map(id => id.0)
+  }
+
+  shipment = @waiting_shipment(name)
+  shipment.orders
+    .filter(order => order.field == loss.field and @group_of(order).color == loss.color)
+    .map(order => order.week)
+}
+
+// Colors come round again, so a choice among several weeks would only be a guess.
+fn State.find_week(self, loss: ColorLoss) -> Week {
+  weeks = @weeks_for(loss)
+  week = weeks.first() else fail WeekError.no_group
+  if weeks.any(other => other != week) { fail WeekError.ambiguous(weeks) }
+  week
+}
+
+pub fn State.record_by_color(edit self, loss: ColorLoss, slip: Name?) -> Outcome {
+  // A used slip is judged by the week that it had, since the color may now find another, or none.
+  if slip is some(name) and @slips.get(name) is some(first) {
+    return @record(loss.in_week(first.label.week), slip)
+  }
+
+  week = @find_week(loss)
+  _ = @record(loss.in_week(week), slip)
+  :applied_to(week)
 }
