@@ -2,8 +2,8 @@
 import sim
 import server/scenarios { move_clock, power_loss, start }
 import ./plain {
-  all_places, Ask, color_names, date_of, Draft, field_names, Limit, Model, Place, Refusal, Report,
-  Ship, week_name, weeks,
+  all_places, Ask, Bunch, color_names, date_of, Draft, field_names, Limit, Model, Place, Refusal,
+  Report, Ship, week_name, weeks,
 }
 import ./scenes { load, manager_token, outcome, rows, send, sign_in, with_plantation }
 
@@ -29,9 +29,7 @@ fn draw_color(model: Model, place: Place) -> Text {
 }
 
 fn send_report(edit model: Model, report: Report, slip: Text?) {
-  verb = if report.is_loss { "LOSS" } else { "FOUND" }
-  var request = "{verb} {label(report.place, report.color)} {report.count}"
-  if report.ship is some(ship) { request.add(" {ship.name}") }
+  var request = report.line()
   if slip is some(name) { request.add(" slip={name}") }
   connection = sim.one_of(["manager", "clerk"])
   expected = model.report(report, slip) catch refusal {
@@ -51,17 +49,37 @@ fn reuse_slip(edit model: Model) {
   if model.slips.is_empty() { return }
   used = sim.one_of(model.slips.entry_list())
   var report = copy used.value
-  match Sim.below(10) {
+  match Sim.below(12) {
     0 => report.place.field = Sim.below(2)
     1 => report.place.week = Sim.below(weeks)
     2 => report.color = sim.one_of(color_names)
     3 => report.count = between(1, 3)
     4 if report.is_loss => report.ship = sim.one_of(Ship.all)
-    5 => report = Report { ..report, is_loss: Sim.below(2) == 0, ship: none }
+    5 => report = Report { ..report, is_loss: Sim.below(2) == 0, ship: none, has_week: true }
+    6 if report.is_loss => report.has_week = not report.has_week
     else => {}
   }
 
   send_report(edit model, report, used.key)
+}
+
+// It's usually for a bunch that was tagged, and then names any shipment that has that bunch.
+fn lose_by_color(edit model: Model) {
+  stray = Bunch { place: sim.one_of(all_places()), fate: :assigned(sim.one_of(Ship.all)) }
+  bunch = if Sim.below(6) == 0 { stray } else { sim.one_of(model.bunches + [stray]) }
+  report = Report {
+    is_loss: true,
+    place: bunch.place,
+    color: draw_color(model, bunch.place),
+    count: between(1, 3),
+    ship: match bunch.fate {
+      :assigned(ship) | :harvested(ship) if Sim.below(4) > 0 => ship
+      else => none
+    },
+    has_week: false,
+  }
+
+  send_report(edit model, report, draw_slip())
 }
 
 fn change_count(edit model: Model) {
@@ -216,7 +234,7 @@ fn compare_records(model: Model, connection: Str) {
 
 // A draft that isn't committed at once is held through the writes that follow.
 fn take_step(edit model: Model, edit desk: Desk) {
-  match Sim.below(22) {
+  match Sim.below(25) {
     0..=3 => {
       desk.ask_for(model, "DRAFT", draw_ask(model))
       if Sim.below(3) == 0 { desk.commit(edit model) }
@@ -231,6 +249,7 @@ fn take_step(edit model: Model, edit desk: Desk) {
       desk.ask_for(model, "AMEND", draw_amendment(model))
       if Sim.below(3) == 0 { desk.commit(edit model) }
     }
+    21..=23 => lose_by_color(edit model)
     else => pass_days(edit model)
   }
 }
@@ -251,7 +270,7 @@ test "the server agrees with the model" (_seed: u8) with scenarios {
     var desks = [Desk { connection: "first" }, Desk { connection: "second" }]
     for desk in desks { sign_in(desk.connection, manager_token) }
 
-    for _ in 0..84 {
+    for _ in 0..96 {
       take_step(edit model, edit desks[Sim.below(2)])
       compare_records(model, "clerk")
       for desk in desks { desk.compare_draft(model) }

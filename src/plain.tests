@@ -26,6 +26,7 @@ pub type Refusal =
   | too_early
   | harvested
   | slip_used
+  | ambiguous
 
 pub type Ship = alpha | beta | gamma
 pub type Fate = standing | assigned(Ship) | harvested(Ship) | lost
@@ -43,7 +44,14 @@ pub data Plan { ask: Ask, max_age: Int, picks: List<Pick>, is_cut: Bool = false 
 pub data Draft { plan: Plan, amended: Plan? = none }
 
 // A LOSS or a FOUND.
-pub data Report { is_loss: Bool, place: Place, color: Text, count: Int, ship: Ship? = none }
+pub data Report {
+  is_loss: Bool,
+  place: Place,
+  color: Text,
+  count: Int,
+  ship: Ship? = none,
+  has_week: Bool = true,  // If it's false, the place's week isn't sent, and means nothing.
+}
 
 pub data Model {
   today: Int = 94,
@@ -273,16 +281,44 @@ pub fn Model.harvest(edit self, ship: Ship, day: Int) {
   @shipments[ship] = Plan { ..plan, ask: Ask { ..plan.ask, cutting_day: day }, is_cut: true }
 }
 
-// ## Slips
+// ## Reports and their slips
+
+pub fn Report.line(self) -> Text {
+  var line = "{if @is_loss { "LOSS" } else { "FOUND" }} {field_names[@place.field]}"
+  if @has_week { line.add(" {week_name(@place.week)}") }
+  line.add(" {@color} {@count}")
+  if @ship is some(ship) { line.add(" {ship.name}") }
+  line
+}
+
+// The one place that has bunches such as a report describes, whatever its week.
+fn Model.find_place(self, report: Report) -> Place {
+  if report.ship is some(ship) { _ = @waiting(ship) }
+  found = @bunches.filter(bunch => {
+    is_looked_at = match report.ship {
+      some(ship) => bunch.fate == :assigned(ship)
+      none => bunch.fate is :standing | :assigned(_)
+    }
+
+    is_looked_at
+      and bunch.place.field == report.place.field
+      and @colors[bunch.place.week] == report.color
+  })
+
+  place = found.last()?.place else fail Refusal.no_group
+  if found.any(bunch => bunch.place != place) { fail Refusal.ambiguous }
+  place
+}
 
 // Returns the reply.
 pub fn Model.report(edit self, report: Report, slip: Text?) -> Text {
-  if slip is some(name) and @slips.has(name) {
-    if @slips.get(name) == report { return "OK repeated=yes" }
+  if slip is some(name) and @slips.get(name) is some(first) {
+    if first.line() == report.line() { return "OK repeated=yes" }
     fail Refusal.slip_used
   }
 
-  Report { is_loss, place, color, count, ship } = report
+  Report { is_loss, color, count, ship, has_week, .. } = report
+  place = if has_week { report.place } else { @find_place(report) }
   match ship {
     some(named) => @lose_assigned(place, color, count, named)
     none if is_loss => @lose(place, color, count)
@@ -290,7 +326,7 @@ pub fn Model.report(edit self, report: Report, slip: Text?) -> Text {
   }
 
   if slip is some(name) { @slips[name] = report }
-  "OK"
+  if has_week { "OK" } else { "OK week={week_name(place.week)}" }
 }
 
 // ## What the server should print
