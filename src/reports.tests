@@ -100,14 +100,14 @@ test "when a slip is sent on several connections at once, one request uses it" {
 
 // Cuts the power, and expects the loss to count once: already if it was confirmed, or else as soon
 // as it's sent again.
-fn expect_one_loss_after_power_cut(is_confirmed: Bool) {
+fn expect_one_loss_after_power_cut(is_confirmed: Bool, request: Str = loss, reply: Str = "OK") {
   power_loss()
   set_disk_fault(:ok)
   start([])
   sign_in("last", clerk_token)
   is_counted = send("last", "COUNT").ends_with(" lost=4")
   expect is_counted or not is_confirmed
-  expect send("last", loss) == if is_counted { "OK repeated=yes" } else { "OK" }
+  expect send("last", request) == if is_counted { "OK repeated=yes" } else { reply }
   expect send("last", "COUNT").ends_with(" lost=4")
 }
 
@@ -327,5 +327,35 @@ test "a resent loss by color is a repeat, whichever weeks it would now find" {
     load("manager", [assigned_loss, "CANCEL antwerp"])
     expect send("clerk", assigned_loss) == "OK repeated=yes"
     expect send("clerk", "COUNT").ends_with(" lost=32")
+  })
+}
+
+test "a loss by color that races with a second week's TAG comes out of the first, or is refused" {
+  with_three_colors(() => {
+    sign_in("other", clerk_token)
+    requests = [
+      ("clerk", "LOSS east white 30 slip=a1"),
+      ("manager", "LOSS east white 30 slip=a1"),
+      ("other", "TAG east 2026-W47 white 40"),
+    ]
+    replies = simulate(only: [], () => tasks.map(requests, ((who, request)) => send(who, request)))
+    history = rows("clerk", "HISTORY field=east")
+    expect history[1] == "2026-W47 white east 40 40 0 0 0"
+    if replies[0].starts_with("OK") {
+      expect replies[..2].sorted() == ["OK repeated=yes", "OK week=2026-W43"]
+      expect history[0] == "2026-W43 white east 30 0 0 0 30"
+    } else {
+      expect replies[..2].all(reply => reply.starts_with("ERR ambiguous "))
+      expect history[0] == "2026-W43 white east 30 30 0 0 0"
+    }
+  })
+}
+
+test "whatever fails, a loss by color with a slip counts exactly once after any OK" {
+  set_time_limit(120s)
+  with_antwerp(() => {
+    request = "LOSS north white 4 slip=a1"
+    outcomes = simulate(() => tasks.map(["clerk", "manager"], who => outcome(who, request)))
+    expect_one_loss_after_power_cut(outcomes.has("OK"), request, "OK week=2026-W43")
   })
 }
