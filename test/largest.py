@@ -108,20 +108,30 @@ try:
     loss = f"LOSS {FIELDS[0]} {week_of(MONDAYS[0])} red 1 ship slip={'s' * 32}"
     manager.timed(loss)
 
+    # The last field has 13 weeks of green, until all but the youngest are lost.
+    for shipment in ["", " ship"]:
+        manager.timed(f"LOSS {FIELDS[-1]} green 1{shipment}", "ERR ambiguous")
+    for monday in MONDAYS[3:-1:4]:
+        manager.send(f"LOSS {FIELDS[-1]} {week_of(monday)} green 1000 ship")
+    color_loss = f"LOSS {FIELDS[-1]} green 1 ship slip=by-color"
+    manager.timed(color_loss, f"OK week={week_of(MONDAYS[-1])}")
+    lost = 1 + 12 * 1000 + 1
+
     # A day later, the oldest week is over the limit, and the youngest has 96 degree-days.
     server.kill()
     server.wait()
     server = start_server(TODAY + datetime.timedelta(days=1))
     manager = Client()
     manager.timed(loss, "OK repeated=yes")
+    manager.timed(color_loss, "OK repeated=yes")
     manager.send("MATURITY 14 97 26")
     warnings = [order[-1] for order in manager.rows("ORDERS ship")]
-    assert warnings == ["too_old"] * 1000 + ["none"] * 50_000 + ["immature"] * 1000
-    assert manager.rows("SHIPMENTS")[0][-3:] == [str(TODAY), "999999", "1000000"]
+    assert warnings == ["too_old"] * 1000 + ["none"] * (50_000 - 12) + ["immature"] * 1000
+    assert manager.rows("SHIPMENTS")[0][-3:] == [str(TODAY), "999999", "999999"]
 
     manager.timed(f"HARVEST ship {TODAY}")
-    totals = f"groups={GROUPS} tagged={TAGGED} standing=0 assigned=0 harvested={TAGGED - 1} lost=1"
-    manager.timed("COUNT", f"OK {totals}")
+    fates = f"standing=0 assigned=0 harvested={TAGGED - lost} lost={lost}"
+    manager.timed("COUNT", f"OK groups={GROUPS} tagged={TAGGED} {fates}")
     assert len(manager.rows("HISTORY")) == GROUPS
 
     server.terminate()
