@@ -12,6 +12,11 @@ pub fn run(edit state: State, command: Command, today: Day) -> Outcome {
       and ((old state).slips.row(slip) is none or identical(state, old state))
   }
 
+  claim if command is :color_loss(loss, some(slip)) {
+    (fails or (state.slips.row(slip) is some(saved) and loss.was_saved_as(saved)))
+      and ((old state).slips.row(slip) is none or identical(state, old state))
+  }
+
   match command {
     :set_field(name, box_yield) => state.set_field(name, box_yield)
     :set_rotation(rotation) => state.set_rotation(rotation)

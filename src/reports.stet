@@ -28,6 +28,20 @@ pub fn ColorLoss.in_week(self, week: Week) -> Report {
   }
 }
 
+// The report that a LOSS would make if it gave this week. Claims use this, and not `in_week`.
+pub spec fn ColorLoss.typed_with(self, week: Week) -> Report {
+  label = Label { field: @field, week, color: @color }
+  match @shipment {
+    some(name) => Report { label, count: @count, kind: :assigned_loss(name) }
+    none => Report { label, count: @count, kind: :standing_loss }
+  }
+}
+
+// Whether a saved report came from a request that was just this one, and had no week.
+pub spec fn ColorLoss.was_saved_as(self, report: Report) -> Bool {
+  report == Report { ..@typed_with(report.label.week), is_by_color: true }
+}
+
 // Why a ColorLoss has no week.
 pub type WeekError = no_group | ambiguous(weeks: List<Week>)
 

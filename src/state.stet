@@ -585,21 +585,51 @@ pub fn State.record(edit self, report: Report, slip: Name?) -> Outcome {
 
 // ## Losses that leave their week out
 
+// Whether a week has bunches of a loss's field and color on the plants, or in its shipment.
+spec fn State.could_be_from(self, loss: ColorLoss, week: Week) -> Bool {
+  @groups.row((week, loss.field)) is some(group)
+    and group.color == loss.color
+    and if loss.shipment is some(name) {
+      @waiting(name) is some(shipment)
+        and any order in shipment.orders { order.week == week and order.field == loss.field }
+    } else {
+      group.standing + group.assigned > 0
+    }
+}
+
+spec fn State.must_be_from(self, loss: ColorLoss, week: Week) -> Bool {
+  @could_be_from(loss, week) and every other: Week {
+    if @could_be_from(loss, other) { other == week }
+  }
+}
+
 // The weeks that a loss could be from, oldest first.
 fn State.weeks_for(self, loss: ColorLoss) -> List<Week> {
+  claim every week: Week {
+    @could_be_from(loss, week) == (succeeds and result.has(week))
+  }
+
   name = loss.shipment else {
     ids = @groups.all_with_key(it => it.on_plants, (loss.field, loss.color)).keys()
     return ids.map(id => id.0)
   }
 
   shipment = @waiting_shipment(name)
-  shipment.orders
-    .filter(order => order.field == loss.field and @group_of(order).color == loss.color)
-    .map(order => order.week)
+  var weeks = List<Week>()
+  for order in shipment.orders {
+    if order.field == loss.field and @group_of(order).color == loss.color { weeks.push(order.week) }
+  }
+
+  weeks
 }
 
 // Colors come round again, so a choice among several weeks would only be a guess.
 fn State.find_week(self, loss: ColorLoss) -> Week {
+  claim if succeeds { @must_be_from(loss, result) }
+  claim every week: Week {
+    if @must_be_from(loss, week) { succeeds and result == week }
+  }
+
   weeks = @weeks_for(loss)
   week = weeks.first() else fail WeekError.no_group
   if weeks.any(other => other != week) { fail WeekError.ambiguous(weeks) }
@@ -607,6 +637,45 @@ fn State.find_week(self, loss: ColorLoss) -> Week {
 }
 
 pub fn State.record_by_color(edit self, loss: ColorLoss, slip: Name?) -> Outcome {
+  claim if slip is some(name) and (old @slips).row(name) is some(first) {
+    identical(self, old self)
+      and if loss.was_saved_as(first) {
+        succeeds and result is :repeated
+      } else {
+        fails Rejection.slip_used
+      }
+  } else if succeeds {
+    result is :applied_to(week)
+      and (old self).must_be_from(loss, week)
+      and @has_counted(old self, loss.typed_with(week))
+  } else {
+    identical(self, old self) and every week: Week {
+      not ((old self).must_be_from(loss, week)
+        and (old self).has_bunches_for(loss.typed_with(week)))
+    }
+  }
+
+  // No week's bunches are ever written off for what may have been another's.
+  claim every one: Week {
+    every other: Week {
+      if one != other
+          and (old self).could_be_from(loss, one)
+          and (old self).could_be_from(loss, other) {
+        identical(self, old self)
+      }
+    }
+  }
+
+  // An accepted loss has used up its own slip, and no other.
+  claim if slip is some(name) {
+    @slips.differs_only_at(old @slips, name)
+      and (fails or (@slips.row(name) is some(saved) and loss.was_saved_as(saved)))
+  } else {
+    identical(@slips, old @slips)
+  }
+
+  claim if succeeds and (old self).is_valid() { @is_valid() }
+
   // A used slip is judged by the week that it had, since the color may now find another, or none.
   if slip is some(name) and @slips.get(name) is some(first) {
     return @record(loss.in_week(first.label.week), slip)
@@ -615,4 +684,20 @@ pub fn State.record_by_color(edit self, loss: ColorLoss, slip: Name?) -> Outcome
   week = @find_week(loss)
   _ = @record(loss.in_week(week), slip)
   :applied_to(week)
+}
+
+// A loss that's accepted without a week leaves the very counts and orders that it would with the
+// week in its reply. This is only here to be proved.
+pub fn color_loss_is_as_typed(state: State, loss: ColorLoss, slip: Name?) -> ProofOnly<Bool> {
+  claim succeeds and result
+
+  var found = copy state, typed = copy state
+
+  // allow(lost-edit): it's a dry run
+  outcome = found.record_by_color(loss, slip) catch _ { return proof_only(true) }
+  :applied_to(week) = outcome else return proof_only(true)
+
+  // allow(lost-edit): it's a dry run
+  _ = typed.record(Report { ..loss.in_week(week), is_by_color: false }, slip)
+  proof_only(identical(found.groups, typed.groups) and identical(found.shipments, typed.shipments))
 }
