@@ -56,8 +56,8 @@ Connect with `nc 127.0.0.1 7070`, and type the lines that begin with `>`:
     OK
     > COUNT
     OK groups=3 tagged=330 standing=166 assigned=160 harvested=0 lost=4
-    > LOSS north 2026-W41 red 20 antwerp slip=ana-2
-    OK
+    > LOSS north red 20 antwerp slip=ana-2
+    OK week=2026-W41
     > AMEND antwerp 2027-01-09 200 9
     OK max_age=98 orders=2 bunches=160 boxes=200.00 short=0.00 unread_days=93 kept=140 added=20 freed=0
     > OPEN news CHANGES
@@ -95,7 +95,7 @@ A *group* is the bunches that were tagged in one field in one ISO week. Names ha
 |-|-|
 | `TAG field week color bunches` | Loads a new group |
 | `RECOUNT field week color bunches` | Corrects the number that was tagged. 0 removes the group |
-| `LOSS field week color bunches [shipment] [slip=name]` | Records a loss of standing bunches, or of those assigned to that shipment |
+| `LOSS field [week] color bunches [shipment] [slip=name]` | Records a loss of standing bunches, or of those assigned to that shipment. See below for leaving the week out |
 | `FOUND field week color bunches [slip=name]` | Takes back a loss, and the bunches are standing again |
 | `TEMP date low high` | Records or corrects a day's temperatures |
 | `HARVEST shipment date` | Records that its orders were cut |
@@ -115,6 +115,19 @@ A *group* is the bunches that were tagged in one field in one ISO week. Names ha
 | `OUTLOOK weeks` | For the draft's cutting day and each week after it, the boxes that are `ready` for such a voyage and those `expiring` within a week, before and after the draft. "Before" is what's standing now, and "after" includes the fruit that an amendment frees. It supposes that nothing else is cut |
 | `SHIPMENTS [first-date]` | Each shipment's terms and totals. `cut_by` is the last date on which all its fruit is within its limit, and `too_old` and `immature` count the bunches in orders with each warning. They read `- 0 0` if it's harvested or has no orders left |
 | `TEMPS first-date last-date`, `FIELDS`, `SETTINGS` | Those records |
+
+### A loss without its week
+
+`LOSS north blue 4` looks for the week among north's blue bunches that are still on the plants, standing or assigned. If a shipment is named, it looks in that shipment's orders instead. The loss is recorded as if that week had been typed, and the reply is `OK week=2026-W42`. `TAG`, `RECOUNT` and `FOUND` always need the week.
+
+Colors come round again, and the server never guesses. If it finds more than one week, the loss is refused, even if only one of them has enough bunches. Find out which it was, and send the line with that week:
+
+    > LOSS north red 4
+    ERR ambiguous give the week, which could be 2026-W41 or 2026-W45
+
+After `syntax` and `slip_used`, it's refused as `no_shipment`, `harvested`, `no_group` (no such bunches), `ambiguous` or `too_few`, in that order. Without a shipment, only standing bunches can be lost.
+
+With a slip, the same line sent again gets just `OK repeated=yes`, whichever weeks it would now find. A line with a week and a line without one are different requests.
 
 ### Amending a shipment
 
@@ -146,7 +159,8 @@ These hold for each request, once it has been read:
 - **A `DRAFT`** has the grower's limit, and takes only standing fruit that will be mature and within that limit on the cutting day. That's by the recorded counts, yields and target, and the sum of the daily temperatures. It goes by week and then by field, and passes over no such fruit. It's short only if there's no more, and takes no bunch beyond the one that fills the shipment. It's refused only for a name in use, a day out of range or a voyage with no limit. The session then holds a draft for the terms that it asked for, or none if it was refused.
 - **An amendment** has the grower's limit, and only fit fruit that's standing or is the shipment's own, at the current yields. Its orders go by week and then by field, with one for each group and none empty. It frees a fit bunch only from the end, and only if it's full without it. It passes over no fit fruit to add any, is short only if there's no more, and would be short without its last bunch. It's refused only if the shipment isn't waiting, or for a day out of range or a voyage with no limit, and the session then holds no draft. That it stops adding as soon as it's full, rather than swap kept fruit for older, is only tested.
 - **A commit** saves the session's draft or amendment exactly, assigns just its bunches, frees the rest of the old shipment's, and changes nothing else. It replaces a shipment only if that's just as it was when amended. What it saves is full, and meets the rules above by the records at that moment. A full one that would be planned the same again is accepted. Straight after an amendment's commit, amending on the same terms gives the same orders.
-- **`TAG`, `RECOUNT`, `LOSS` and `FOUND`** change their own week and field's group by just the number that they're given, and no other group, whatever the colors. A loss of assigned bunches also comes out of that shipment's order. Each is accepted exactly when it's valid, which includes having its week's color. The exception is a request with a used slip.
+- **`TAG`, `RECOUNT`, `FOUND` and a `LOSS` that gives its week** change their own week and field's group by just the number that they're given, and no other group, whatever the colors. A loss of assigned bunches also comes out of that shipment's order. Each is accepted exactly when it's valid, which includes having its week's color. The exception is a request with a used slip.
+- **A `LOSS` without a week** is accepted exactly when just one week has such bunches, on the plants or in the named shipment's orders, and the loss would be accepted with that week. It then leaves the very counts and orders that it would have with that week. If two weeks have such bunches, nothing changes. The exception is again a used slip. Printing the week, and which refusal is given, is only tested.
 - **A slip** is used up by the `LOSS` or `FOUND` that's accepted with it, and not by one that's refused. A request with a used slip changes nothing. It succeeds as a repeat if it's the same as the first, and is otherwise refused as `slip_used`.
 - **A waiting shipment's order** has no warning exactly when its fruit is mature and within the limit on the cutting date or today, whichever is later. It's `too_old` exactly when the fruit is over the limit. The shipment's `cut_by` is the last date for which the limit allows a harvest, and once it's harvested its orders have no warnings. Printing these, and adding up the warned bunches for `SHIPMENTS`, is only tested.
 - **A cancel or a harvest** frees or harvests just that shipment's bunches. Each is accepted exactly when the shipment is waiting and, for a harvest, the day isn't early, in the future or past the limit.
@@ -166,4 +180,4 @@ The rules above on orders and counts, colors, the grower's limit, harvested ship
 
 The rest is only tested. That includes sign-in, reading a request and passing it to the right operation, what `MATURITY` changes, what replies and cursors show (including `CHANGES` and the bunches kept, added and freed), which of several refusals comes first, the calendar, the outlook, sessions that act at once, and that a crash leaves a shipment all old or all new and loses no confirmed write or slip.
 
-One test sends every kind of write, at random, to the server and to a model that follows each bunch, while two managers hold drafts and amendments. After each step it compares the reason for any refusal, `HISTORY`, `BUNCHES`, `SHIPMENTS`, `ORDERS`, `CHANGES` and `OUTLOOK`, and it compares the records again after a power failure. test/largest.py runs a shipment of 52,000 orders through the built server, and amends it.
+One test sends every kind of write, at random, to the server and to a model that follows each bunch, while two managers hold drafts and amendments. After each step it compares the reason for any refusal, `HISTORY`, `BUNCHES`, `SHIPMENTS`, `ORDERS`, `CHANGES` and `OUTLOOK`, and it compares the records again after a power failure. test/largest.py runs a shipment of 52,000 orders through the built server, amends it, and records losses from it with and without their weeks.
