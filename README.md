@@ -145,39 +145,51 @@ The reply is `DRAFT`'s, followed by the bunches `kept`, `added` and `freed`. The
 
 ## What's proved
 
+The proofs cover the records, and the operations that plan and change them. **Reading a request, passing it to the right operation with the right values, and printing the answer are only tested.** So is which refusal is given, apart from `slip_used`.
+
 These hold for a new plantation and after every write, including any kind that's added later:
 
 - In every group, the bunches tagged equal those standing, assigned, harvested or lost.
 - No bunch is promised to two shipments. A group's assigned bunches are exactly those in the waiting shipments' orders, and its harvested ones those in the harvested shipments'.
 - Each group has the color that the rotations give its week, and never changes it.
-- No shipment has fruit that's over its age limit on its cutting day, even after a late cut. A waiting shipment has the grower's current limit for its voyage, and a longer voyage never has a higher limit.
-- A shipment is harvested under the limit that the grower has at that moment, and never changes afterward.
+- No shipment has fruit that's over its age limit on its recorded cutting date. That's the planned date until it's harvested, and then the date given to `HARVEST`. An overdue shipment's fruit can still grow too old while it waits, and then gets a warning.
+- A waiting shipment has the grower's current limit for its voyage, and a longer voyage never has a higher limit.
+- A harvested shipment has the limit that was in force when its harvest was recorded, and never changes.
 - A used slip is never freed, or given to another request.
 
-These hold for each request, once it has been read:
+These hold for planning. Fruit is *fit* if it's within the limit on the cutting date, and expected to be mature by then. That counts the `usual` temperature for each day with no reading, so a cold spell can still leave it immature.
 
-- **A `DRAFT`** has the grower's limit, and takes only standing fruit that will be mature and within that limit on the cutting day. That's by the recorded counts, yields and target, and the sum of the daily temperatures. It goes by week and then by field, and passes over no such fruit. It's short only if there's no more, and takes no bunch beyond the one that fills the shipment. It's refused only for a name in use, a day out of range or a voyage with no limit. The session then holds a draft for the terms that it asked for, or none if it was refused.
-- **An amendment** has the grower's limit, and only fit fruit that's standing or is the shipment's own, at the current yields. Its orders go by week and then by field, with one for each group and none empty. It frees a fit bunch only from the end, and only if it's full without it. It passes over no fit fruit to add any, is short only if there's no more, and would be short without its last bunch. It's refused only if the shipment isn't waiting, or for a day out of range or a voyage with no limit, and the session then holds no draft. That it stops adding as soon as it's full, rather than swap kept fruit for older, is only tested.
-- **A commit** saves the session's draft or amendment exactly, assigns just its bunches, frees the rest of the old shipment's, and changes nothing else. It replaces a shipment only if that's just as it was when amended. What it saves is full, and meets the rules above by the records at that moment. A full one that would be planned the same again is accepted. Straight after an amendment's commit, amending on the same terms gives the same orders.
-- **`TAG`, `RECOUNT`, `FOUND` and a `LOSS` that gives its week** change their own week and field's group by just the number that they're given, and no other group, whatever the colors. A loss of assigned bunches also comes out of that shipment's order. Each is accepted exactly when it's valid, which includes having its week's color. The exception is a request with a used slip.
-- **A `LOSS` without a week** is accepted exactly when just one week has such bunches, on the plants or in the named shipment's orders, and the loss would be accepted with that week. It then leaves the very counts and orders that it would have with that week. If two weeks have such bunches, nothing changes. The exception is again a used slip. Printing the week, and which refusal is given, is only tested.
+- **A draft** has the grower's limit, and takes only fit, standing fruit, at the current yields. It goes by week and then by field, and passes over none. It's short only if there's no more, and stops at the bunch that fills the shipment.
+- **An amendment** has the grower's limit, and only fit fruit that's standing or is the shipment's own, at the current yields. Its orders go by week and then by field, with one for each group and none empty. It's short only if there's no more, and would be short without its last bunch.
+- **What an amendment moves.** It adds fruit oldest first. It frees a fit bunch only from the end of its orders, and only if it's full without it. It also stops adding as soon as it's full, rather than swap kept fruit for older, but that's only tested.
+- **Refusals.** Either is refused only for a date out of range, a voyage with no limit, or its name, which must be new for a `DRAFT` and a waiting shipment's for an `AMEND`. The session then holds no draft. Otherwise it holds one for the terms that it asked for.
+- **A commit** saves the session's draft or amendment exactly, assigns just its bunches, frees the rest of the old shipment's, and changes nothing else. What it saves is full, and meets the rules above by the records at that moment. A full one that would be planned the same again is accepted.
+- **An amendment's commit** replaces a shipment only if that's just as it was at the `AMEND`. Amending straight afterward on the same terms gives the same orders.
+
+These hold for the other operations:
+
+- **Counts.** `TAG` and `RECOUNT` set the number tagged, and `LOSS` and `FOUND` move just the number given. No other week or field changes, whatever the colors. A loss of assigned bunches also comes out of that shipment's order.
+- **When a count is accepted.** `TAG` needs a known field, a week that has begun, that week's color and no such group yet. `RECOUNT`, `FOUND` and a `LOSS` with a week need that group, its color and enough bunches to move. Nothing else stops them but a used slip.
+- **A `LOSS` without a week** is accepted exactly when just one week has such bunches, on the plants or in the named shipment's orders, and the loss would be accepted with that week. It leaves the same counts and orders as if that week had been typed. If two weeks have such bunches, nothing changes. A used slip comes before all this.
 - **A slip** is used up by the `LOSS` or `FOUND` that's accepted with it, and not by one that's refused. A request with a used slip changes nothing. It succeeds as a repeat if it's the same as the first, and is otherwise refused as `slip_used`.
-- **A waiting shipment's order** has no warning exactly when its fruit is mature and within the limit on the cutting date or today, whichever is later. It's `too_old` exactly when the fruit is over the limit. The shipment's `cut_by` is the last date for which the limit allows a harvest, and once it's harvested its orders have no warnings. Printing these, and adding up the warned bunches for `SHIPMENTS`, is only tested.
-- **A cancel or a harvest** frees or harvests just that shipment's bunches. Each is accepted exactly when the shipment is waiting and, for a harvest, the day isn't early, in the future or past the limit.
-- **`RIBBONS` and `LIMITS`** are refused exactly when they'd change a tagged week's color, or leave a waiting shipment over its limit or without one. `FIELD` is refused only for a 1,001st field, and `TEMP` only for a day that's still to come. None of the four changes any counts or orders.
-- A request to commit, cancel or change the grower's settings is only run for a manager. Drafts and queries save nothing, and a write only succeeds once the store has confirmed it.
+- **Warnings.** A waiting shipment's order has none exactly when its fruit is fit on the cutting date or today, whichever is later. It's `too_old` exactly when the fruit is over the limit then. A harvested order has none, and `cut_by` is the last date for which the limit allows a harvest. Adding up the warned bunches for `SHIPMENTS` is only tested.
+- **A cancel or a harvest** frees or harvests just that shipment's bunches. Each is accepted exactly when the shipment is waiting and, for a harvest, the date given isn't early, in the future or past the limit.
+- **`LIMITS`** is refused exactly when it would leave a waiting shipment with no limit, or over its limit on its planned date. So it can be accepted even though it makes an overdue shipment too old to cut today.
+- **`RIBBONS`** is refused exactly when it would change a tagged week's color, **`FIELD`** only for a 1,001st field, and **`TEMP`** only for a day that's still to come. Neither these nor `LIMITS` changes any counts or orders.
+- **Who may write.** A request to commit, cancel or change the grower's settings is only run for a manager.
+- **Saving.** Drafts and queries save nothing, and a write only succeeds once the store has confirmed it.
 
 The proofs stop here:
 
 - They take the store's word for what its tables hold, and that it keeps what it confirms and discards what's refused.
-- "Accepted" means that the plantation's rules don't refuse it. They don't rule out a panic, a failed save, or a false alarm from one of the checks below. Each of those fails the request.
+- "Accepted" means that the plantation's rules don't refuse it. The proofs don't rule out a panic, a failed save, or a false alarm from one of the checks below. Each of those fails the request.
 - They start from an empty plantation. Records that an earlier version saved aren't compared with each other at startup.
-- They trust the date, and the role that sign-in found.
+- They trust today's date, the role that sign-in found, and what the staff enter, such as the date of a cut.
 
 ## What's checked or tested
 
 The rules above on orders and counts, colors, the grower's limit, harvested shipments and keeping slips are also checked at run time, on the rows that each write affects. Nothing is saved if one is broken, and a test trips each check.
 
-The rest is only tested. That includes sign-in, reading a request and passing it to the right operation, what `MATURITY` changes, what replies and cursors show (including `CHANGES` and the bunches kept, added and freed), which of several refusals comes first, the calendar, the outlook, sessions that act at once, and that a crash leaves a shipment all old or all new and loses no confirmed write or slip.
+The rest is only tested. That includes sign-in, what `MATURITY` changes, what replies and cursors show (including `CHANGES` and the bunches kept, added and freed), the calendar, the outlook, sessions that act at once, and that a crash leaves a shipment all old or all new and loses no confirmed write or slip.
 
 One test sends every kind of write, at random, to the server and to a model that follows each bunch, while two managers hold drafts and amendments. After each step it compares the reason for any refusal, `HISTORY`, `BUNCHES`, `SHIPMENTS`, `ORDERS`, `CHANGES` and `OUTLOOK`, and it compares the records again after a power failure. test/largest.py runs a shipment of 52,000 orders through the built server, amends it, and records losses from it with and without their weeks.
