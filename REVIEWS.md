@@ -31,3 +31,37 @@ Each starts from this, on 2027-01-07, which gives antwerp 100 red bunches and 20
 5. **A lower yield doesn't show that a shipment will be short.** After `FIELD north 1`, antwerp's 120 bunches are expected to fill 120 boxes. `SHIPMENTS` still says 150.00 boxes and 0.00 short, and only an `AMEND` shows that it needs 30 more bunches. NOTES.md says so, but a change in warmth gets a warning. Should this?
 
 The other gaps that are named behave as the owner has settled, or are already questions in NOTES.md. Those tried were a loss sent twice without a slip, cutting immature fruit, `RIBBONS` dropping later rotations, and `ambiguous`.
+
+## 2027-01-08, a second review, at ede3132
+
+**One small bug was found,** and two more gaps for the owner. No records were lost or miscounted.
+
+### Bug: a draft with no orders says that it guessed no temperatures
+In a new plantation, on 2027-01-07, with no `TEMP` loaded:
+
+    FIELD north 1.25
+    RIBBONS 2026-W41 red blue white green
+    LIMITS 10:98 20:87
+    TAG north 2026-W44 green 100
+    DRAFT antwerp 2027-01-08 100 9
+
+- **The right answer** has `unread_days=73`. NOTES.md says "A draft says how many past days it had to guess", and this one turned the green bunches down as immature on 73 guessed days. `WARMTH 2026-W44` gives that number, and so does the same draft for a day later.
+- **The program gave** `OK max_age=98 orders=0 bunches=0 boxes=0.00 short=100.00 unread_days=0`. That tells the manager that every reading is in, and that no fruit will be ready. But the guess decided it: after `TEMP date 23 31` for each day from 2026-10-26 to 2027-01-06, the same draft is full.
+- **`AMEND` does it too.** With no readings, commit `DRAFT antwerp 2027-01-09 100 9`. `AMEND antwerp 2027-01-08 100 9` then ends `unread_days=0 kept=0 added=0 freed=80`, and `CHANGES` calls all 80 `immature`.
+
+It was only seen in drafts with no orders, which can't be committed. The model in src/plain.tests also expects 0 for those.
+
+### What was tried
+All of it was on the built server, where the first review didn't look.
+
+- **Dates.** Midnight passing while sessions held drafts, an amendment and a cursor. The date set back to before every tagged week.
+- **Callers.** 1,500 races of `COMMIT`, `HARVEST`, a loss by color, and `CANCEL` or `LIMITS` on one shipment. 2,000 long queries while a shipment of 52,000 orders was amended back and forth, and each added up to its old or its new total. Forty 52-week outlooks at once didn't hold up a write.
+- **Input.** Batches that end in a half-close, CR LF, a line left half typed, names that begin with one another, and 13 odd settings of `TOKENS` and `--managers`.
+- **The store.** Records from the first version and from the one that added slips, after a stop and after a kill. Those versions refuse today's records, and leave them whole. Ten copies of the folder, taken during writes, each opened with all that had been confirmed.
+- **Size.** With 30,000 waiting shipments, the slowest request took a second. With `STET_MEMORY=128M`, 2.8 million slips were saved and survived a kill, but only two sessions fit at once.
+
+### For the owner to decide
+Each starts from the first review's setup, in which antwerp has 100 red bunches and 20 blue, to be cut on 2027-01-08.
+
+1. **A mistyped loss can't be put back in a shipment after its cutting day.** The crew cuts on time. On 2027-01-09 the clerk enters the losses first, as NOTES.md says, but types `LOSS north red 40 antwerp` for 4. `FOUND north 2026-W41 red 36` makes the 36 standing, and `AMEND antwerp 2027-01-08 145 9` is refused as `past`. After `HARVEST antwerp 2027-01-08`, those 36 cut bunches are still standing, and `DRAFT ghent 2027-01-09 45 9` orders them cut again. Amending to today gets them back, if they're still within the limit, but the true date is then refused as `too_early`. Should `FOUND` be able to name a shipment?
+2. **Practice with `--today` changes the real records.** It uses `./data` too, unless `--data` is given. With `--today 2027-02-01`, send `TEMP 2027-01-20 10 12` and `HARVEST antwerp 2027-01-11`. Back on 2027-01-07, the server starts with no warning of either. Antwerp is harvested for good, on a day that's still to come, and correcting the reading is refused as `future`. Should `--today` need its own `--data`?
