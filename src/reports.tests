@@ -2,6 +2,7 @@ import tasks
 import server/scenarios { kill, power_loss, set_disk_fault, start }
 import ./scenes {
   clerk_token, load, outcome, restart_on, rows, send, sign_in, with_antwerp, with_server,
+  with_two_reds,
 }
 
 with scenarios
@@ -280,6 +281,59 @@ test "a loss by color doesn't find bunches that have been cut" {
     expect_refused("no_group", ["LOSS north red 1"])
     expect_refused("harvested", ["LOSS north blue 1 antwerp", "LOSS north white 1 antwerp"])
     expect send("clerk", "LOSS north blue 1") == "OK week=2026-W42"
+  })
+}
+
+test "a week that was cut makes a loss by color ambiguous, through the seventh day after" {
+  with_two_reds(() => {
+    restart_on("2027-01-08")
+    load("clerk", ["HARVEST antwerp 2027-01-08"])
+    expect send("clerk", "LOSS north red 4")
+      == "ERR ambiguous give the week, which could be 2026-W41 or 2026-W45"
+    expect send("clerk", "LOSS north blue 1") == "OK week=2026-W42"
+    expect send("clerk", "LOSS north 2026-W45 red 1") == "OK"
+
+    restart_on("2027-01-15")
+    expect_refused("ambiguous", ["LOSS north red 4"])
+    restart_on("2027-01-16")
+    expect send("clerk", "LOSS north red 4") == "OK week=2026-W45"
+  })
+}
+
+test "a week that was cut only counts in its own field, and while that color is on the plants" {
+  with_two_reds(() => {
+    load("manager", ["FIELD east 1.5", "TAG east 2026-W45 red 10"])
+    restart_on("2027-01-08")
+    load("clerk", ["HARVEST antwerp 2027-01-08"])
+    expect send("clerk", "LOSS east red 1") == "OK week=2026-W45"
+    load("clerk", ["LOSS north 2026-W45 red 110"])
+    expect_refused("no_group", ["LOSS north red 1"])
+  })
+}
+
+test "a cut counts from its harvest's date, even one that's still to come, but not for a shipment" {
+  with_two_reds(() => {
+    load("manager", ["DRAFT ghent 2027-01-20 10 9", "COMMIT ghent"])
+    restart_on("2027-01-18")
+    load("clerk", ["HARVEST antwerp 2027-01-11"])
+    expect_refused("ambiguous", ["LOSS north red 4"])
+    expect send("clerk", "LOSS north red 4 ghent") == "OK week=2026-W45"
+
+    restart_on("2027-01-19")
+    expect send("clerk", "LOSS north red 4 slip=a1") == "OK week=2026-W45"
+    restart_on("2026-12-01")
+    expect_refused("ambiguous", ["LOSS north red 4"])
+    expect send("clerk", "LOSS north red 4 slip=a1") == "OK repeated=yes"
+  })
+}
+
+test "a loss by color that races with a harvest is ambiguous, whichever comes first" {
+  with_two_reds(() => {
+    restart_on("2027-01-08")
+    requests = [("clerk", "LOSS north red 4"), ("manager", "HARVEST antwerp 2027-01-08")]
+    outcomes =
+      simulate(only: [], () => tasks.map(requests, ((who, request)) => outcome(who, request)))
+    expect outcomes == ["ambiguous", "OK"]
   })
 }
 

@@ -76,6 +76,24 @@ pub fn with_spare_blue(scenario: fn()) {
   })
 }
 
+// antwerp is waiting to be cut on 2027-01-08. It has all 100 of 2026-W41's red bunches, and 20 of
+// the 120 blue ones. 2026-W45 has 110 more red ones, which aren't mature yet.
+pub fn with_two_reds(scenario: fn()) {
+  with_server(() => {
+    load("manager", [
+      "FIELD north 1.25",
+      "RIBBONS 2026-W41 red blue white green",
+      "LIMITS 10:98 20:87",
+      "TAG north 2026-W41 red 100",
+      "TAG north 2026-W42 blue 120",
+      "TAG north 2026-W45 red 110",
+      "DRAFT antwerp 2027-01-08 150 9",
+      "COMMIT antwerp",
+    ])
+    scenario()
+  })
+}
+
 // Restarts the server on the same records, and signs in "manager" and "clerk" again.
 pub fn restart_on(date: Str) {
   send_sigterm()
