@@ -1,6 +1,6 @@
 // Carries out the requests that write. Each edits a copy of the State that's discarded if the
 // request is rejected, so none has to undo its earlier edits.
-import ./calendar { Day }
+import ./calendar { Day, Week }
 import ./protocol { Command }
 import ./reports { Outcome }
 import ./state { State }
@@ -15,6 +15,19 @@ pub fn run(edit state: State, command: Command, today: Day) -> Outcome {
   claim if command is :color_loss(loss, some(slip)) {
     (fails or (state.slips.row(slip) is some(saved) and loss.was_saved_as(saved)))
       and ((old state).slips.row(slip) is none or identical(state, old state))
+  }
+
+  // A loss that names neither week nor shipment never writes off one week's bunches for another's.
+  claim if command is :color_loss(loss, _) and loss.shipment is none {
+    every one: Week {
+      every other: Week {
+        if one != other
+            and (old state).may_have_fallen(loss, one, today)
+            and (old state).may_have_fallen(loss, other, today) {
+          identical(state, old state)
+        }
+      }
+    }
   }
 
   match command {

@@ -288,6 +288,19 @@ test "the server agrees with the model" (_seed: u8) with scenarios {
       desks[0].compare_draft(model)
     }
 
+    // Nor do they often report a loss in the days after a cut.
+    for ship in model.shipments.keys() {
+      expect_same(
+        "HARVEST {ship.name} {date_of(model.today)}",
+        () => model.harvest(ship, model.today),
+      )
+    }
+
+    for _ in 0..5 {
+      pass_days(edit model)
+      for _ in 0..4 { lose_by_color(edit model) }
+    }
+
     power_loss()
     start([])
     sign_in("later", manager_token)

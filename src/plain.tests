@@ -295,9 +295,10 @@ pub fn Report.line(self) -> Text {
 fn Model.find_place(self, report: Report) -> Place {
   if report.ship is some(ship) { _ = @waiting(ship) }
   found = @bunches.filter(bunch => {
-    is_looked_at = match report.ship {
-      some(ship) => bunch.fate == :assigned(ship)
-      none => bunch.fate is :standing | :assigned(_)
+    is_looked_at = match (report.ship, bunch.fate) {
+      (some(ship), _) => bunch.fate == :assigned(ship)
+      (none, :harvested(ship)) => @today - @shipments[ship].ask.cutting_day <= 7
+      (none, _) => bunch.fate is not :lost
     }
 
     is_looked_at
@@ -305,7 +306,8 @@ fn Model.find_place(self, report: Report) -> Place {
       and @colors[bunch.place.week] == report.color
   })
 
-  place = found.last()?.place else fail Refusal.no_group
+  place = found.last_where(bunch => bunch.fate is not :harvested(_))?.place
+    else fail Refusal.no_group
   if found.any(bunch => bunch.place != place) { fail Refusal.ambiguous }
   place
 }

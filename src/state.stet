@@ -585,6 +585,23 @@ pub fn State.record(edit self, report: Report, slip: Name?) -> Outcome {
 
 // ## Losses that leave their week out
 
+// Whether a group has bunches in a shipment whose harvest is dated seven days ago or later.
+spec fn State.was_just_cut(self, id: GroupId, today: Day) -> Bool {
+  any name: Name {
+    @shipments.row(name) is some(shipment)
+      and shipment.status is :harvested
+      and shipment.terms.cutting_day.number >= today.number - 7
+      and any order in shipment.orders { (order.week, order.field) == id }
+  }
+}
+
+// Whether a week's bunches of a loss's field and color are on the plants, or were just cut.
+pub spec fn State.may_have_fallen(self, loss: ColorLoss, week: Week, today: Day) -> Bool {
+  @groups.row((week, loss.field)) is some(group)
+    and group.color == loss.color
+    and (group.standing + group.assigned > 0 or @was_just_cut((week, loss.field), today))
+}
+
 // Whether a week has bunches of a loss's field and color on the plants, or in its shipment.
 spec fn State.could_be_from(self, loss: ColorLoss, week: Week) -> Bool {
   @groups.row((week, loss.field)) is some(group)
