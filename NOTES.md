@@ -1,7 +1,7 @@
 # Notes
 
 ## Open questions about the spec
-- **What should a `LOSS` without a week do when it finds more than one week?** The ticket "Record a loss by its ribbon color" doesn't say, and it's usual wherever fruit hangs for longer than the colors take to come round. Picking one would break rule 2, so the server refuses it as `ambiguous`, and names the weeks. That's so even if only one of them has enough bunches, or any standing, since the fallen ones may be the other's. The clerk then sends the line with its week.
+None.
 
 ## Rules that must always hold
 1. The bunches that were tagged always equal those standing, assigned, harvested or lost.
@@ -17,10 +17,12 @@
 11. A shipment has all of its old terms and orders or all of its new ones, even across a crash, and the bunches that it keeps are never open to another shipment.
 12. Amending again on the same terms, straight after the commit, adds and frees nothing.
 13. A loss that's accepted without a week changes the counts and orders exactly as it would with the week in its reply.
+14. A loss that names neither week nor shipment changes nothing while two weeks of its color in its field are on the plants or just cut.
 
 ## Other rules
 - Age and warmth count from the Monday of a group's week, so no bunch is older than its group. One that was tagged late in the week has up to six days less warmth.
 - A write that names a group by week and color is refused if they disagree. Only a `LOSS` may leave the week out, and only if just one week fits.
+- A `LOSS` without a week that finds several weeks is refused as `ambiguous`. That's so even if only one of them has enough bunches, or any standing, since the fallen ones may be the other's.
 - A `LOSS` without a week that names a shipment looks only in that shipment's orders. Other weeks of that color in the field don't make it `ambiguous`.
 - A new rotation is refused if it would change the color of a tagged week.
 - `RIBBONS` replaces all the later rotations, so past ones are loaded oldest first, before the weeks after them are tagged.

@@ -125,7 +125,9 @@ Colors come round again, and the server never guesses. If it finds more than one
     > LOSS north red 4
     ERR ambiguous give the week, which could be 2026-W41 or 2026-W45
 
-After `syntax` and `slip_used`, it's refused as `no_shipment`, `harvested`, `no_group` (no such bunches), `ambiguous` or `too_few`, in that order. Without a shipment, only standing bunches can be lost.
+A report can come in after its fruit was cut. So when no shipment is named, a week that was *just cut* counts as one of those weeks too. That's one with bunches of that field and color in a shipment whose harvest is dated seven days ago or later. **A report that's later than that needs its week,** or it will be taken from the next week with that color.
+
+After `syntax` and `slip_used`, it's refused as `no_shipment`, `harvested`, `no_group` (no such bunches on the plants, or in that shipment), `ambiguous` or `too_few`, in that order. Without a shipment, only standing bunches can be lost.
 
 With a slip, the same line sent again gets just `OK repeated=yes`, whichever weeks it would now find. A line with a week and a line without one are different requests.
 
@@ -170,7 +172,7 @@ These hold for the other operations:
 
 - **Counts.** `TAG` and `RECOUNT` set the number tagged, and `LOSS` and `FOUND` move just the number given. No other week or field changes, whatever the colors. A loss of assigned bunches also comes out of that shipment's order.
 - **When a count is accepted.** `TAG` needs a known field, a week that has begun, that week's color and no such group yet. `RECOUNT`, `FOUND` and a `LOSS` with a week need that group, its color and enough bunches to move. Nothing else stops them but a used slip.
-- **A `LOSS` without a week** is accepted exactly when just one week has such bunches, on the plants or in the named shipment's orders, and the loss would be accepted with that week. It leaves the same counts and orders as if that week had been typed. If two weeks have such bunches, nothing changes. A used slip comes before all this.
+- **A `LOSS` without a week** is accepted exactly when just one week has such bunches, on the plants or in the named shipment's orders, and the loss would be accepted with that week. If it names no shipment, no other week of that field and color may have been just cut, either. It leaves the same counts and orders as if that week had been typed. If it could be from two weeks, nothing changes. A used slip comes before all this.
 - **A slip** is used up by the `LOSS` or `FOUND` that's accepted with it, and not by one that's refused. A request with a used slip changes nothing. It succeeds as a repeat if it's the same as the first, and is otherwise refused as `slip_used`.
 - **Warnings.** A waiting shipment's order has none exactly when its fruit is fit on the cutting date or today, whichever is later. It's `too_old` exactly when the fruit is over the limit then. A harvested order has none, and `cut_by` is the last date for which the limit allows a harvest. Adding up the warned bunches for `SHIPMENTS` is only tested.
 - **A cancel or a harvest** frees or harvests just that shipment's bunches. Each is accepted exactly when the shipment is waiting and, for a harvest, the date given isn't early, in the future or past the limit.

@@ -39,7 +39,7 @@ pub fn run(edit state: State, command: Command, today: Day) -> Outcome {
     :tag(label, count) => state.tag(label, count, today)
     :recount(label, count) => state.recount(label, count)
     :report(report, slip) => return state.record(report, slip)
-    :color_loss(loss, slip) => return state.record_by_color(loss, slip)
+    :color_loss(loss, slip) => return state.record_by_color(loss, slip, today)
     :cancel(name) => state.cancel(name)
     :harvest(name, day) => state.harvest(name, day, today)
   }

@@ -306,8 +306,8 @@ fn Model.find_place(self, report: Report) -> Place {
       and @colors[bunch.place.week] == report.color
   })
 
-  place = found.last_where(bunch => bunch.fate is not :harvested(_))?.place
-    else fail Refusal.no_group
+  place =
+    found.last_where(bunch => bunch.fate is not :harvested(_))?.place else fail Refusal.no_group
   if found.any(bunch => bunch.place != place) { fail Refusal.ambiguous }
   place
 }

@@ -16,6 +16,9 @@ import ./warmth { Maturity, Reading, WarmthByWeek }
 
 const max_fields = 1_000
 
+// For this many days after a harvest's date, a loss that's reported may be of its fruit.
+const late_report_days = 7
+
 pub data Field { box_yield: BoxYield }
 
 // The groups that still have bunches on the plants, by field and color.
@@ -27,10 +30,13 @@ GroupIndexes is store.Indexes<GroupId, Group> {
   }
 }
 
-data ShipmentIndexes { status: store.Index<Text> }
+data ShipmentIndexes { status: store.Index<Text>, harvested_on: store.Index<Day> }
 
 ShipmentIndexes is store.Indexes<Name, Shipment> {
-  fn add_keys(edit self, _name: Name, shipment: Shipment) { @status.add(shipment.status.name) }
+  fn add_keys(edit self, _name: Name, shipment: Shipment) {
+    @status.add(shipment.status.name)
+    if shipment.status is :harvested { @harvested_on.add(shipment.terms.cutting_day) }
+  }
 }
 
 pub type State {
@@ -614,24 +620,23 @@ spec fn State.could_be_from(self, loss: ColorLoss, week: Week) -> Bool {
     }
 }
 
-spec fn State.must_be_from(self, loss: ColorLoss, week: Week) -> Bool {
+spec fn State.must_be_from(self, loss: ColorLoss, week: Week, today: Day) -> Bool {
   @could_be_from(loss, week) and every other: Week {
-    if @could_be_from(loss, other) { other == week }
+    if @could_be_from(loss, other)
+        or (loss.shipment is none and @may_have_fallen(loss, other, today)) {
+      other == week
+    }
   }
 }
 
-// The weeks that a loss could be from, oldest first.
-fn State.weeks_for(self, loss: ColorLoss) -> List<Week> {
+// The weeks of a shipment's orders for a loss's field and color.
+fn State.weeks_in(self, shipment: Shipment, loss: ColorLoss) -> List<Week> {
   claim every week: Week {
-    @could_be_from(loss, week) == (succeeds and result.has(week))
+    result.has(week)
+      == (@groups.row((week, loss.field))?.color == loss.color
+        and any order in shipment.orders { order.week == week and order.field == loss.field })
   }
 
-  name = loss.shipment else {
-    ids = @groups.all_with_key(it => it.on_plants, (loss.field, loss.color)).keys()
-    return ids.map(id => id.0)
-  }
-
-  shipment = @waiting_shipment(name)
   var weeks = List<Week>()
   for order in shipment.orders {
     if order.field == loss.field and @group_of(order).color == loss.color { weeks.push(order.week) }
@@ -640,20 +645,57 @@ fn State.weeks_for(self, loss: ColorLoss) -> List<Week> {
   weeks
 }
 
-// Colors come round again, so a choice among several weeks would only be a guess.
-fn State.find_week(self, loss: ColorLoss) -> Week {
-  claim if succeeds { @must_be_from(loss, result) }
+// The weeks that a loss could be from, oldest first.
+fn State.weeks_for(self, loss: ColorLoss) -> List<Week> {
   claim every week: Week {
-    if @must_be_from(loss, week) { succeeds and result == week }
+    @could_be_from(loss, week) == (succeeds and result.has(week))
   }
 
-  weeks = @weeks_for(loss)
+  if loss.shipment is some(name) { return @weeks_in(@waiting_shipment(name), loss) }
+  @groups.all_with_key(it => it.on_plants, (loss.field, loss.color)).keys().map(id => id.0)
+}
+
+// A week comes once for each shipment that it was cut for.
+fn State.weeks_just_cut(self, loss: ColorLoss, today: Day) -> List<Week> {
+  claim every week: Week {
+    result.has(week)
+      == (@groups.row((week, loss.field))?.color == loss.color
+        and @was_just_cut((week, loss.field), today))
+  }
+
+  names = @shipments.all_by(it => it.harvested_on).from(today.plus(-late_report_days)).keys()
+  var weeks = List<Week>()
+  for done, name in names {
+    invariant every week: Week {
+      weeks.has(week)
+        == (@groups.row((week, loss.field))?.color == loss.color and any other in names[..done] {
+          @shipments.row(other) is some(cut)
+            and any order in cut.orders { (order.week, order.field) == (week, loss.field) }
+        })
+    }
+
+    weeks += @shipments.read(name, shipment => @weeks_in(shipment, loss))
+      else panic("an index only has saved rows")
+  }
+
+  weeks
+}
+
+// Colors come round again, so a choice among several weeks would only be a guess.
+fn State.find_week(self, loss: ColorLoss, today: Day) -> Week {
+  claim if succeeds { @must_be_from(loss, result, today) }
+  claim every week: Week {
+    if @must_be_from(loss, week, today) { succeeds and result == week }
+  }
+
+  var weeks = @weeks_for(loss)
   week = weeks.first() else fail WeekError.no_group
-  if weeks.any(other => other != week) { fail WeekError.ambiguous(weeks) }
+  if loss.shipment is none { weeks += @weeks_just_cut(loss, today) }
+  if weeks.any(other => other != week) { fail WeekError.ambiguous(Set.of(weeks).keys().sorted()) }
   week
 }
 
-pub fn State.record_by_color(edit self, loss: ColorLoss, slip: Name?) -> Outcome {
+pub fn State.record_by_color(edit self, loss: ColorLoss, slip: Name?, today: Day) -> Outcome {
   claim if slip is some(name) and (old @slips).row(name) is some(first) {
     identical(self, old self)
       and if loss.was_saved_as(first) {
@@ -663,11 +705,11 @@ pub fn State.record_by_color(edit self, loss: ColorLoss, slip: Name?) -> Outcome
       }
   } else if succeeds {
     result is :applied_to(week)
-      and (old self).must_be_from(loss, week)
+      and (old self).must_be_from(loss, week, today)
       and @has_counted(old self, loss.typed_with(week))
   } else {
     identical(self, old self) and every week: Week {
-      not ((old self).must_be_from(loss, week)
+      not ((old self).must_be_from(loss, week, today)
         and (old self).has_bunches_for(loss.typed_with(week)))
     }
   }
@@ -698,20 +740,25 @@ pub fn State.record_by_color(edit self, loss: ColorLoss, slip: Name?) -> Outcome
     return @record(loss.in_week(first.label.week), slip)
   }
 
-  week = @find_week(loss)
+  week = @find_week(loss, today)
   _ = @record(loss.in_week(week), slip)
   :applied_to(week)
 }
 
 // A loss that's accepted without a week leaves the very counts and orders that it would with the
 // week in its reply. This is only here to be proved.
-pub fn color_loss_is_as_typed(state: State, loss: ColorLoss, slip: Name?) -> ProofOnly<Bool> {
+pub fn color_loss_is_as_typed(
+  state: State,
+  loss: ColorLoss,
+  slip: Name?,
+  today: Day,
+) -> ProofOnly<Bool> {
   claim succeeds and result
 
   var found = copy state, typed = copy state
 
   // allow(lost-edit): it's a dry run
-  outcome = found.record_by_color(loss, slip) catch _ { return proof_only(true) }
+  outcome = found.record_by_color(loss, slip, today) catch _ { return proof_only(true) }
   :applied_to(week) = outcome else return proof_only(true)
 
   // allow(lost-edit): it's a dry run
