@@ -1,6 +1,6 @@
 import tasks
 import server/scenarios {
-  close, kill, power_loss, send_sigterm, set_disk_fault, start, wait, write_bytes,
+  close, kill, power_loss, send_sigterm, start_command, set_disk_fault, start, wait, write_bytes,
 }
 import ./scenes {
   clerk_token, load, outcome, rows, send, set_clock, sign_in, with_fruit, with_server,
@@ -132,5 +132,28 @@ test "the date is the one in the machine's time zone" {
     start(["TZ=ECT5"])
     set_clock("2027-01-08T04:00:00Z")
     expect send("evening", "LOGIN {clerk_token}") == "OK role=clerk today=2027-01-07"
+  })
+}
+
+test "practice needs a folder of its own" {
+  with_server(() => {
+    load("manager", ["FIELD north 1.25"])
+    send_sigterm()
+
+    practice = start_command("--listen 127.0.0.1:8090 --managers ana --today 2027-02-01")
+    wait(10s)
+    expect practice.exit_code() == 2
+    expect practice.stderr().contains("--data")
+
+    start([
+      "--listen", "127.0.0.1:8090", "--managers", "ana", "--today", "2027-02-01", "--data",
+      "practice",
+    ])
+    expect send("learner", "LOGIN {clerk_token}") == "OK role=clerk today=2027-02-01"
+    expect rows("learner", "FIELDS").is_empty()
+
+    start(["--listen", "127.0.0.1:8090", "--managers", "ana"])
+    sign_in("later", clerk_token)
+    expect rows("later", "FIELDS") == ["north 1.25"]
   })
 }
