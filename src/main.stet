@@ -21,6 +21,13 @@ import ./today { DateSource }
 // A commit is the only way to save a new shipment.
 claim never uses state.State.add_shipment except [drafts.Draft.commit]
 
+// With a practice date, the only records that are opened are those in the folder that --data names.
+claim before saved_state.Database.open_in(_, folder, _) {
+  any cli.read<Options>(_, _, _, _, _) returned options {
+    options.today is none or options.data?.path() == folder
+  }
+}
+
 data Options is cli.Cli {
   listen: net.Address,  // where clients connect
   managers: Text,       // the managers' names in TOKENS, separated by commas
