@@ -7,9 +7,9 @@ A plantation server that keeps count of bunches by field and weekly ribbon. Cler
 Build it with `stet build`, and then:
 
     ANA=$(od -An -N16 -tx1 /dev/urandom | tr -d ' \n'); echo "$ANA"
-    TOKENS="ana:$ANA" tmp/main --listen 127.0.0.1:7070 --managers ana --today 2027-01-07
+    TOKENS="ana:$ANA" tmp/main --listen 127.0.0.1:7070 --managers ana --data practice --today 2027-01-07
 
-`TOKENS` has a `name:token` for each of the staff, separated by commas, and those who aren't in `--managers` are clerks. Records are kept in `./data`, or in the folder that `--data` names. `--today` fixes the date, for practice. Without it, the date is the machine's, in its time zone. Nothing is encrypted, so use a network that you trust, or a tunnel.
+`TOKENS` has a `name:token` for each of the staff, separated by commas, and those who aren't in `--managers` are clerks. Records are kept in `./data`, or in the folder that `--data` names. `--today` fixes the date, for practice. It needs `--data`, or the server exits with 2, so name a folder that isn't the real one. Without `--today`, the date is the machine's, in its time zone. Nothing is encrypted, so use a network that you trust, or a tunnel.
 
 Connect with `nc 127.0.0.1 7070`, and type the lines that begin with `>`:
 

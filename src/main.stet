@@ -1,4 +1,4 @@
-// ribbons --listen HOST:PORT --managers NAMES [--data DIR] [--today DATE]
+// ribbons --listen HOST:PORT --managers NAMES [--data DIR [--today DATE]]
 //
 // A plantation server that drafts banana harvests. README.md describes its protocol.
 // TOKENS holds the staff's tokens, as in ana:TOKEN,luis:TOKEN.
@@ -32,7 +32,13 @@ data Options is cli.Cli {
   listen: net.Address,  // where clients connect
   managers: Text,       // the managers' names in TOKENS, separated by commas
   data: cli.File?,      // the folder for the plantation's records (data by default)
-  today: time.Date?,    // a date to use in place of the machine's, for practice
+  today: time.Date?,    // a date to use in place of the machine's, for practice (needs --data)
+}
+
+fn records_folder(options: Options) -> Path {
+  if options.data is some(folder) { return folder.path() }
+  if options.today is none { return "data" }
+  fail config.exit_error(2, "--today needs --data, so that practice can't change the real records")
 }
 
 fn date_source(fixed: time.Date?) -> DateSource {
@@ -55,9 +61,9 @@ fn serve(address: net.Address, staff: Staff, dates: DateSource) {
 pub fn main() {
   system.private_file_modes()  // so that this machine's other users can't read what it saves
   options = cli.read<Options>("ribbons")
+  folder = records_folder(options)
   staff = Staff(config.tokens_from_env("TOKENS"), options.managers)
   dates = date_source(options.today)
-  folder: Path = options.data?.path() else "data"
   with saved_state.Store = database.open_in(folder, saved_state.Options {}) {
     database.upkeep().run(() => serve(options.listen, staff, dates))
   }

@@ -23,7 +23,7 @@ TAGGED = 1000 * GROUPS
 
 def start_server(today=TODAY):
     command = [os.environ["PROGRAM"], "--listen", f"127.0.0.1:{PORT}"]
-    command += ["--managers", "ana", "--today", str(today)]
+    command += ["--managers", "ana", "--data", "practice", "--today", str(today)]
     server = subprocess.Popen(
         command, env=os.environ | {"TOKENS": f"ana:{TOKEN}"}, stdout=subprocess.PIPE
     )
