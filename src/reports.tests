@@ -68,7 +68,7 @@ test "a slip is one name at the end of a LOSS or a FOUND, as HELP shows" {
       "LOSS north 2026-W43 white 4 slip=a1 slip=a1",
       "LOSS north 2026-W43 white 0 slip=a1",
       "LOSS slip=a1",
-      "FOUND north 2026-W43 white 4 antwerp slip=a1",
+      "FOUND north 2026-W43 white 4 antwerp ghent slip=a1",
       "TAG north 2026-W42 blue 4 slip=a1",
     ] {
       expect (request, outcome("clerk", request)) == (request, "syntax")
@@ -76,7 +76,7 @@ test "a slip is one name at the end of a LOSS or a FOUND, as HELP shows" {
 
     help = send("clerk", "HELP")
     expect help.contains("\nLOSS field [week] color bunches [shipment] [slip=name]\n")
-    expect help.contains("\nFOUND field week color bunches [slip=name]\n")
+    expect help.contains("\nFOUND field week color bunches [shipment] [slip=name]\n")
   })
 }
 
@@ -411,5 +411,133 @@ test "whatever fails, a loss by color with a slip counts exactly once after any 
     request = "LOSS north white 4 slip=a1"
     outcomes = simulate(() => tasks.map(["clerk", "manager"], who => outcome(who, request)))
     expect_one_loss_after_power_cut(outcomes.has("OK"), request, "OK week=2026-W43")
+  })
+}
+
+// ## Losses that are put back in their shipment
+
+test "a mistyped loss can be put back after the cutting day, and is then harvested" {
+  with_two_reds(() => {
+    restart_on("2027-01-09")
+    load("clerk", ["LOSS north red 40 antwerp"])
+    expect_refused("too_few", ["FOUND north 2026-W41 red 41 antwerp"])
+    expect_refused("no_shipment", ["FOUND north 2026-W41 red 1 ghent"])
+
+    restart_on("2027-01-09")
+    found = "FOUND north 2026-W41 red 36 antwerp slip=luis-1"
+    expect send("clerk", found) == "OK"
+    expect send("clerk", found) == "OK repeated=yes"
+    expect_refused("slip_used", [
+      "FOUND north 2026-W41 red 36 slip=luis-1",
+      "FOUND north 2026-W41 red 36 ghent slip=luis-1",
+      "LOSS north 2026-W41 red 36 antwerp slip=luis-1",
+      "LOSS north red 36 antwerp slip=luis-1",
+    ])
+
+    load("clerk", ["HARVEST antwerp 2027-01-08"])
+    expect send("clerk", "COUNT")
+      == "OK groups=3 tagged=330 standing=210 assigned=0 harvested=116 lost=4"
+    expect_refused("harvested", ["FOUND north 2026-W41 red 1 antwerp"])
+    expect send("clerk", found) == "OK repeated=yes"
+  })
+}
+
+test "a shipment only gets back what it has lost since its last commit" {
+  with_two_reds(() => {
+    load("clerk", ["LOSS north 2026-W42 blue 10", "LOSS north blue 5 antwerp"])
+    expect_refused("too_few", ["FOUND north 2026-W42 blue 6 antwerp"])
+    load("clerk", ["FOUND north 2026-W42 blue 2 antwerp"])
+    expect_refused("too_few", ["FOUND north 2026-W42 blue 4 antwerp"])
+
+    load("manager", ["AMEND antwerp 2027-01-08 150 9", "COMMIT antwerp"])
+    expect_refused("too_few", ["FOUND north 2026-W42 blue 1 antwerp"])
+    load("clerk", ["FOUND north 2026-W42 blue 13"])
+
+    load("clerk", ["LOSS north red 4 antwerp", "FOUND north 2026-W41 red 4"])
+    expect_refused("too_few", ["FOUND north 2026-W41 red 1 antwerp"])
+  })
+}
+
+test "a shipment doesn't get back the losses of a canceled one that had its name" {
+  with_two_reds(() => {
+    load("manager", ["LOSS north red 4 antwerp", "CANCEL antwerp"])
+    load("manager", ["DRAFT antwerp 2027-01-08 150 9", "COMMIT antwerp"])
+    expect_refused("too_few", ["FOUND north 2026-W41 red 1 antwerp"])
+  })
+}
+
+test "an emptied order comes back in its place, at its old yield, if it's within the limit" {
+  with_two_reds(() => {
+    load("manager", ["LOSS north red 100 antwerp", "FIELD north 2", "LIMITS 10:90 20:87"])
+    expect_refused("too_old", ["FOUND north 2026-W41 red 90 antwerp"])
+    load("manager", ["LIMITS 10:98 20:87", "FOUND north 2026-W41 red 90 antwerp"])
+    expect rows("clerk", "ORDERS antwerp") == [
+      "2026-W41 red north 95 1140.00 90 112.50 1 none",
+      "2026-W42 blue north 88 1056.00 20 25.00 0 none",
+    ]
+  })
+}
+
+test "a FOUND with a shipment is refused in a LOSS's order, and last by the planned date's limit" {
+  with_two_reds(() => {
+    load("manager", ["LOSS north red 100 antwerp", "LIMITS 10:94 20:87"])
+    restart_on("2027-01-20")
+    expect_refused("syntax", ["FOUND north red 1 antwerp", "FOUND north 2026-W41 red 0 ghent"])
+    expect_refused("no_shipment", ["FOUND north 2026-W43 red 101 ghent"])
+    expect_refused("no_group", ["FOUND north 2026-W43 red 101 antwerp"])
+    expect_refused("wrong_color", ["FOUND north 2026-W41 blue 101 antwerp"])
+    expect_refused("too_few", ["FOUND north 2026-W41 red 101 antwerp"])
+    load("clerk", ["FOUND north 2026-W41 red 10"])
+    expect_refused("too_few", ["FOUND north 2026-W41 red 91 antwerp"])
+    expect_refused("too_old", ["FOUND north 2026-W41 red 90 antwerp slip=a1"])
+
+    load("manager", ["LIMITS 10:95 20:87", "FOUND north 2026-W41 red 90 antwerp slip=a1"])
+    load("clerk", ["HARVEST antwerp 2027-01-08"])
+    expect_refused("harvested", ["FOUND north 2026-W43 red 101 antwerp"])
+  })
+}
+
+test "an amendment is stale while its shipment's orders differ, whatever that has lost" {
+  with_two_reds(() => {
+    load("manager", ["AMEND antwerp 2027-01-08 100 9", "LOSS north blue 20 antwerp"])
+    expect outcome("manager", "COMMIT antwerp") == "stale"
+    load("manager", ["FOUND north 2026-W42 blue 20 antwerp", "COMMIT antwerp"])
+
+    // This one has a quarter of a box to spare, so another commit leaves its orders as they are.
+    load("manager", ["FIELD east 0.25", "TAG east 2026-W41 red 2", "CANCEL antwerp"])
+    load("manager", ["DRAFT ghent 2027-01-08 4 9", "COMMIT ghent", "LOSS east red 1 ghent"])
+    sign_in("other", scenes.manager_token)
+    load("manager", ["AMEND ghent 2027-01-09 4 9"])
+    load("other", ["AMEND ghent 2027-01-08 4 9", "COMMIT ghent"])
+    load("manager", ["COMMIT ghent"])
+  })
+}
+
+test "when two clerks put a loss back while it's being made up, the shipment gets it once" {
+  with_two_reds(() => {
+    sign_in("other", clerk_token)
+    load("clerk", ["LOSS north 2026-W42 blue 10", "LOSS north blue 5 antwerp"])
+    load("manager", ["AMEND antwerp 2027-01-08 150 9"])
+    requests = [
+      ("clerk", "FOUND north 2026-W42 blue 5 antwerp"),
+      ("other", "FOUND north 2026-W42 blue 5 antwerp"),
+      ("manager", "COMMIT antwerp"),
+    ]
+    outcomes =
+      simulate(only: [], () => tasks.map(requests, ((who, request)) => outcome(who, request)))
+    expect outcomes.sorted()
+      == if outcomes[2] == "OK" { ["OK", "too_few", "too_few"] } else { ["OK", "stale", "too_few"] }
+    expect send("clerk", "COUNT").contains(" assigned=120 ")
+  })
+}
+
+test "whatever fails, a FOUND with a shipment and a slip counts exactly once after any OK" {
+  set_time_limit(120s)
+  with_two_reds(() => {
+    load("clerk", ["LOSS north red 40 antwerp"])
+    request = "FOUND north 2026-W41 red 36 antwerp slip=a1"
+    outcomes = simulate(() => tasks.map(["clerk", "manager"], who => outcome(who, request)))
+    expect_one_loss_after_power_cut(outcomes.has("OK"), request)
+    expect send("last", "COUNT").contains(" assigned=116 ")
   })
 }
