@@ -54,9 +54,10 @@ fn reuse_slip(edit model: Model) {
     1 => report.place.week = Sim.below(weeks)
     2 => report.color = sim.one_of(color_names)
     3 => report.count = between(1, 3)
-    4 if report.is_loss => report.ship = sim.one_of(Ship.all)
+    4 => report.ship = sim.one_of(Ship.all)
     5 => report = Report { ..report, is_loss: Sim.below(2) == 0, ship: none, has_week: true }
     6 if report.is_loss => report.has_week = not report.has_week
+    7 if report.has_week => report.is_loss = not report.is_loss
     else => {}
   }
 
@@ -80,6 +81,18 @@ fn lose_by_color(edit model: Model) {
   }
 
   send_report(edit model, report, draw_slip())
+}
+
+// Loses some of a shipment's bunches or puts some back, usually of a group that it was given.
+fn correct_shipment(edit model: Model) {
+  ship = sim.one_of(model.shipments.keys() + [sim.one_of(Ship.all)])
+  picks = model.committed.get(ship) else []
+  place = sim.one_of(picks.map(pick => pick.place) + [sim.one_of(all_places())])
+  for _ in 0..3 {
+    is_loss = Sim.below(2) == 0
+    report = Report { is_loss, place, color: draw_color(model, place), count: between(1, 3), ship }
+    send_report(edit model, report, draw_slip())
+  }
 }
 
 fn change_count(edit model: Model) {
@@ -234,7 +247,7 @@ fn compare_records(model: Model, connection: Str) {
 
 // A draft that isn't committed at once is held through the writes that follow.
 fn take_step(edit model: Model, edit desk: Desk) {
-  match Sim.below(25) {
+  match Sim.below(28) {
     0..=3 => {
       desk.ask_for(model, "DRAFT", draw_ask(model))
       if Sim.below(3) == 0 { desk.commit(edit model) }
@@ -250,6 +263,7 @@ fn take_step(edit model: Model, edit desk: Desk) {
       if Sim.below(3) == 0 { desk.commit(edit model) }
     }
     21..=23 => lose_by_color(edit model)
+    24..=26 => correct_shipment(edit model)
     else => pass_days(edit model)
   }
 }
@@ -270,7 +284,7 @@ test "the server agrees with the model" (_seed: u8) with scenarios {
     var desks = [Desk { connection: "first" }, Desk { connection: "second" }]
     for desk in desks { sign_in(desk.connection, manager_token) }
 
-    for _ in 0..96 {
+    for _ in 0..108 {
       take_step(edit model, edit desks[Sim.below(2)])
       compare_records(model, "clerk")
       for desk in desks { desk.compare_draft(model) }

@@ -64,6 +64,7 @@ pub data Model {
   usual: Int = 26,
   limits: List<Limit> = [Limit { voyage: 10, max_age: 98 }, Limit { voyage: 20, max_age: 87 }],
   shipments: Map<Ship, Plan> = Map(),
+  committed: Map<Ship, List<Pick>> = Map(),  // each shipment's picks at its last commit
   slips: Map<Text, Report> = Map(),
 }
 
@@ -248,6 +249,7 @@ pub fn Model.commit(edit self, draft: Draft?) {
   if plan.short() > 0 { fail Refusal.short }
   @assign(plan)
   @shipments[plan.ask.ship] = plan
+  @committed[plan.ask.ship] = plan.picks
 }
 
 fn Model.waiting(self, ship: Ship) -> Plan {
@@ -268,6 +270,22 @@ fn Model.lose_assigned(edit self, place: Place, color: Str, count: Int, ship: Sh
   @move_some(place, count, :assigned(ship), :lost)
   first = plan.picks.find_where(pick => pick.place == place) else panic("they were assigned")
   plan.picks.remove_range(first, first + count)
+  @shipments[ship] = plan
+}
+
+fn Model.find_assigned(edit self, place: Place, color: Str, count: Int, ship: Ship) {
+  var plan = @waiting(ship)
+  @check_group(place, color)
+  committed = @committed[ship].filter(pick => pick.place == place)
+  if @count(place, fate => fate == :assigned(ship)) + count > committed.size
+      or @count(place, fate => fate is :lost) < count {
+    fail Refusal.too_few
+  }
+
+  if place.age(plan.ask.cutting_day) > plan.max_age { fail Refusal.too_old }
+  @move_some(place, count, :lost, :assigned(ship))
+  plan.picks.extend(committed[..count])
+  plan.picks.sort_by(pick => (pick.place.week, pick.place.field))
   @shipments[ship] = plan
 }
 
@@ -322,7 +340,8 @@ pub fn Model.report(edit self, report: Report, slip: Text?) -> Text {
   Report { is_loss, color, count, ship, has_week, .. } = report
   place = if has_week { report.place } else { @find_place(report) }
   match ship {
-    some(named) => @lose_assigned(place, color, count, named)
+    some(named) if is_loss => @lose_assigned(place, color, count, named)
+    some(named) => @find_assigned(place, color, count, named)
     none if is_loss => @lose(place, color, count)
     none => @find(place, color, count)
   }

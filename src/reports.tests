@@ -541,3 +541,26 @@ test "whatever fails, a FOUND with a shipment and a slip counts exactly once aft
     expect send("last", "COUNT").contains(" assigned=116 ")
   })
 }
+
+test "any loss from a shipment can be taken back exactly, on any day, whatever the yield is now" (
+  is_red: Bool,
+  size: u8,
+  first_part: u8,
+  days_late: u8,
+) {
+  with_two_reds(() => {
+    scenarios.move_clock(24h * Int(days_late))
+    (label, ordered) = if is_red { ("2026-W41 red", 100) } else { ("2026-W42 blue", 20) }
+    lost = ordered - Int(size) % ordered
+    first = Int(first_part) % lost
+    queries = ["HISTORY", "SHIPMENTS", "ORDERS antwerp"]
+    before = queries.map(query => rows("clerk", query))
+
+    load("manager", ["LOSS north {label} {lost} antwerp", "FIELD north 2"])
+    for count in [first, lost - first] {
+      if count > 0 { load("clerk", ["FOUND north {label} {count} antwerp"]) }
+    }
+
+    expect queries.map(query => rows("clerk", query)) == before
+  })
+}
