@@ -18,6 +18,7 @@ None.
 12. Amending again on the same terms, straight after the commit, adds and frees nothing.
 13. A loss that's accepted without a week changes the counts and orders exactly as it would with the week in its reply.
 14. A loss that names neither week nor shipment changes nothing while two weeks of its color in its field are on the plants or just cut.
+15. No `FOUND` leaves a shipment with more of a group than its manager last committed.
 
 ## Other rules
 - Age and warmth count from the Monday of a group's week, so no bunch is older than its group. One that was tagged late in the week has up to six days less warmth.
@@ -37,7 +38,8 @@ None.
 - New limits apply to every waiting shipment. They're refused while one would break them, so the manager has to amend or cancel it first.
 - Later temperatures, yields and `MATURITY` don't change a committed shipment until it's amended. Its `ORDERS` show the warmth as it's now known.
 - A warning changes no records and stops no `HARVEST`, so cutting immature fruit is the manager's choice.
-- Assigned bunches that are lost aren't replaced until the shipment is amended. Meanwhile it shows as short.
+- Assigned bunches that are lost aren't replaced until the shipment is amended, unless a `FOUND` puts them back. Meanwhile it shows as short.
+- A loss that was saved before `FOUND` could name a shipment can't be put back in one.
 - An order's yield is part of it. So a new yield for one of an amendment's orders makes it `stale`, even if it would have the same bunches.
 - `CHANGES` gives the reasons that apply when its cursor is opened. A reason that has changed since the `AMEND` doesn't make it `stale`.
 - A repeated slip gets `OK repeated=yes` whatever has since become of its group or shipment, and even if its color would now find another week. `slip_used` comes ahead of every refusal but `syntax`.

@@ -96,7 +96,7 @@ A *group* is the bunches that were tagged in one field in one ISO week. Names ha
 | `TAG field week color bunches` | Loads a new group |
 | `RECOUNT field week color bunches` | Corrects the number that was tagged. 0 removes the group |
 | `LOSS field [week] color bunches [shipment] [slip=name]` | Records a loss of standing bunches, or of those assigned to that shipment. See below for leaving the week out |
-| `FOUND field week color bunches [slip=name]` | Takes back a loss, and the bunches are standing again |
+| `FOUND field week color bunches [shipment] [slip=name]` | Takes back a loss. The bunches are standing again, or back in that shipment. See below |
 | `TEMP date low high` | Records or corrects a day's temperatures |
 | `HARVEST shipment date` | Records that its orders were cut |
 | `DRAFT shipment cutting-date boxes voyage` | Plans a shipment, in place of the session's last draft. It holds no bunches |
@@ -130,6 +130,12 @@ A report can come in after its fruit was cut. So when no shipment is named, a we
 After `syntax` and `slip_used`, it's refused as `no_shipment`, `harvested`, `no_group` (no such bunches on the plants, or in that shipment), `ambiguous` or `too_few`, in that order. Without a shipment, only standing bunches can be lost.
 
 With a slip, the same line sent again gets just `OK repeated=yes`, whichever weeks it would now find. A line with a week and a line without one are different requests.
+
+### Putting a loss back in its shipment
+
+If a clerk types `LOSS north red 40 antwerp` for 4, then `FOUND north 2026-W41 red 36 antwerp` puts the 36 back in antwerp's order, at the yield that they had. That works until the shipment is harvested, even after its cutting day or if the order was emptied.
+
+After `syntax` and `slip_used`, it's refused as `no_shipment`, `harvested`, `no_group`, `wrong_color`, `too_few` or `too_old`, in that order. It's `too_few` for more than the group has lost, or more than this shipment has lost from it since its last commit and not got back. It's `too_old` if the fruit would be over the shipment's limit on its planned date.
 
 ### Amending a shipment
 
@@ -166,12 +172,13 @@ These hold for planning. Fruit is *fit* if it's within the limit on the cutting 
 - **What an amendment moves.** It adds fruit oldest first. It frees a fit bunch only from the end of its orders, and only if it's full without it. It also stops adding as soon as it's full, rather than swap kept fruit for older, but that's only tested.
 - **Refusals.** Either is refused only for a date out of range, a voyage with no limit, or its name, which must be new for a `DRAFT` and a waiting shipment's for an `AMEND`. The session then holds no draft. Otherwise it holds one for the terms that it asked for.
 - **A commit** saves the session's draft or amendment exactly, assigns just its bunches, frees the rest of the old shipment's, and changes nothing else. What it saves is full, and meets the rules above by the records at that moment. A full one that would be planned the same again is accepted.
-- **An amendment's commit** replaces a shipment only if that's just as it was at the `AMEND`. Amending straight afterward on the same terms gives the same orders.
+- **An amendment's commit** replaces a shipment only if that has the terms, limit and orders that it had at the `AMEND`. Amending straight afterward on the same terms gives the same orders.
 
 These hold for the other operations:
 
-- **Counts.** `TAG` and `RECOUNT` set the number tagged, and `LOSS` and `FOUND` move just the number given. No other week or field changes, whatever the colors. A loss of assigned bunches also comes out of that shipment's order.
-- **When a count is accepted.** `TAG` needs a known field, a week that has begun, that week's color and no such group yet. `RECOUNT`, `FOUND` and a `LOSS` with a week need that group, its color and enough bunches to move. Nothing else stops them but a used slip.
+- **Counts.** `TAG` and `RECOUNT` set the number tagged, and `LOSS` and `FOUND` move just the number given. No other week or field changes, whatever the colors. A loss of assigned bunches also comes out of that shipment's order, and a `FOUND` that names the shipment goes back into it, at the same yield. That an emptied order returns to its place in the list is only tested.
+- **No more than was committed.** No write but a commit leaves a shipment with more of a group than its manager last committed.
+- **When a count is accepted.** `TAG` needs a known field, a week that has begun, that week's color and no such group yet. `RECOUNT`, `FOUND` and a `LOSS` with a week need that group, its color and enough bunches to move. A `FOUND` that names a shipment also needs it to have lost that many since its last commit, and not got them back, and the fruit to be within its limit on its planned date. Nothing else stops them but a used slip.
 - **A `LOSS` without a week** is accepted exactly when just one week has such bunches, on the plants or in the named shipment's orders, and the loss would be accepted with that week. If it names no shipment, no other week of that field and color may have been just cut, either. It leaves the same counts and orders as if that week had been typed. If it could be from two weeks, nothing changes. A used slip comes before all this.
 - **A slip** is used up by the `LOSS` or `FOUND` that's accepted with it, and not by one that's refused. A request with a used slip changes nothing. It succeeds as a repeat if it's the same as the first, and is otherwise refused as `slip_used`.
 - **Warnings.** A waiting shipment's order has none exactly when its fruit is fit on the cutting date or today, whichever is later. It's `too_old` exactly when the fruit is over the limit then. A harvested order has none, and `cut_by` is the last date for which the limit allows a harvest. Adding up the warned bunches for `SHIPMENTS` is only tested.

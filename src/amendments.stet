@@ -74,7 +74,7 @@ pub fn plan(state: State, name: Name, terms: Terms, today: Day) -> Draft {
   // It's for what was asked, starts from the saved shipment, and has the grower's limit.
   claim if succeeds {
     result.name == name
-      and result.original == state.shipments.row(name)
+      and result.original == state.shipments.row(name)?.without_losses()
       and result.shipment.status is :waiting
       and result.shipment.terms == terms
       and age_limits.max_age_for(state.age_limits, terms.voyage) == result.shipment.max_age
@@ -92,7 +92,8 @@ pub fn plan(state: State, name: Name, terms: Terms, today: Day) -> Draft {
       and 0 <= terms.cutting_day.number - today.number <= 365
       and state.age_limits.any(limit => limit.voyage >= terms.voyage))
 
-  original = state.waiting_shipment(name)
+  // What it has lost plays no part in an amendment, so that mustn't make one stale.
+  original = state.waiting_shipment(name).without_losses()
   max_age = drafts.limit_for(state, terms, today)
   lots = drafts.lots_on(state, terms.cutting_day, max_age)
   Draft { name, shipment: original.amended(terms, max_age, state.maturity.target, lots), original }

@@ -1,9 +1,12 @@
 // Carries out the requests that write. Each edits a copy of the State that's discarded if the
 // request is rejected, so none has to undo its earlier edits.
 import ./calendar { Day, Week }
+import ./groups { GroupId }
 import ./protocol { Command }
 import ./reports { Outcome }
+import ./selection { taken_from }
 import ./state { State }
+import ./units { Name }
 
 pub fn run(edit state: State, command: Command, today: Day) -> Outcome {
   // A slip is used up by any command that succeeds with it, and then changes nothing.
@@ -26,6 +29,15 @@ pub fn run(edit state: State, command: Command, today: Day) -> Outcome {
             and (old state).may_have_fallen(loss, other, today) {
           identical(state, old state)
         }
+      }
+    }
+  }
+
+  // No command leaves a shipment with more of a group than its manager last committed.
+  claim every name: Name {
+    if succeeds and state.shipments.row(name) is some(now) {
+      (old state).shipments.row(name) is some(was) and every id: GroupId {
+        taken_from(now.orders, id) <= now.committed(id) and now.committed(id) == was.committed(id)
       }
     }
   }

@@ -14,7 +14,7 @@ import ./warmth { accumulated }
 pub data Draft {
   name: Name,
   shipment: Shipment,
-  original: Shipment? = none,  // for an amendment, the saved shipment that it was made from
+  original: Shipment? = none,  // for an amendment, the saved shipment, without its losses
 }
 
 pub fn Draft.old_orders(self) -> [Order] {
@@ -169,8 +169,11 @@ pub spec fn Draft.is_full(self) -> Bool {
 }
 
 pub fn Draft.commit(self, edit state: State, today: Day) {
-  // What's saved is what the draft showed.
-  claim if succeeds { state.shipments.row(@name) == @shipment }
+  // What's saved is what the draft showed, with no losses to get back.
+  claim if succeeds {
+    state.shipments.row(@name) == @shipment and @shipment.lost.is_empty()
+  }
+
   claim state.keeps_all_but(old state, @name)
   claim if succeeds {
     state.has_reassigned(old state, @old_orders(), @shipment.orders)
@@ -178,9 +181,11 @@ pub fn Draft.commit(self, edit state: State, today: Day) {
 
   claim if succeeds and (old state).is_valid() { state.is_valid() }
 
-  // It only replaces the shipment that was amended, exactly as it was then.
+  // It only replaces the shipment that was amended, with the terms, limit and orders that it had
+  // then.
   claim if succeeds {
-    (old state).shipments.row(@name) == @original and (old state).waiting(@name) == @original
+    (old state).shipments.row(@name)?.without_losses() == @original
+      and (old state).waiting(@name)?.without_losses() == @original
   }
 
   // Whatever has happened since it was drafted, it's full, and right for the records as they are.

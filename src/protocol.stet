@@ -25,7 +25,7 @@ pub table Verb | role: Role | usage: Str {
   tag          | :clerk     | "TAG field week color bunches"
   recount      | :clerk     | "RECOUNT field week color bunches"
   loss         | :clerk     | "LOSS field [week] color bunches [shipment] [slip=name]"
-  found        | :clerk     | "FOUND field week color bunches [slip=name]"
+  found        | :clerk     | "FOUND field week color bunches [shipment] [slip=name]"
   count        | :clerk     | "COUNT [color=name] [field=name] [from=week] [through=week]"
   draft        | :clerk     | "DRAFT shipment cutting-date boxes voyage-days"
   amend        | :clerk     | "AMEND shipment cutting-date boxes voyage-days"
@@ -162,12 +162,12 @@ fn split_slip(words: [Str]) -> ([Str], Str?) {
 }
 
 fn parse_report(verb: Verb, words: [Str]) -> Report {
-  most_words = if verb is :loss { 5 } else { 4 }
-  if not (4 <= words.size <= most_words) { fail SyntaxError { expected: verb.usage } }
+  if not (4 <= words.size <= 5) { fail SyntaxError { expected: verb.usage } }
   label = arguments.label(words[0], words[1], words[2])
   count = arguments.bunches(words[3])
   kind: reports.Kind = match words.get(4) {
-    some(shipment) => :assigned_loss(arguments.name(shipment))
+    some(shipment) if verb is :loss => :assigned_loss(arguments.name(shipment))
+    some(shipment) => :assigned_found(arguments.name(shipment))
     none => if verb is :loss { :standing_loss } else { :found }
   }
 

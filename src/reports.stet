@@ -11,7 +11,11 @@ pub data Report {
   is_by_color: Bool = false,  // The request left the week out, and the server found it.
 }
 
-pub type Kind = standing_loss | assigned_loss(shipment: Name) | found
+pub type Kind =
+  | standing_loss
+  | assigned_loss(shipment: Name)
+  | found
+  | assigned_found(shipment: Name)
 
 pub Report is Bytes
 

@@ -20,6 +20,9 @@ pub type Shipment {
   pub readonly terms: Terms,
   pub readonly max_age: Days,
   pub readonly orders: List<Order>,  // oldest first
+
+  // What the orders have lost since they were committed, and not got back, in the same order.
+  pub readonly lost: List<Order> = [],
 }
   // None of its fruit is over its age limit on the cutting day.
   claim every order in @orders { order.week.age_on(@terms.cutting_day) <= @max_age }
@@ -28,6 +31,7 @@ pub Shipment is Bytes
 
 pub fn Shipment.new(terms: Terms, max_age: Days, target: TargetWarmth, lots: [Lot]) -> Shipment {
   claim result.status is :waiting and result.terms == terms and result.max_age == max_age
+  claim result.lost.is_empty()
   claim result.orders == selection.select(
     lots,
     Window { cutting_day: terms.cutting_day, max_age, target },
@@ -47,6 +51,7 @@ pub fn Shipment.amended(
 ) -> Shipment {
   proved require selection.lots_are_in_order(lots)
   claim result.status is :waiting and result.terms == terms and result.max_age == max_age
+  claim result.lost.is_empty()
   claim result.orders == reselection.reselect(
     @orders,
     lots,
@@ -106,34 +111,49 @@ pub fn Shipment.set_max_age(edit self, max_age: Days) {
   @max_age = max_age
 }
 
-// Whether its order for a group has at least this many bunches.
-pub spec fn Shipment.has_order_for(self, id: GroupId, count: Bunches) -> Bool {
-  @orders.first_where(order => (order.week, order.field) == id) is some(found)
-    and count <= found.bunches
+// How many of a group's bunches it had when its manager last committed it.
+pub spec fn Shipment.committed(self, id: GroupId) -> Int {
+  taken_from(@orders, id) + taken_from(@lost, id)
 }
 
-// Whether this is `was` with `count` fewer of one group's bunches, and the same yields.
+pub fn Shipment.without_losses(self) -> Shipment { Shipment { ..self, lost: [] } }
+
+// Whether this is `was` with `count` of one group's bunches moved from its orders to its losses.
 pub spec fn Shipment.has_lost(self, was: Shipment, id: GroupId, count: Bunches) -> Bool {
-  has_fewer = every other: GroupId {
-    taken_from(was.orders, other) - taken_from(@orders, other)
-      == if other == id { count } else { 0 }
-  }
+  has_given(@orders, was.orders, id, count)
+    and has_taken(@lost, was.lost, id, count, was.orders)
+    and (@status, @terms, @max_age) == (was.status, was.terms, was.max_age)
+}
 
-  keeps_yields = every order in @orders {
-    any earlier in was.orders { order == Order { ..earlier, bunches: order.bunches } }
-  }
-
-  has_fewer and keeps_yields and (@status, @terms, @max_age) == (was.status, was.terms, was.max_age)
+// Whether this is `was` with `count` of one group's bunches moved from its losses to its orders.
+pub spec fn Shipment.has_regained(self, was: Shipment, id: GroupId, count: Bunches) -> Bool {
+  has_given(@lost, was.lost, id, count)
+    and has_taken(@orders, was.orders, id, count, was.lost)
+    and (@status, @terms, @max_age) == (was.status, was.terms, was.max_age)
 }
 
 // Takes lost bunches out of an order. Nothing replaces them, so the shipment may be left short.
 pub fn Shipment.lose(edit self, id: GroupId, count: Bunches) {
   claim if succeeds { @has_lost(old self, id, count) }
-  claim succeeds == (old self).has_order_for(id, count)
+  claim succeeds == has_enough(old @orders, id, count)
 
-  at = @orders.find_where(order => order.group_id() == id) else fail Rejection.too_few
-  if count > @orders[at].bunches { fail Rejection.too_few }
-  if count == @orders[at].bunches { _ = @orders.remove(at) } else { @orders[at].bunches -= count }
+  put_in(edit @lost, take_out(edit @orders, id, count))
+}
+
+pub spec fn Shipment.may_regain(self, id: GroupId, count: Bunches) -> Bool {
+  has_enough(@lost, id, count) and @terms.cutting_day.number - 7 * id.0.number <= @max_age
+}
+
+// Takes back a loss that was reported by mistake.
+pub fn Shipment.regain(edit self, id: GroupId, count: Bunches) {
+  claim if succeeds { @has_regained(old self, id, count) }
+  claim succeeds == (old self).may_regain(id, count)
+
+  found = take_out(edit @lost, id, count)
+
+  // The limit may have been lowered while the order was empty.
+  if found.week.age_on(@terms.cutting_day) > @max_age { fail Rejection.too_old }
+  put_in(edit @orders, found)
 }
 
 pub spec fn Shipment.may_be_cut_on(self, day: Day) -> Bool {
@@ -145,7 +165,7 @@ pub spec fn Shipment.is_harvest_of(self, was: Shipment, day: Day) -> Bool {
   @status is :harvested
     and @terms == Terms { ..was.terms, cutting_day: day }
     and @max_age == was.max_age
-    and @orders == was.orders
+    and (@orders, @lost) == (was.orders, was.lost)
 }
 
 // The day on which it was really cut becomes its cutting day, so a late cut has to meet the limit.
@@ -160,4 +180,71 @@ pub fn Shipment.harvest(edit self, day: Day) {
   if not @is_within(@max_age, day) { fail Rejection.too_old }
   @terms.cutting_day = day
   @status = :harvested
+}
+
+// ## Moving bunches between orders and losses
+
+// Whether the order for a group has at least this many bunches.
+pub spec fn has_enough(orders: [Order], id: GroupId, count: Bunches) -> Bool {
+  orders.first_where(order => (order.week, order.field) == id) is some(found)
+    and count <= found.bunches
+}
+
+// Whether one of `orders` is for the same group, at the same yield.
+spec fn is_among(order: Order, orders: [Order]) -> Bool {
+  any other in orders { order == Order { ..other, bunches: order.bunches } }
+}
+
+spec fn differ_by(more: [Order], fewer: [Order], id: GroupId, count: Bunches) -> Bool {
+  every other: GroupId {
+    taken_from(more, other) - taken_from(fewer, other) == if other == id { count } else { 0 }
+  }
+}
+
+// Whether `orders` is `was` with `count` fewer of one group's bunches, and the same yields.
+spec fn has_given(orders: [Order], was: [Order], id: GroupId, count: Bunches) -> Bool {
+  differ_by(was, orders, id, count) and every order in orders { is_among(order, was) }
+}
+
+// Whether `orders` is `was` with `count` more of one group's bunches, at its yields or `source`'s.
+spec fn has_taken(
+  orders: [Order],
+  was: [Order],
+  id: GroupId,
+  count: Bunches,
+  source: [Order],
+) -> Bool {
+  differ_by(orders, was, id, count)
+    and every order in orders { is_among(order, was) or is_among(order, source) }
+}
+
+// Returns the bunches as an order of their own, and drops one that they leave empty.
+fn take_out(edit orders: List<Order>, id: GroupId, count: Bunches) -> Order {
+  claim succeeds == has_enough(old orders, id, count)
+  claim if succeeds {
+    has_given(orders, old orders, id, count)
+      and result.group_id() == id
+      and result.bunches == count
+      and is_among(result, old orders)
+  } else {
+    orders == old orders
+  }
+
+  at = orders.find_where(order => order.group_id() == id) else fail Rejection.too_few
+  if count > orders[at].bunches { fail Rejection.too_few }
+  part = Order { ..orders[at], bunches: count }
+  if count == orders[at].bunches { _ = orders.remove(at) } else { orders[at].bunches -= count }
+  part
+}
+
+// Adds to the group's order, or else makes one in its place by week and field.
+fn put_in(edit orders: List<Order>, take part: Order) {
+  claim has_taken(orders, old orders, part.group_id(), part.bunches, [part])
+
+  at = orders.find_where(order => order.group_id() >= part.group_id()) else orders.size
+  if orders.get(at)?.group_id() == part.group_id() {
+    orders[at].bunches += part.bunches
+  } else {
+    orders.insert(at, part)
+  }
 }

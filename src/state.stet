@@ -10,7 +10,7 @@ import ./rejection { Rejection }
 import ./reports { ColorLoss, Outcome, Report, WeekError }
 import ./ribbons { Colors, Rotation }
 import ./selection { Order, taken_from }
-import ./shipments { Shipment, Status }
+import ./shipments { has_enough, Shipment, Status }
 import ./units { BoxYield, Bunches, Name }
 import ./warmth { Maturity, Reading, WarmthByWeek }
 
@@ -192,7 +192,8 @@ pub fn State.color_of(self, week: Week) -> Name {
 spec fn is_relimited(row: Shipment?, earlier: Shipment?, limits: AgeLimits) -> Bool {
   if earlier is some(was) and was.status is :waiting {
     row is some(now)
-      and (now.status, now.terms, now.orders) == (was.status, was.terms, was.orders)
+      and (now.status, now.terms, now.orders, now.lost)
+        == (was.status, was.terms, was.orders, was.lost)
       and age_limits.max_age_for(limits, was.terms.voyage) == now.max_age
   } else {
     row == earlier
@@ -473,7 +474,7 @@ fn State.lose_assigned(edit self, label: Label, count: Bunches, name: Name) {
   claim succeeds
     == ((old self).labeled(label) is not none
       and (old self).waiting(name) is some(was)
-      and was.has_order_for(label.id(), count))
+      and has_enough(was.orders, label.id(), count))
 
   claim if succeeds and (old self).labeled(label) is some(was) {
     @labeled(label) is some(now) and now.has_moved(was, count, :assigned, :lost)
@@ -487,6 +488,30 @@ fn State.lose_assigned(edit self, label: Label, count: Bunches, name: Name) {
   shipment.lose(label.id(), count)
   group.release(count)
   group.lose(count)
+  @groups.put(label.id(), group)
+  @shipments.put(name, shipment)
+}
+
+fn State.find_assigned(edit self, label: Label, count: Bunches, name: Name) {
+  claim if succeeds and (old self).is_valid() { @is_valid() }
+  claim @groups.differs_only_at(old @groups, label.id()) and @keeps_all_but(old self, name)
+  claim if (old self).labeled(label) is some(earlier)
+      and count <= earlier.lost
+      and (old self).waiting(name) is some(was)
+      and was.may_regain(label.id(), count) {
+    succeeds
+      and @labeled(label) is some(group)
+      and group.has_moved(earlier, count, :lost, :assigned)
+      and @waiting(name) is some(now)
+      and now.has_regained(was, label.id(), count)
+  } else {
+    fails and identical(self, old self)
+  }
+
+  var shipment = @waiting_shipment(name), group = @group(label)
+  group.find(count)
+  group.assign(count)
+  shipment.regain(label.id(), count)
   @groups.put(label.id(), group)
   @shipments.put(name, shipment)
 }
@@ -519,13 +544,17 @@ pub fn State.harvest(edit self, name: Name, day: Day, today: Day) {
 
 // ## Reports and their slips
 
-// Whether there are as many such bunches as a report says.
+// Whether there are as many such bunches as a report says, and a shipment may have any that it
+// gets.
 spec fn State.has_bunches_for(self, report: Report) -> Bool {
   @labeled(report.label) is some(group) and match report.kind {
     :standing_loss => report.count <= group.standing
-    :assigned_loss(name) =>
-      @waiting(name) is some(shipment) and shipment.has_order_for(report.label.id(), report.count)
+    :assigned_loss(name) => @waiting(name) is some(shipment)
+      and has_enough(shipment.orders, report.label.id(), report.count)
     :found => report.count <= group.lost
+    :assigned_found(name) => report.count <= group.lost
+      and @waiting(name) is some(shipment)
+      and shipment.may_regain(report.label.id(), report.count)
   }
 }
 
@@ -538,13 +567,18 @@ spec fn State.has_counted(self, was: State, report: Report) -> Bool {
       :standing_loss => now.has_moved(earlier, report.count, :standing, :lost)
       :assigned_loss(_) => now.has_moved(earlier, report.count, :assigned, :lost)
       :found => now.has_moved(earlier, report.count, :lost, :standing)
+      :assigned_found(_) => now.has_moved(earlier, report.count, :lost, :assigned)
     }
 
-  has_right_orders = if report.kind is :assigned_loss(name) {
+  has_right_orders = if report.kind is :assigned_loss(name) | :assigned_found(name) {
     @shipments.differs_only_at(was.shipments, name)
-      and was.waiting(name) is some(whole)
-      and @waiting(name) is some(left)
-      and left.has_lost(whole, id, report.count)
+      and was.waiting(name) is some(before)
+      and @waiting(name) is some(after)
+      and if report.kind is :assigned_loss(_) {
+        after.has_lost(before, id, report.count)
+      } else {
+        after.has_regained(before, id, report.count)
+      }
   } else {
     identical(@shipments, was.shipments)
   }
@@ -583,6 +617,7 @@ pub fn State.record(edit self, report: Report, slip: Name?) -> Outcome {
     :standing_loss => @lose(report.label, report.count)
     :assigned_loss(shipment) => @lose_assigned(report.label, report.count, shipment)
     :found => @find(report.label, report.count)
+    :assigned_found(shipment) => @find_assigned(report.label, report.count, shipment)
   }
 
   if slip is some(name) { @slips.insert(name, report) }

@@ -117,6 +117,10 @@ try:
     manager.timed(color_loss, f"OK week={week_of(MONDAYS[-1])}")
     lost = 1 + 12 * 1000 + 1
 
+    # The first order is emptied, and is put back after the restart.
+    first_group = f"{FIELDS[0]} {week_of(MONDAYS[0])} red"
+    manager.timed(f"LOSS {first_group} 999 ship")
+
     # A day later, the oldest week is over the limit, and the youngest has 96 degree-days.
     server.kill()
     server.wait()
@@ -124,6 +128,8 @@ try:
     manager = Client()
     manager.timed(loss, "OK repeated=yes")
     manager.timed(color_loss, "OK repeated=yes")
+    manager.timed(f"FOUND {first_group} 1001 ship", "ERR too_few")
+    manager.timed(f"FOUND {first_group} 999 ship slip=found")
     manager.send("MATURITY 14 97 26")
     warnings = [order[-1] for order in manager.rows("ORDERS ship")]
     assert warnings == ["too_old"] * 1000 + ["none"] * (50_000 - 12) + ["immature"] * 1000
