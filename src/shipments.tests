@@ -2,7 +2,7 @@ import tasks
 import server/scenarios
 import ./scenes {
   load, manager_token, outcome, restart_on, rows, send, set_clock, sign_in, with_antwerp,
-  with_fruit,
+  with_fruit, with_server, with_two_reds,
 }
 
 with scenarios
@@ -212,5 +212,80 @@ test "a shipment's last day and warnings are for the orders that it has left" {
     load("clerk", ["LOSS north 2026-W43 white 60 antwerp"])
     expect rows("clerk", "SHIPMENTS") == ["antwerp waiting 2027-01-08 200 9 98 0 0.00 200.00 - 0 0"]
     expect rows("clerk", "ORDERS antwerp").is_empty()
+  })
+}
+
+// ## Harvests that give the number cut
+
+test "a harvest with a number is refused if an amendment has changed the orders' total" {
+  with_two_reds(() => {
+    restart_on("2027-01-08")
+    load("manager", ["AMEND antwerp 2027-01-08 100 9", "COMMIT antwerp"])
+    for count in [120, 0] {
+      expect send("clerk", "HARVEST antwerp 2027-01-08 {count}")
+        == "ERR wrong_count that shipment's orders add up to 80"
+    }
+
+    expect outcome("clerk", "HARVEST antwerp 2027-01-07 120") == "too_early"
+    expect outcome("clerk", "HARVEST antwerp 2027-01-08 many") == "syntax"
+
+    load("manager", ["AMEND antwerp 2027-01-08 150 9", "COMMIT antwerp"])
+    expect send("clerk", "HARVEST antwerp 2027-01-08 120") == "OK"
+    expect send("clerk", "COUNT").contains(" harvested=120 ")
+    expect send("clerk", "HELP").contains("\nHARVEST shipment date [bunches]\n")
+  })
+}
+
+test "wrong_count comes after every other refusal, and a shipment with no orders has 0" {
+  with_two_reds(() => {
+    restart_on("2027-01-12")
+    for (arguments, reason) in [
+      ("ghent 2027-01-08 -1", "syntax"),
+      ("antwerp 2027-01-08 120 120", "syntax"),
+      ("ghent 2027-01-08 1", "no_shipment"),
+      ("antwerp 2027-01-13 1", "future"),
+      ("antwerp 2027-01-12 1", "too_old"),
+      ("antwerp 2027-01-11 1", "wrong_count"),
+    ] {
+      expect (arguments, outcome("clerk", "HARVEST {arguments}")) == (arguments, reason)
+    }
+
+    load("clerk", ["LOSS north red 100 antwerp", "LOSS north blue 20 antwerp"])
+    load("clerk", ["HARVEST antwerp 2027-01-12 0"])
+    expect outcome("clerk", "HARVEST antwerp 2027-01-12 1") == "harvested"
+  })
+}
+
+test "a harvest may give the most bunches that a shipment can have" {
+  with_server(() => {
+    load("manager", ["RIBBONS 2026-W01 red", "LIMITS 10:365", "MATURITY 14 1 26"])
+    for field in 0..20 {
+      load("manager", ["FIELD f{field} 0.01"])
+      for week in 4..=53 {
+        load("clerk", ["TAG f{field} 2026-W{week.zero_pad(2)} red 10000000"])
+      }
+    }
+
+    load("manager", ["DRAFT ship 2027-01-07 100000000 9", "COMMIT ship"])
+    expect outcome("clerk", "HARVEST ship 2027-01-07 9999999999") == "wrong_count"
+    load("clerk", ["HARVEST ship 2027-01-07 10000000000"])
+    expect send("clerk", "COUNT").contains(" harvested=10000000000 ")
+  })
+}
+
+test "when a harvest races with an amendment, it records its number or nothing" {
+  with_two_reds(() => {
+    restart_on("2027-01-08")
+    load("manager", ["AMEND antwerp 2027-01-08 100 9"])
+    requests = [("manager", "COMMIT antwerp"), ("clerk", "HARVEST antwerp 2027-01-08 120")]
+    outcomes =
+      simulate(only: [], () => tasks.map(requests, ((who, request)) => outcome(who, request)))
+    if outcomes[0] == "OK" {
+      expect outcomes[1] == "wrong_count"
+      expect send("clerk", "COUNT").contains(" assigned=80 harvested=0 ")
+    } else {
+      expect outcomes == ["harvested", "OK"]
+      expect send("clerk", "COUNT").contains(" assigned=0 harvested=120 ")
+    }
   })
 }
