@@ -161,6 +161,15 @@ fn pass_days(edit model: Model) {
   model.today += days
 }
 
+// Half the time it gives a number, which is usually the orders' total, now or at their commit.
+fn harvest(edit model: Model, ship: Ship, day: Int) {
+  totals = [model.shipments.get(ship)?.picks.size else 0, model.committed.get(ship)?.size else 0]
+  count = if Sim.below(2) == 0 { none } else { sim.one_of([totals[0], totals[1], between(0, 20)]) }
+  var request = "HARVEST {ship.name} {date_of(day)}"
+  if count is some(cut) { request.add(" {cut}") }
+  expect_same(request, () => model.harvest(ship, day, count))
+}
+
 fn change_shipment(edit model: Model) {
   ship = sim.one_of(model.shipments.keys() + [sim.one_of(Ship.all)])
   match Sim.below(4) {
@@ -172,10 +181,7 @@ fn change_shipment(edit model: Model) {
       send_report(edit model, Report { is_loss: true, place, color, count, ship }, draw_slip())
     }
     1 => expect_same("CANCEL {ship.name}", () => model.cancel(ship))
-    else => {
-      day = model.today + sim.one_of([0, 0, 0, -1, -3, 1])
-      expect_same("HARVEST {ship.name} {date_of(day)}", () => model.harvest(ship, day))
-    }
+    else => harvest(edit model, ship, model.today + sim.one_of([0, 0, 0, -1, -3, 1]))
   }
 }
 
@@ -303,12 +309,7 @@ test "the server agrees with the model" (_seed: u8) with scenarios {
     }
 
     // Nor do they often report a loss in the days after a cut.
-    for ship in model.shipments.keys() {
-      expect_same(
-        "HARVEST {ship.name} {date_of(model.today)}",
-        () => model.harvest(ship, model.today),
-      )
-    }
+    for ship in model.shipments.keys() { harvest(edit model, ship, model.today) }
 
     for _ in 0..5 {
       pass_days(edit model)

@@ -27,6 +27,7 @@ pub type Refusal =
   | harvested
   | slip_used
   | ambiguous
+  | wrong_count
 
 pub type Ship = alpha | beta | gamma
 pub type Fate = standing | assigned(Ship) | harvested(Ship) | lost
@@ -289,11 +290,15 @@ fn Model.find_assigned(edit self, place: Place, color: Str, count: Int, ship: Sh
   @shipments[ship] = plan
 }
 
-pub fn Model.harvest(edit self, ship: Ship, day: Int) {
+pub fn Model.harvest(edit self, ship: Ship, day: Int, count: Int?) {
   plan = @waiting(ship)
   if day > @today { fail Refusal.future }
   if day < plan.ask.cutting_day { fail Refusal.too_early }
   if plan.picks.any(pick => pick.place.age(day) > plan.max_age) { fail Refusal.too_old }
+  if count is some(cut) and cut != @bunches.count(bunch => bunch.fate == :assigned(ship)) {
+    fail Refusal.wrong_count
+  }
+
   for pick in plan.picks { @move_some(pick.place, 1, :assigned(ship), :harvested(ship)) }
 
   @shipments[ship] = Plan { ..plan, ask: Ask { ..plan.ask, cutting_day: day }, is_cut: true }
