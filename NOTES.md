@@ -19,6 +19,7 @@ None.
 13. A loss that's accepted without a week changes the counts and orders exactly as it would with the week in its reply.
 14. A loss that names neither week nor shipment changes nothing while two weeks of its color in its field are on the plants or just cut.
 15. No `FOUND` leaves a shipment with more of a group than its manager last committed.
+16. A harvest that's accepted with a number records exactly that many bunches.
 
 ## Other rules
 - Age and warmth count from the Monday of a group's week, so no bunch is older than its group. One that was tagged late in the week has up to six days less warmth.
@@ -45,6 +46,6 @@ None.
 - A repeated slip gets `OK repeated=yes` whatever has since become of its group or shipment, and even if its color would now find another week. `slip_used` comes ahead of every refusal but `syntax`.
 - A harvest can be late if its fruit was still within the limit, but not early. It's final, so record its losses first.
 - Bunches stay assigned past their cutting day until they're harvested, or a `CANCEL` or an amendment frees them. Those that are too old stay standing until a `LOSS`.
-- A plantation may have 1,000 fields, a group 10 million bunches, and a shipment 100 million boxes. Voyages and age limits go up to 365 days, an outlook to 52 weeks, and dates from 2000 to 2999.
+- A plantation may have 1,000 fields, a group 10 million bunches, and a shipment 100 million boxes, which is 10 billion bunches at most. Voyages and age limits go up to 365 days, an outlook to 52 weeks, and dates from 2000 to 2999.
 - `LIMITS` fails as `not_saved` while the waiting shipments take over 64 MB, which is about 1.5 million orders.
 - A session may have 16 cursors with 100,000 rows in all, and fetch 10,000 at a time. It's closed after 30 idle minutes, or a line of over 4,096 bytes.

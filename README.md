@@ -98,7 +98,7 @@ A *group* is the bunches that were tagged in one field in one ISO week. Names ha
 | `LOSS field [week] color bunches [shipment] [slip=name]` | Records a loss of standing bunches, or of those assigned to that shipment. See below for leaving the week out |
 | `FOUND field week color bunches [shipment] [slip=name]` | Takes back a loss. The bunches are standing again, or back in that shipment. See below |
 | `TEMP date low high` | Records or corrects a day's temperatures |
-| `HARVEST shipment date` | Records that its orders were cut |
+| `HARVEST shipment date [bunches]` | Records that its orders were cut. See below for the number |
 | `DRAFT shipment cutting-date boxes voyage` | Plans a shipment, in place of the session's last draft. It holds no bunches |
 | `AMEND shipment cutting-date boxes voyage` | The same for a waiting shipment, starting from its orders. See below |
 | `ROLLBACK` | Drops the draft or amendment |
@@ -136,6 +136,15 @@ With a slip, the same line sent again gets just `OK repeated=yes`, whichever wee
 If a clerk types `LOSS north red 40 antwerp` for 4, then `FOUND north 2026-W41 red 36 antwerp` puts the 36 back in antwerp's order, at the yield that they had. That works until the shipment is harvested, even after its cutting day or if the order was emptied.
 
 After `syntax` and `slip_used`, it's refused as `no_shipment`, `harvested`, `no_group`, `wrong_color`, `too_few` or `too_old`, in that order. It's `too_few` for more than the group has lost, or more than this shipment has lost from it since its last commit and not got back. It's `too_old` if the fruit would be over the shipment's limit on its planned date.
+
+### Giving the number that was cut
+
+**End every `HARVEST` with the number of bunches that the crew cut.** A harvest is final, and the orders may have changed since the crew got them. If the number isn't the orders' total, the harvest is refused:
+
+    > HARVEST antwerp 2027-01-08 120
+    ERR wrong_count that shipment's orders add up to 80
+
+Only the total is compared, so it won't notice an amendment that swapped some bunches for as many others. The number may be 0, and `wrong_count` comes after every other refusal. Without a number, the orders are recorded as they stand.
 
 ### Amending a shipment
 
@@ -182,7 +191,7 @@ These hold for the other operations:
 - **A `LOSS` without a week** is accepted exactly when just one week has such bunches, on the plants or in the named shipment's orders, and the loss would be accepted with that week. If it names no shipment, no other week of that field and color may have been just cut, either. It leaves the same counts and orders as if that week had been typed. If it could be from two weeks, nothing changes. A used slip comes before all this.
 - **A slip** is used up by the `LOSS` or `FOUND` that's accepted with it, and not by one that's refused. A request with a used slip changes nothing. It succeeds as a repeat if it's the same as the first, and is otherwise refused as `slip_used`.
 - **Warnings.** A waiting shipment's order has none exactly when its fruit is fit on the cutting date or today, whichever is later. It's `too_old` exactly when the fruit is over the limit then. A harvested order has none, and `cut_by` is the last date for which the limit allows a harvest. Adding up the warned bunches for `SHIPMENTS` is only tested.
-- **A cancel or a harvest** frees or harvests just that shipment's bunches. Each is accepted exactly when the shipment is waiting and, for a harvest, the date given isn't early, in the future or past the limit.
+- **A cancel or a harvest** frees or harvests just that shipment's bunches. Each is accepted exactly when the shipment is waiting and, for a harvest, the date given isn't early, in the future or past the limit, and any number given is the orders' total. A harvest that's accepted with a number records exactly that many bunches.
 - **`LIMITS`** is refused exactly when it would leave a waiting shipment with no limit, or over its limit on its planned date. So it can be accepted even though it makes an overdue shipment too old to cut today.
 - **`RIBBONS`** is refused exactly when it would change a tagged week's color, **`FIELD`** only for a 1,001st field, and **`TEMP`** only for a day that's still to come. Neither these nor `LIMITS` changes any counts or orders.
 - **Who may write.** A request to commit, cancel or change the grower's settings is only run for a manager.

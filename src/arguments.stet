@@ -43,6 +43,10 @@ pub fn bunches(word: Str, least: Bunches = 1) -> Bunches {
   whole_number(word, least, units.max_bunches, "bunches")
 }
 
+pub fn shipment_bunches(word: Str) -> Int {
+  whole_number(word, 0, units.max_shipment_bunches, "bunches")
+}
+
 pub fn label(field: Str, week_word: Str, color: Str) -> Label {
   Label { field: name(field), week: week(week_word), color: name(color) }
 }

@@ -42,6 +42,11 @@ pub fn run(edit state: State, command: Command, today: Day) -> Outcome {
     }
   }
 
+  // A harvest that's accepted with a number records exactly that many bunches.
+  claim if succeeds and command is :harvest(_, _, some(count)) {
+    state.groups.sum_change((old state).groups, group => group.harvested) == count
+  }
+
   match command {
     :set_field(name, box_yield) => state.set_field(name, box_yield)
     :set_rotation(rotation) => state.set_rotation(rotation)
@@ -53,7 +58,7 @@ pub fn run(edit state: State, command: Command, today: Day) -> Outcome {
     :report(report, slip) => return state.record(report, slip)
     :color_loss(loss, slip) => return state.record_by_color(loss, slip, today)
     :cancel(name) => state.cancel(name)
-    :harvest(name, day) => state.harvest(name, day, today)
+    :harvest(name, day, count) => state.harvest(name, day, today, count)
   }
 
   :applied

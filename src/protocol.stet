@@ -32,7 +32,7 @@ pub table Verb | role: Role | usage: Str {
   rollback     | :clerk     | "ROLLBACK"
   commit       | :manager   | "COMMIT shipment"
   cancel       | :manager   | "CANCEL shipment"
-  harvest      | :clerk     | "HARVEST shipment date"
+  harvest      | :clerk     | "HARVEST shipment date [bunches]"
   open         | :clerk     | "OPEN cursor query"
   fetch        | :clerk     | "FETCH cursor rows"
   close        | :clerk     | "CLOSE cursor"
@@ -52,7 +52,7 @@ pub type Command =
   | report(report: Report, slip: Name?)
   | color_loss(loss: ColorLoss, slip: Name?)
   | cancel(shipment: Name)
-  | harvest(shipment: Name, day: Day)
+  | harvest(shipment: Name, day: Day, count: Int?)
 
 // What a cursor lists.
 pub type Query =
@@ -140,7 +140,13 @@ pub fn parse(verb: Verb, words: [Str]) -> Request {
     (:rollback, []) => :rollback
     (:commit, [name]) => :commit(arguments.name(name))
     (:cancel, [name]) => :change(:cancel(arguments.name(name)))
-    (:harvest, [name, day]) => :change(:harvest(arguments.name(name), arguments.day(day)))
+    (:harvest, [name, day] | [name, day, _]) => :change(
+      :harvest(
+        arguments.name(name),
+        arguments.day(day),
+        words.get(2).map(word => arguments.shipment_bunches(word)),
+      )
+    )
     (:open, [cursor, kind, ..]) => :open(arguments.name(cursor), parse_query(kind, words[2..]))
     (:fetch, [cursor, count]) =>
       :fetch(arguments.name(cursor), arguments.whole_number(count, 1, cursors.max_fetch, "rows"))

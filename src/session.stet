@@ -16,6 +16,7 @@ import ./protocol { Query, Request, Verb }
 import ./queries
 import ./rejection { Rejection }
 import ./reports { WeekError }
+import ./shipments { WrongCount }
 import ./state { database, State }
 
 pub type Session {
@@ -39,6 +40,7 @@ pub fn Session.respond(edit self, line: [u8], today: Day) -> Text {
       SyntaxError(syntax) => "ERR syntax expected {syntax.expected}"
       Rejection(reason) => "ERR {reason.name} {reason.explanation}"
       WeekError(reason) => describe_missing_week(reason)
+      WrongCount(wrong) => "ERR wrong_count that shipment's orders add up to {wrong.total}"
       error.Error(failure) => describe_failed_save(failure)
     }
   }

@@ -10,7 +10,7 @@ import ./rejection { Rejection }
 import ./reports { ColorLoss, Outcome, Report, WeekError }
 import ./ribbons { Colors, Rotation }
 import ./selection { Order, taken_from }
-import ./shipments { has_enough, Shipment, Status }
+import ./shipments { has_enough, Shipment, Status, WrongCount }
 import ./units { BoxYield, Bunches, Name }
 import ./warmth { Maturity, Reading, WarmthByWeek }
 
@@ -516,14 +516,19 @@ fn State.find_assigned(edit self, label: Label, count: Bunches, name: Name) {
   @shipments.put(name, shipment)
 }
 
-pub fn State.harvest(edit self, name: Name, day: Day, today: Day) {
+// `count` is how many bunches were cut, if the request says.
+pub fn State.harvest(edit self, name: Name, day: Day, today: Day, count: Int? = none) {
   claim if succeeds and (old self).is_valid() { @is_valid() }
   claim @keeps_all_but(old self, name)
-  claim if (old self).waiting(name) is some(was) and was.may_be_cut_on(day) and day <= today {
+  claim if (old self).waiting(name) is some(was)
+      and was.may_be_cut_on(day)
+      and day <= today
+      and (count is none or count == was.bunches()) {
     succeeds
       and @has_moved(old self, was.orders, :assigned, :harvested)
       and @shipments.row(name) is some(now)
       and now.is_harvest_of(was, day)
+      and @groups.sum_change(old @groups, group => group.harvested) == was.bunches()
   } else {
     fails and identical(self, old self)
   }
@@ -531,8 +536,12 @@ pub fn State.harvest(edit self, name: Name, day: Day, today: Day) {
   var shipment = @waiting_shipment(name)
   if day > today { fail Rejection.future }
   shipment.harvest(day)
+  total = shipment.bunches()
+  if count is some(cut) and cut != total { fail WrongCount { total } }
   for done, order in shipment.orders {
     invariant @has_moved(old self, shipment.orders[..done], :assigned, :harvested)
+    invariant @groups.sum_change(old @groups, group => group.harvested)
+      == shipment.orders[..done].sum(cut => cut.bunches)
 
     var group = @group_of(order)
     group.harvest(order.bunches)

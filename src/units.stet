@@ -21,3 +21,6 @@ pub const max_shipment_size = 100_000_000
 
 // In whole boxes.
 pub type ShipmentSize = Int where 1 <= it <= max_shipment_size
+
+// The largest shipment's bunches, at the lowest yield.
+pub const max_shipment_bunches = 100 * max_shipment_size

@@ -135,7 +135,8 @@ try:
     assert warnings == ["too_old"] * 1000 + ["none"] * (50_000 - 12) + ["immature"] * 1000
     assert manager.rows("SHIPMENTS")[0][-3:] == [str(TODAY), "999999", "999999"]
 
-    manager.timed(f"HARVEST ship {TODAY}")
+    manager.timed(f"HARVEST ship {TODAY} {TAGGED}", "ERR wrong_count")
+    manager.timed(f"HARVEST ship {TODAY} {TAGGED - lost}")
     fates = f"standing=0 assigned=0 harvested={TAGGED - lost} lost={lost}"
     manager.timed("COUNT", f"OK groups={GROUPS} tagged={TAGGED} {fates}")
     assert len(manager.rows("HISTORY")) == GROUPS
