@@ -1,5 +1,5 @@
 import server/scenarios { write_bytes }
-import ./scenes { load, outcome, rows, send, with_fruit }
+import ./scenes { load, outcome, rows, send, with_fruit, with_two_reds }
 
 with scenarios
 
@@ -133,5 +133,25 @@ test "a new yield, a cold day or a new maturity makes a draft stale, until it's 
     expect rows("clerk", "SHIPMENTS").is_empty()
     load("manager", [undo, "COMMIT ship"])
     expect rows("clerk", "ORDERS ship") == shown
+  })
+}
+
+test "a draft with no orders counts its guesses from the oldest week that it could have had" {
+  with_two_reds(() => {
+    expect send("manager", "DRAFT ghent 2027-01-08 10 15")
+      == "OK max_age=87 orders=0 bunches=0 boxes=0.00 short=10.00 unread_days=66"
+
+    load("manager", ["MATURITY 14 1200 26", "TEMP 2027-01-06 22 30"])
+    for (request, ending) in [
+      ("DRAFT ghent 2027-01-08 10 9", " unread_days=86"),
+      ("AMEND antwerp 2027-01-08 10 9", " unread_days=93 kept=0 added=0 freed=120"),
+      ("DRAFT ghent 2027-03-01 10 9", " unread_days=0"),
+
+      // The red bunches are 98 days old on the first of these days.
+      ("AMEND antwerp 2027-01-11 10 9", " unread_days=93 kept=0 added=0 freed=120"),
+      ("AMEND antwerp 2027-01-12 10 9", " unread_days=86 kept=0 added=0 freed=120"),
+    ] {
+      expect send("manager", request).ends_with(ending)
+    }
   })
 }
