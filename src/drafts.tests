@@ -1,4 +1,5 @@
 import server/scenarios { write_bytes }
+import ./plain { date_of }
 import ./scenes { load, outcome, rows, send, with_fruit, with_two_reds }
 
 with scenarios
@@ -153,5 +154,26 @@ test "a draft with no orders counts its guesses from the oldest week that it cou
     ] {
       expect send("manager", request).ends_with(ending)
     }
+  })
+}
+
+test "no day that a draft leaves out of its guesses could have ripened any fruit for it" (
+  is_amendment: Bool,
+  target: u8,
+  days_ahead: u8,
+  voyage: u8,
+) {
+  with_two_reds(() => {
+    today = 94  // as `date_of` counts, from the oldest group's Monday
+    load("manager", ["MATURITY 14 {900 + 2 * Int(target)} 26"])
+    subject = if is_amendment { "AMEND antwerp" } else { "DRAFT ghent" }
+    request = "{subject} {date_of(today + days_ahead % 14)} 1000 {1 + voyage % 20}"
+    reply = send("manager", request)
+    guessed = reply.words().filter_map(word => word.strip_prefix("unread_days=")?.to_int())[0]
+
+    // There are no readings yet, so the days that it counted are the latest ones.
+    for day in 0..today - guessed { load("clerk", ["TEMP {date_of(day)} 60 60"]) }
+
+    expect send("manager", request) == reply
   })
 }

@@ -460,9 +460,15 @@ pub fn Model.changes(self, draft: Draft) -> List<Text> {
 
 pub fn Model.summary(self, draft: Draft) -> Text {
   plan = draft.plan
+  open_to_it = @bunches.filter(bunch => {
+    (bunch.fate is :standing or bunch.fate == :assigned(plan.ask.ship))
+      and bunch.place.age(plan.ask.cutting_day) <= plan.max_age
+  })
+
+  judged = if plan.picks.is_empty() { open_to_it.map(bunch => bunch.place) } else { plan.places() }
   var unread_days = 0
   for day in 0..@today {
-    if not @means.has(day) and plan.picks.any(pick => pick.place.age(day) >= 0) { unread_days += 1 }
+    if not @means.has(day) and judged.any(place => place.age(day) >= 0) { unread_days += 1 }
   }
 
   "max_age={plan.max_age} orders={plan.places().size} bunches={plan.picks.size} "
