@@ -30,6 +30,7 @@ None.
 - `RIBBONS` replaces all the later rotations, so past ones are loaded oldest first, before the weeks after them are tagged.
 - Temperatures are for the whole plantation. Neither they nor a week's count can be loaded ahead of time.
 - A day with no reading has the grower's usual temperature, whether it's still to come or a clerk missed it. A draft says how many past days it had to guess.
+- A draft or amendment counts its `unread_days` from the Monday of its oldest order's week. With no orders, it counts from the oldest week with bunches that are within the limit, and either standing or the amended shipment's own. It's 0 if there's none.
 - A cutting day's own warmth doesn't count toward that cut.
 - Yield doesn't depend on age. Each field has one expected number of boxes per bunch.
 - Groups of the same week are cut in the order of their fields' names.

@@ -226,9 +226,18 @@ pub fn Draft.commit(self, edit state: State, today: Day) {
   prove if @original is not none { amendments.is_settled(state, @shipment) }
 }
 
+// Its oldest order's week. If it has no orders, it's the oldest week that it found immature.
+fn Draft.oldest_week_judged(self, state: State) -> Week? {
+  if @shipment.orders.first() is some(order) { return order.week }
+  Window { cutting_day, max_age, .. } = @window(state)
+  standing = lots_on(state, cutting_day, max_age).filter(lot => lot.standing > 0)
+  weeks = standing.map(lot => lot.week) + @old_orders().map(order => order.week)
+  weeks.filter(week => week.age_on(cutting_day) <= max_age).min()
+}
+
 pub fn Draft.summary(self, state: State, today: Day) -> Text {
   // The oldest week's days include those of all the others.
-  unread_days = @shipment.orders.first().map(order => state.unread_days(order.week, today)) else 0
+  unread_days = @oldest_week_judged(state).map(week => state.unread_days(week, today)) else 0
   "max_age={@shipment.max_age} orders={@shipment.orders.size} bunches={@shipment.bunches()} "
     + "boxes={@shipment.boxes()} short={@shipment.shortfall()} unread_days={unread_days}"
 }

@@ -135,6 +135,11 @@ try:
     assert warnings == ["too_old"] * 1000 + ["none"] * (50_000 - 12) + ["immature"] * 1000
     assert manager.rows("SHIPMENTS")[0][-3:] == [str(TODAY), "999999", "999999"]
 
+    # Nothing is mature now, so an amendment has no orders, and counts from the second oldest week.
+    manager.send("MATURITY 14 50000 26")
+    empty = f"OK max_age=364 orders=0 bunches=0 boxes=0.00 short=1.00 unread_days={7 * 51 + 1} "
+    manager.timed(f"AMEND ship {TODAY + datetime.timedelta(days=1)} 1 365", empty)
+
     manager.timed(f"HARVEST ship {TODAY} {TAGGED}", "ERR wrong_count")
     manager.timed(f"HARVEST ship {TODAY} {TAGGED - lost}")
     fates = f"standing=0 assigned=0 harvested={TAGGED - lost} lost={lost}"
