@@ -38,7 +38,9 @@ None.
 - A `DRAFT` or an `AMEND` ends the session's last draft, even if it's refused. A draft's cursors close when it ends, and it ends with its session.
 - No shipment is committed short. The draft says how many boxes there are, and the manager can ask for that many.
 - New limits apply to every waiting shipment. They're refused while one would break them, so the manager has to amend or cancel it first.
-- Later temperatures, yields and `MATURITY` don't change a committed shipment until it's amended. Its `ORDERS` show the warmth as it's now known.
+- `LIMITS` judges a shipment by its planned date, even if that has passed.
+- A new yield reaches a shipment only by an amendment. Until then, `SHIPMENTS` counts its boxes at the old one.
+- Later temperatures and `MATURITY` don't change a committed shipment until it's amended. Its `ORDERS` show the warmth as it's now known.
 - A warning changes no records and stops no `HARVEST`, so cutting immature fruit is the manager's choice.
 - Assigned bunches that are lost aren't replaced until the shipment is amended, unless a `FOUND` puts them back. Meanwhile it shows as short.
 - A loss that was saved before `FOUND` could name a shipment can't be put back in one.
@@ -46,6 +48,7 @@ None.
 - `CHANGES` gives the reasons that apply when its cursor is opened. A reason that has changed since the `AMEND` doesn't make it `stale`.
 - A repeated slip gets `OK repeated=yes` whatever has since become of its group or shipment, and even if its color would now find another week. `slip_used` comes ahead of every refusal but `syntax`.
 - A harvest can be late if its fruit was still within the limit, but not early. It's final, so record its losses first.
+- Fruit that's cut too late is entered as a loss.
 - Bunches stay assigned past their cutting day until they're harvested, or a `CANCEL` or an amendment frees them. Those that are too old stay standing until a `LOSS`.
 - A plantation may have 1,000 fields, a group 10 million bunches, and a shipment 100 million boxes, which is 10 billion bunches at most. Voyages and age limits go up to 365 days, an outlook to 52 weeks, and dates from 2000 to 2999.
 - `LIMITS` fails as `not_saved` while the waiting shipments take over 64 MB, which is about 1.5 million orders.
