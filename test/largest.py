@@ -146,6 +146,11 @@ try:
     manager.timed("COUNT", f"OK groups={GROUPS} tagged={TAGGED} {fates}")
     assert len(manager.rows("HISTORY")) == GROUPS
 
+    # The last field has one week of red on the plants, and 13 that were just cut.
+    manager.send(f"TAG {FIELDS[-1]} {week_of(TODAY)} red 1")
+    weeks = " or ".join(week_of(monday) for monday in MONDAYS[::4] + [TODAY])
+    manager.timed(f"LOSS {FIELDS[-1]} red 1", f"ERR ambiguous give the week, which could be {weeks}")
+
     server.terminate()
     assert server.wait(30) == 0
 finally:
