@@ -1,7 +1,7 @@
 # Notes
 
 ## Open questions about the spec
-None.
+- **How should a loss be entered once its bunches have been recorded as harvested?** A harvest is final, so they stay harvested. Sent with its week, the loss comes out of that week's standing bunches, and is refused as `too_few` if there aren't enough.
 
 ## Rules that must always hold
 1. The bunches that were tagged always equal those standing, assigned, harvested or lost.

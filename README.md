@@ -195,6 +195,7 @@ These hold for the other operations:
 - **`LIMITS`** is refused exactly when it would leave a waiting shipment with no limit, or over its limit on its planned date. So it can be accepted even though it makes an overdue shipment too old to cut today.
 - **`RIBBONS`** is refused exactly when it would change a tagged week's color, **`FIELD`** only for a 1,001st field, and **`TEMP`** only for a day that's still to come. Neither these nor `LIMITS` changes any counts or orders.
 - **Who may write.** A request to commit, cancel or change the grower's settings is only run for a manager.
+- **Practice.** With `--today`, the only records that the server opens are those in the folder that `--data` names. How it refuses to start without one is only tested.
 - **Saving.** Drafts and queries save nothing, and a write only succeeds once the store has confirmed it.
 
 The proofs stop here:
@@ -208,6 +209,6 @@ The proofs stop here:
 
 The rules above on orders and counts, colors, the grower's limit, harvested shipments and keeping slips are also checked at run time, on the rows that each write affects. Nothing is saved if one is broken, and a test trips each check.
 
-The rest is only tested. That includes sign-in, what `MATURITY` changes, what replies and cursors show (including `CHANGES` and the bunches kept, added and freed), the calendar, the outlook, sessions that act at once, and that a crash leaves a shipment all old or all new and loses no confirmed write or slip.
+The rest is only tested. That includes sign-in, what `MATURITY` changes, what replies and cursors show (including `CHANGES`, `unread_days` and the bunches kept, added and freed), the calendar, the outlook, sessions that act at once, and that a crash leaves a shipment all old or all new and loses no confirmed write or slip.
 
-One test sends every kind of write, at random, to the server and to a model that follows each bunch, while two managers hold drafts and amendments. After each step it compares the reason for any refusal, `HISTORY`, `BUNCHES`, `SHIPMENTS`, `ORDERS`, `CHANGES` and `OUTLOOK`, and it compares the records again after a power failure. test/largest.py runs a shipment of 52,000 orders through the built server, amends it, and records losses from it with and without their weeks.
+One test sends every kind of write, at random, to the server and to a model that follows each bunch, while two managers hold drafts and amendments. After each step it compares the reason for any refusal, `HISTORY`, `BUNCHES`, `SHIPMENTS`, `ORDERS`, `CHANGES` and `OUTLOOK`, and it compares the records again after a power failure. test/largest.py runs a shipment of 52,000 orders through the built server, amends it, records losses from it with and without their weeks, puts some back, and harvests it. test/practice.py checks which folders the server makes.
