@@ -1,8 +1,5 @@
 # Notes
 
-## Open questions about the spec
-- **How should a loss be entered once its bunches have been recorded as harvested?** A harvest is final, so they stay harvested. Sent with its week, the loss comes out of that week's standing bunches, and is refused as `too_few` if there aren't enough.
-
 ## Rules that must always hold
 1. The bunches that were tagged always equal those standing, assigned, harvested or lost.
 2. Groups from different weeks are never confused because they share a color.

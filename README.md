@@ -120,7 +120,7 @@ A *group* is the bunches that were tagged in one field in one ISO week. Names ha
 
 `LOSS north blue 4` looks for the week among north's blue bunches that are still on the plants, standing or assigned. If a shipment is named, it looks in that shipment's orders instead. The loss is recorded as if that week had been typed, and the reply is `OK week=2026-W42`. `TAG`, `RECOUNT` and `FOUND` always need the week.
 
-Colors come round again, and the server never guesses. If it finds more than one week, the loss is refused, even if only one of them has enough bunches. Find out which it was, and send the line with that week:
+Colors come round again, and the server never guesses. If it finds more than one week, the loss is refused, even if only one of them has enough bunches. Find out which it was, and send the line with that week, unless the fallen bunches are already recorded as harvested:
 
     > LOSS north red 4
     ERR ambiguous give the week, which could be 2026-W41 or 2026-W45
@@ -145,6 +145,8 @@ After `syntax` and `slip_used`, it's refused as `no_shipment`, `harvested`, `no_
     ERR wrong_count that shipment's orders add up to 80
 
 Only the total is compared, so it won't notice an amendment that swapped some bunches for as many others. The number may be 0, and `wrong_count` comes after every other refusal. Without a number, the orders are recorded as they stand.
+
+**Enter a shipment's losses before its harvest.** Bunches that are recorded as harvested stay so, and a loss of them that's reported afterward isn't entered. Clerks shouldn't send it. A `LOSS` with its week would come out of that week's standing bunches, and write off good fruit. It's only refused, as `too_few`, if there aren't enough of those.
 
 ### Amending a shipment
 
