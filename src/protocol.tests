@@ -24,3 +24,24 @@ test "a line that isn't text has no verb" {
   expect split("  ") is none
   expect split(" quit ") is some((:quit, []))
 }
+
+fn expected_of(line: Str) -> Text {
+  (verb, words) = split(line) else panic("that begins with a verb")
+  _ = parse(verb, words) catch e { return e.expected }
+  "nothing more"
+}
+
+test "a line with several mistakes is told of its form, or else of its first wrong word" {
+  for (line, expected) in [
+    ("LOSS north blue 0 slip=A", "1 to 10000000 bunches"),
+    ("FOUND north 2026-W42 blue 0 slip=A", "1 to 10000000 bunches"),
+    ("LOSS north 2026-W42 blue 0 Antwerp", "1 to 10000000 bunches"),
+    ("LOSS north blue 4 slip=A", "a name of 1 to 32 of a-z, 0-9, - and _"),
+    ("LOSS north blue slip=A", "LOSS field [week] color bunches [shipment] [slip=name]"),
+    ("FOUND north blue 4 slip=A", "FOUND field week color bunches [shipment] [slip=name]"),
+    ("HARVEST antwerp 2027-01-08 10000000001", "0 to 10000000000 bunches"),
+    ("HARVEST antwerp today many", "a date, such as 2027-01-31"),
+  ] {
+    expect (line, expected_of(line)) == (line, expected)
+  }
+}

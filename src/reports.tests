@@ -327,6 +327,31 @@ test "a cut counts from its harvest's date, even one that's still to come, but n
   })
 }
 
+test "a week that was cut for two shipments is one week" {
+  with_two_reds(() => {
+    load("manager", ["DRAFT ghent 2027-01-08 25 9", "COMMIT ghent"])
+    restart_on("2027-01-08")
+    load("clerk", ["HARVEST antwerp 2027-01-08 120", "HARVEST ghent 2027-01-08 20"])
+    expect send("clerk", "LOSS north blue 1") == "OK week=2026-W42"
+
+    load("clerk", ["TAG north 2026-W50 blue 5", "TAG north 2026-W46 blue 5"])
+    expect send("clerk", "LOSS north blue 1")
+      == "ERR ambiguous give the week, which could be 2026-W42 or 2026-W46 or 2026-W50"
+  })
+}
+
+test "an order that was emptied before its harvest wasn't just cut" {
+  with_two_reds(() => {
+    load("clerk", ["LOSS north red 100 antwerp"])
+    restart_on("2027-01-08")
+    load("clerk", ["HARVEST antwerp 2027-01-08 20"])
+    expect send("clerk", "LOSS north red 1") == "OK week=2026-W45"
+    expect send("clerk", "FOUND north 2026-W41 red 100") == "OK"
+    expect send("clerk", "COUNT color=red")
+      == "OK groups=2 tagged=210 standing=209 assigned=0 harvested=0 lost=1"
+  })
+}
+
 test "a loss by color that races with a harvest is ambiguous, whichever comes first" {
   with_two_reds(() => {
     restart_on("2027-01-08")
@@ -455,6 +480,48 @@ test "a shipment only gets back what it has lost since its last commit" {
 
     load("clerk", ["LOSS north red 4 antwerp", "FOUND north 2026-W41 red 4"])
     expect_refused("too_few", ["FOUND north 2026-W41 red 1 antwerp"])
+  })
+}
+
+test "two shipments each get back their own losses from one group" {
+  with_two_reds(() => {
+    load("manager", ["DRAFT ghent 2027-01-08 25 9", "COMMIT ghent"])
+    load("clerk", ["LOSS north blue 5 antwerp", "LOSS north blue 3 ghent"])
+    expect send("clerk", "FOUND north 2026-W42 blue 4 ghent")
+      == "ERR too_few there aren't that many such bunches"
+
+    load("manager", ["AMEND antwerp 2027-01-08 150 9", "ROLLBACK"])
+    expect send("clerk", "FOUND north 2026-W42 blue 5 antwerp") == "OK"
+    expect send("clerk", "FOUND north 2026-W42 blue 3 ghent") == "OK"
+    expect send("clerk", "COUNT color=blue")
+      == "OK groups=1 tagged=120 standing=80 assigned=40 harvested=0 lost=0"
+  })
+}
+
+test "a shipment's loss outlasts its group" {
+  with_two_reds(() => {
+    load("clerk", ["LOSS north red 100 antwerp", "FOUND north 2026-W41 red 100"])
+    load("clerk", ["RECOUNT north 2026-W41 red 0"])
+    expect send("clerk", "FOUND north 2026-W41 red 1 antwerp")
+      == "ERR no_group nothing was tagged in that field in that week"
+
+    restart_on("2027-01-08")
+    expect send("clerk", "HARVEST antwerp 2027-01-08 20") == "OK"
+    expect send("clerk", "COUNT")
+      == "OK groups=2 tagged=230 standing=210 assigned=0 harvested=20 lost=0"
+  })
+}
+
+test "a shipment's losses and their slips outlast a restart" {
+  with_two_reds(() => {
+    requests = ["LOSS north red 40 antwerp slip=a1", "FOUND north 2026-W41 red 6 antwerp slip=a2"]
+    for request in requests { load("clerk", [request]) }
+
+    restart_on("2027-01-08")
+    for request in requests { expect send("clerk", request) == "OK repeated=yes" }
+
+    expect send("clerk", "FOUND north 2026-W41 red 30 antwerp") == "OK"
+    expect send("clerk", "HARVEST antwerp 2027-01-08 116") == "OK"
   })
 }
 

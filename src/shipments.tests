@@ -107,6 +107,17 @@ test "a harvest is final, and later limits don't apply to it" {
   })
 }
 
+test "harvested bunches stay harvested, and a later loss comes out of those still standing" {
+  with_two_reds(() => {
+    restart_on("2027-01-08")
+    load("clerk", ["HARVEST antwerp 2027-01-08 120"])
+    expect outcome("clerk", "LOSS north 2026-W41 red 4") == "too_few"
+    expect send("clerk", "LOSS north 2026-W42 blue 4") == "OK"
+    expect send("clerk", "COUNT")
+      == "OK groups=3 tagged=330 standing=206 assigned=0 harvested=120 lost=4"
+  })
+}
+
 test "a late cut has to be within the age limit" {
   with_fruit(() => {
     load("manager", ["DRAFT ship 2027-01-08 150 10", "COMMIT ship"])
