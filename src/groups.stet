@@ -70,7 +70,7 @@ pub fn Group.lose(edit self, count: Bunches) {
 }
 
 // Takes back a loss that was reported by mistake.
-pub fn Group.find(edit self, count: Bunches) {
+pub fn Group.regain(edit self, count: Bunches) {
   claim succeeds == (count <= old @lost)
   claim if succeeds {
     self == Group { ..old self, standing: @standing, lost: old @lost - count }

@@ -173,12 +173,12 @@ pub fn Model.recount(edit self, place: Place, color: Str, count: Int) {
   while @tagged(place) < count { @add_bunch(place) }
 }
 
-fn Model.lose(edit self, place: Place, color: Str, count: Int) {
+fn Model.lose_standing(edit self, place: Place, color: Str, count: Int) {
   @check_group(place, color)
   @move_some(place, count, :standing, :lost)
 }
 
-fn Model.find(edit self, place: Place, color: Str, count: Int) {
+fn Model.regain_standing(edit self, place: Place, color: Str, count: Int) {
   @check_group(place, color)
   @move_some(place, count, :lost, :standing)
 }
@@ -274,7 +274,7 @@ fn Model.lose_assigned(edit self, place: Place, color: Str, count: Int, ship: Sh
   @shipments[ship] = plan
 }
 
-fn Model.find_assigned(edit self, place: Place, color: Str, count: Int, ship: Ship) {
+fn Model.regain_assigned(edit self, place: Place, color: Str, count: Int, ship: Ship) {
   var plan = @waiting(ship)
   @check_group(place, color)
   committed = @committed[ship].filter(pick => pick.place == place)
@@ -346,9 +346,9 @@ pub fn Model.report(edit self, report: Report, slip: Text?) -> Text {
   place = if has_week { report.place } else { @find_place(report) }
   match ship {
     some(named) if is_loss => @lose_assigned(place, color, count, named)
-    some(named) => @find_assigned(place, color, count, named)
-    none if is_loss => @lose(place, color, count)
-    none => @find(place, color, count)
+    some(named) => @regain_assigned(place, color, count, named)
+    none if is_loss => @lose_standing(place, color, count)
+    none => @regain_standing(place, color, count)
   }
 
   if slip is some(name) { @slips[name] = report }

@@ -63,7 +63,7 @@ test "a harvested shipment can't be given another day, or taken back with its bu
   rule = "a harvested shipment never changes"
   var cut = with_waiting_ship()
   cut.harvest("ship", today, today)
-  expect broken_from(cut, state => state.lose(red, 1)) is none
+  expect broken_from(cut, state => state.lose_standing(red, 1)) is none
 
   redated = broken_from(cut, state => {
     _ = state.shipments.update("ship", shipment => shipment.harvest(today.plus(1)))

@@ -71,10 +71,10 @@ pub fn State.record(edit self, report: Report, slip: Name?) -> Outcome {
   }
 
   match report.kind {
-    :standing_loss => @lose(report.label, report.count)
+    :standing_loss => @lose_standing(report.label, report.count)
     :assigned_loss(shipment) => @lose_assigned(report.label, report.count, shipment)
-    :found => @find(report.label, report.count)
-    :assigned_found(shipment) => @find_assigned(report.label, report.count, shipment)
+    :found => @regain_standing(report.label, report.count)
+    :assigned_found(shipment) => @regain_assigned(report.label, report.count, shipment)
   }
 
   if slip is some(name) { @slips.insert(name, report) }
@@ -82,8 +82,9 @@ pub fn State.record(edit self, report: Report, slip: Name?) -> Outcome {
 }
 
 // ## The four kinds of report
+// A LOSS loses bunches and a FOUND regains them. They're assigned ones if it names a shipment.
 
-fn State.lose(edit self, label: Label, count: Bunches) {
+fn State.lose_standing(edit self, label: Label, count: Bunches) {
   claim @differs_only_in(old self, label.id())
   claim if (old self).labeled(label) is some(was) and count <= was.standing {
     succeeds and @labeled(label) is some(now) and now.has_moved(was, count, :standing, :lost)
@@ -96,7 +97,7 @@ fn State.lose(edit self, label: Label, count: Bunches) {
   @groups.put(label.id(), group)
 }
 
-fn State.find(edit self, label: Label, count: Bunches) {
+fn State.regain_standing(edit self, label: Label, count: Bunches) {
   claim @differs_only_in(old self, label.id())
   claim if (old self).labeled(label) is some(was) and count <= was.lost {
     succeeds and @labeled(label) is some(now) and now.has_moved(was, count, :lost, :standing)
@@ -105,25 +106,23 @@ fn State.find(edit self, label: Label, count: Bunches) {
   }
 
   var group = @group(label)
-  group.find(count)
+  group.regain(count)
   @groups.put(label.id(), group)
 }
 
 fn State.lose_assigned(edit self, label: Label, count: Bunches, name: Name) {
   claim if succeeds and (old self).is_valid() { @is_valid() }
   claim @groups.differs_only_at(old @groups, label.id()) and @keeps_all_but(old self, name)
-  claim if fails { identical(self, old self) }
-  claim succeeds
-    == ((old self).labeled(label) is not none
+  claim if (old self).labeled(label) is some(earlier)
       and (old self).waiting(name) is some(was)
-      and has_enough(was.orders, label.id(), count))
-
-  claim if succeeds and (old self).labeled(label) is some(was) {
-    @labeled(label) is some(now) and now.has_moved(was, count, :assigned, :lost)
-  }
-
-  claim if succeeds and (old self).waiting(name) is some(was) {
-    @waiting(name) is some(now) and now.has_lost(was, label.id(), count)
+      and has_enough(was.orders, label.id(), count) {
+    succeeds
+      and @labeled(label) is some(group)
+      and group.has_moved(earlier, count, :assigned, :lost)
+      and @waiting(name) is some(now)
+      and now.has_lost(was, label.id(), count)
+  } else {
+    fails and identical(self, old self)
   }
 
   var shipment = @waiting_shipment(name), group = @group(label)
@@ -134,7 +133,7 @@ fn State.lose_assigned(edit self, label: Label, count: Bunches, name: Name) {
   @shipments.put(name, shipment)
 }
 
-fn State.find_assigned(edit self, label: Label, count: Bunches, name: Name) {
+fn State.regain_assigned(edit self, label: Label, count: Bunches, name: Name) {
   claim if succeeds and (old self).is_valid() { @is_valid() }
   claim @groups.differs_only_at(old @groups, label.id()) and @keeps_all_but(old self, name)
   claim if (old self).labeled(label) is some(earlier)
@@ -151,7 +150,7 @@ fn State.find_assigned(edit self, label: Label, count: Bunches, name: Name) {
   }
 
   var shipment = @waiting_shipment(name), group = @group(label)
-  group.find(count)
+  group.regain(count)
   group.assign(count)
   shipment.regain(label.id(), count)
   @groups.put(label.id(), group)
