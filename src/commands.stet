@@ -20,13 +20,13 @@ pub fn run(edit state: State, command: Command, today: Day) -> Outcome {
       and ((old state).slips.row(slip) is none or identical(state, old state))
   }
 
-  // A loss that names neither week nor shipment never writes off one week's bunches for another's.
-  claim if command is :color_loss(loss, _) and loss.shipment is none {
+  // No week's bunches are ever written off for what may have been another's.
+  claim if command is :color_loss(loss, _) {
     every one: Week {
       every other: Week {
         if one != other
-            and (old state).may_have_fallen(loss, one, today)
-            and (old state).may_have_fallen(loss, other, today) {
+            and (old state).could_be_from(loss, one, today)
+            and (old state).could_be_from(loss, other, today) {
           identical(state, old state)
         }
       }

@@ -4,51 +4,98 @@ part of state
 // For this many days after a harvest's date, a loss that's reported may be of its fruit.
 const late_report_days = 7
 
-// Whether a group has bunches in a shipment whose harvest is dated seven days ago or later.
-spec fn State.was_just_cut(self, id: GroupId, today: Day) -> Bool {
-  any name: Name {
-    @shipments.row(name) is some(shipment)
-      and shipment.status is :harvested
-      and shipment.terms.cutting_day.number >= today.number - 7
-      and any order in shipment.orders { (order.week, order.field) == id }
+// ## The rule
+
+// A report can come in after its fruit was cut, so the bunches that fell needn't be uncut ones.
+pub spec fn State.could_be_from(self, loss: ColorLoss, week: Week, today: Day) -> Bool {
+  @is_uncut(loss, week) or @was_just_cut(loss, week, today)
+}
+
+// Whether this is the only week that a loss could be from, and has uncut bunches to take it from.
+spec fn State.must_be_from(self, loss: ColorLoss, week: Week, today: Day) -> Bool {
+  @is_uncut(loss, week) and every other: Week {
+    if @could_be_from(loss, other, today) { other == week }
   }
 }
 
-// Whether a week's bunches of a loss's field and color are on the plants, or were just cut.
-pub spec fn State.may_have_fallen(self, loss: ColorLoss, week: Week, today: Day) -> Bool {
-  @groups.row((week, loss.field)) is some(group)
-    and group.color == loss.color
-    and (group.standing + group.assigned > 0 or @was_just_cut((week, loss.field), today))
-}
-
-// Whether a week has bunches of a loss's field and color on the plants, or in its shipment.
-spec fn State.could_be_from(self, loss: ColorLoss, week: Week) -> Bool {
+// Whether a week has bunches of a loss's field and color in the waiting shipment that it names, or
+// on the plants if it names none.
+spec fn State.is_uncut(self, loss: ColorLoss, week: Week) -> Bool {
   @groups.row((week, loss.field)) is some(group)
     and group.color == loss.color
     and if loss.shipment is some(name) {
-      @waiting(name) is some(shipment)
-        and any order in shipment.orders { order.week == week and order.field == loss.field }
+      @waiting(name) is some(shipment) and @has_order(shipment, loss, week)
     } else {
       group.standing + group.assigned > 0
     }
 }
 
-spec fn State.must_be_from(self, loss: ColorLoss, week: Week, today: Day) -> Bool {
-  @could_be_from(loss, week) and every other: Week {
-    if @could_be_from(loss, other)
-        or (loss.shipment is none and @may_have_fallen(loss, other, today)) {
-      other == week
-    }
+// Whether a week has bunches of a loss's field and color in a shipment whose harvest is dated seven
+// days ago or later. A loss that names a shipment is of that one's fruit, so none of it was cut.
+spec fn State.was_just_cut(self, loss: ColorLoss, week: Week, today: Day) -> Bool {
+  loss.shipment is none and any name: Name {
+    @shipments.row(name) is some(shipment)
+      and shipment.status is :harvested
+      and shipment.terms.cutting_day.number >= today.number - 7
+      and @has_order(shipment, loss, week)
   }
 }
 
-// The weeks of a shipment's orders for a loss's field and color.
-fn State.weeks_in(self, shipment: Shipment, loss: ColorLoss) -> List<Week> {
+// Whether a shipment has an order for a week's bunches of a loss's field and color.
+spec fn State.has_order(self, shipment: Shipment, loss: ColorLoss, week: Week) -> Bool {
+  @groups.row((week, loss.field))?.color == loss.color
+    and any order in shipment.orders { order.week == week and order.field == loss.field }
+}
+
+// ## The search
+
+// Colors come round again, so a choice among several weeks would only be a guess.
+fn State.find_week(self, loss: ColorLoss, today: Day) -> Week {
+  claim if succeeds { @must_be_from(loss, result, today) }
   claim every week: Week {
-    result.has(week)
-      == (@groups.row((week, loss.field))?.color == loss.color
-        and any order in shipment.orders { order.week == week and order.field == loss.field })
+    if @must_be_from(loss, week, today) { succeeds and result == week }
   }
+
+  uncut = @uncut_weeks(loss)
+  week = uncut.first() else fail WeekError.no_group
+  possible = uncut + @just_cut_weeks(loss, today)
+  if possible.any(other => other != week) {
+    fail WeekError.ambiguous(Set.of(possible).keys().sorted())
+  }
+
+  week
+}
+
+fn State.uncut_weeks(self, loss: ColorLoss) -> List<Week> {
+  claim every week: Week { @is_uncut(loss, week) == (succeeds and result.has(week)) }
+
+  if loss.shipment is some(name) { return @ordered_weeks(@waiting_shipment(name), loss) }
+  @groups.all_with_key(it => it.on_plants, (loss.field, loss.color)).keys().map(id => id.0)
+}
+
+// A week comes once for each shipment that it was cut for.
+fn State.just_cut_weeks(self, loss: ColorLoss, today: Day) -> List<Week> {
+  claim every week: Week { @was_just_cut(loss, week, today) == result.has(week) }
+
+  if loss.shipment is not none { return [] }
+  names = @shipments.all_by(it => it.harvested_on).from(today.plus(-late_report_days)).keys()
+  var weeks = List<Week>()
+  for done, name in names {
+    invariant every week: Week {
+      weeks.has(week) == any other in names[..done] {
+        @shipments.row(other) is some(cut) and @has_order(cut, loss, week)
+      }
+    }
+
+    weeks += @shipments.read(name, shipment => @ordered_weeks(shipment, loss))
+      else panic("an index only has saved rows")
+  }
+
+  weeks
+}
+
+fn State.ordered_weeks(self, shipment: Shipment, loss: ColorLoss) -> List<Week> {
+  claim every week: Week { @has_order(shipment, loss, week) == result.has(week) }
 
   var weeks = List<Week>()
   for order in shipment.orders {
@@ -58,55 +105,7 @@ fn State.weeks_in(self, shipment: Shipment, loss: ColorLoss) -> List<Week> {
   weeks
 }
 
-// The weeks that a loss could be from, oldest first.
-fn State.weeks_for(self, loss: ColorLoss) -> List<Week> {
-  claim every week: Week {
-    @could_be_from(loss, week) == (succeeds and result.has(week))
-  }
-
-  if loss.shipment is some(name) { return @weeks_in(@waiting_shipment(name), loss) }
-  @groups.all_with_key(it => it.on_plants, (loss.field, loss.color)).keys().map(id => id.0)
-}
-
-// A week comes once for each shipment that it was cut for.
-fn State.weeks_just_cut(self, loss: ColorLoss, today: Day) -> List<Week> {
-  claim every week: Week {
-    result.has(week)
-      == (@groups.row((week, loss.field))?.color == loss.color
-        and @was_just_cut((week, loss.field), today))
-  }
-
-  names = @shipments.all_by(it => it.harvested_on).from(today.plus(-late_report_days)).keys()
-  var weeks = List<Week>()
-  for done, name in names {
-    invariant every week: Week {
-      weeks.has(week)
-        == (@groups.row((week, loss.field))?.color == loss.color and any other in names[..done] {
-          @shipments.row(other) is some(cut)
-            and any order in cut.orders { (order.week, order.field) == (week, loss.field) }
-        })
-    }
-
-    weeks += @shipments.read(name, shipment => @weeks_in(shipment, loss))
-      else panic("an index only has saved rows")
-  }
-
-  weeks
-}
-
-// Colors come round again, so a choice among several weeks would only be a guess.
-fn State.find_week(self, loss: ColorLoss, today: Day) -> Week {
-  claim if succeeds { @must_be_from(loss, result, today) }
-  claim every week: Week {
-    if @must_be_from(loss, week, today) { succeeds and result == week }
-  }
-
-  var weeks = @weeks_for(loss)
-  week = weeks.first() else fail WeekError.no_group
-  if loss.shipment is none { weeks += @weeks_just_cut(loss, today) }
-  if weeks.any(other => other != week) { fail WeekError.ambiguous(Set.of(weeks).keys().sorted()) }
-  week
-}
+// ## Recording the loss
 
 pub fn State.record_by_color(edit self, loss: ColorLoss, slip: Name?, today: Day) -> Outcome {
   claim if slip is some(name) and (old @slips).row(name) is some(first) {
@@ -124,17 +123,6 @@ pub fn State.record_by_color(edit self, loss: ColorLoss, slip: Name?, today: Day
     identical(self, old self) and every week: Week {
       not ((old self).must_be_from(loss, week, today)
         and (old self).has_bunches_for(loss.typed_with(week)))
-    }
-  }
-
-  // No week's bunches are ever written off for what may have been another's.
-  claim every one: Week {
-    every other: Week {
-      if one != other
-          and (old self).could_be_from(loss, one)
-          and (old self).could_be_from(loss, other) {
-        identical(self, old self)
-      }
     }
   }
 
