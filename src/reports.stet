@@ -46,8 +46,5 @@ pub spec fn ColorLoss.was_saved_as(self, report: Report) -> Bool {
   report == Report { ..@typed_with(report.label.week), is_by_color: true }
 }
 
-// Why a ColorLoss has no week.
-pub type WeekError = no_group | ambiguous(weeks: List<Week>)
-
 // What became of a write that wasn't refused. Only a report with a slip can be a repeat.
 pub type Outcome = applied | applied_to(Week) | repeated

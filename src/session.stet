@@ -15,8 +15,6 @@ import ./outlook
 import ./protocol { Query, Request, Verb }
 import ./queries
 import ./rejection { Rejection }
-import ./reports { WeekError }
-import ./shipments { WrongCount }
 import ./state { database, State }
 
 pub type Session {
@@ -38,20 +36,9 @@ pub fn Session.respond(edit self, line: [u8], today: Day) -> Text {
   @run_line(line.utf8_lossy(), today) catch e {
     match e {
       SyntaxError(syntax) => "ERR syntax expected {syntax.expected}"
-      Rejection(reason) => "ERR {reason.name} {reason.explanation}"
-      WeekError(reason) => describe_missing_week(reason)
-      WrongCount(wrong) => "ERR wrong_count that shipment's orders add up to {wrong.total}"
+      Rejection(reason) => reason.reply()
       error.Error(failure) => describe_failed_save(failure)
     }
-  }
-}
-
-fn describe_missing_week(reason: WeekError) -> Text {
-  match reason {
-    :no_group =>
-      "ERR no_group that field has no bunches of that color on the plants, or none in that shipment"
-    :ambiguous(weeks) =>
-      "ERR ambiguous give the week, which could be {weeks.map(week => "{week}").join(" or ")}"
   }
 }
 

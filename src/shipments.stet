@@ -13,9 +13,6 @@ pub data Terms { cutting_day: Day, size: ShipmentSize, voyage: Days }
 
 fn Terms.boxes(self) -> Boxes { Boxes.units(100 * @size) }
 
-// A harvest gave another number of bunches than its orders' total.
-pub data WrongCount { total: Int }
-
 pub type Status = waiting | harvested
 
 pub type Shipment {

@@ -10,10 +10,10 @@ import ./age_limits { AgeLimits }
 import ./calendar { Day, Week }
 import ./groups { Fate, Group, GroupId, Label }
 import ./rejection { Rejection }
-import ./reports { ColorLoss, Outcome, Report, WeekError }
+import ./reports { ColorLoss, Outcome, Report }
 import ./ribbons { Colors, Rotation }
 import ./selection { Order, taken_from }
-import ./shipments { has_enough, Shipment, Status, WrongCount }
+import ./shipments { has_enough, Shipment, Status }
 import ./units { BoxYield, Bunches, Name }
 import ./warmth { Maturity, Reading, WarmthByWeek }
 

@@ -27,14 +27,14 @@ fn shipment_with_limit(max_age: calendar.Days) -> Shipment {
 }
 
 // Returns the first rule that an edit breaks. The edits below do that on purpose, unlike commands.
-fn broken_from(before: State, make_edit: fn(edit State) fails Rejection | WrongCount) -> Text? {
+fn broken_from(before: State, make_edit: fn(edit State) fails Rejection) -> Text? {
   var after = copy before, tx = saved_state.fake_tx("", Moment.epoch())
   make_edit(edit after)
   saved_state.run_rules(before, after, edit tx)
   tx.broken_rule.map(rule => "{rule.text()}")
 }
 
-fn broken_by(make_edit: fn(edit State) fails Rejection | WrongCount) -> Text? {
+fn broken_by(make_edit: fn(edit State) fails Rejection) -> Text? {
   broken_from(with_waiting_ship(), make_edit)
 }
 

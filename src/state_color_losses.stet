@@ -57,10 +57,10 @@ fn State.find_week(self, loss: ColorLoss, today: Day) -> Week {
   }
 
   uncut = @uncut_weeks(loss)
-  week = uncut.first() else fail WeekError.no_group
+  week = uncut.first() else fail Rejection.no_group_of_color
   possible = uncut + @just_cut_weeks(loss, today)
   if possible.any(other => other != week) {
-    fail WeekError.ambiguous(Set.of(possible).keys().sorted())
+    fail Rejection.ambiguous(Set.of(possible).keys().sorted())
   }
 
   week

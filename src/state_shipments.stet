@@ -129,7 +129,7 @@ pub fn State.harvest(edit self, name: Name, day: Day, today: Day, count: Int? = 
   if day > today { fail Rejection.future }
   shipment.harvest(day)
   total = shipment.bunches()
-  if count is some(cut) and cut != total { fail WrongCount { total } }
+  if count is some(cut) and cut != total { fail Rejection.wrong_count(total) }
   for done, order in shipment.orders {
     invariant @has_moved(old self, shipment.orders[..done], :assigned, :harvested)
     invariant @groups.sum_change(old @groups, group => group.harvested)
