@@ -2,8 +2,8 @@
 // request is rejected, so none has to undo its earlier edits.
 import ./calendar { Day, Week }
 import ./groups { GroupId }
+import ./outcomes { Outcome }
 import ./protocol { Command }
-import ./reports { Outcome }
 import ./selection { taken_from }
 import ./state { State }
 import ./units { Name }

@@ -45,6 +45,3 @@ pub spec fn ColorLoss.typed_with(self, week: Week) -> Report {
 pub spec fn ColorLoss.was_saved_as(self, report: Report) -> Bool {
   report == Report { ..@typed_with(report.label.week), is_by_color: true }
 }
-
-// What became of a write that wasn't refused. Only a report with a slip can be a repeat.
-pub type Outcome = applied | applied_to(Week) | repeated

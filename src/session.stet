@@ -88,11 +88,7 @@ fn Session.run(edit self, request: Request, today: Day) -> Text {
       // A repeat goes through the store too, so that its OK waits for the first request's save.
       outcome =
         database.change(rules.no_caller(), (state, _) => commands.run(edit state, command, today))
-      match outcome {
-        :applied => "OK"
-        :applied_to(week) => "OK week={week}"
-        :repeated => "OK repeated=yes"
-      }
+      outcome.reply()
     }
     :color(week) => "OK color={database.state().color_of(week)}"
     :warmth(week) => "OK {queries.warmth(database.state(), week, today)}"

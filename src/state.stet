@@ -9,8 +9,9 @@ import server/store
 import ./age_limits { AgeLimits }
 import ./calendar { Day, Week }
 import ./groups { Fate, Group, GroupId, Label }
+import ./outcomes { Outcome }
 import ./rejection { Rejection }
-import ./reports { ColorLoss, Outcome, Report }
+import ./reports { ColorLoss, Report }
 import ./ribbons { Colors, Rotation }
 import ./selection { Order, taken_from }
 import ./shipments { has_enough, Shipment, Status }
