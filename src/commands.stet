@@ -10,18 +10,18 @@ import ./units { Name }
 
 pub fn run(edit state: State, command: Command, today: Day) -> Outcome {
   // A slip is used up by any command that succeeds with it, and then changes nothing.
-  claim if command is :report(report, some(slip)) {
+  claim if command is :report(:with_week(report), some(slip)) {
     (fails or state.slips.row(slip) == report)
       and ((old state).slips.row(slip) is none or identical(state, old state))
   }
 
-  claim if command is :color_loss(loss, some(slip)) {
+  claim if command is :report(:by_color(loss), some(slip)) {
     (fails or (state.slips.row(slip) is some(saved) and loss.was_saved_as(saved)))
       and ((old state).slips.row(slip) is none or identical(state, old state))
   }
 
   // No week's bunches are ever written off for what may have been another's.
-  claim if command is :color_loss(loss, _) {
+  claim if command is :report(:by_color(loss), _) {
     every one: Week {
       every other: Week {
         if one != other
@@ -55,8 +55,8 @@ pub fn run(edit state: State, command: Command, today: Day) -> Outcome {
     :set_reading(day, reading) => state.set_reading(day, reading, today)
     :tag(label, count) => state.tag(label, count, today)
     :recount(label, count) => state.recount(label, count)
-    :report(report, slip) => return state.record(report, slip)
-    :color_loss(loss, slip) => return state.record_by_color(loss, slip, today)
+    :report(:with_week(report), slip) => return state.record(report, slip)
+    :report(:by_color(loss), slip) => return state.record_by_color(loss, slip, today)
     :cancel(name) => state.cancel(name)
     :harvest(name, day, count) => state.harvest(name, day, today, count)
   }

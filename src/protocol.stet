@@ -7,7 +7,7 @@ import ./cursors
 import ./groups { Label }
 import ./outlook
 import ./queries { Filter }
-import ./reports { ColorLoss, Report }
+import ./reports { ColorLoss, Kind, Report }
 import ./ribbons { Rotation }
 import ./shipments { Terms }
 import ./units { BoxYield, Bunches, Name }
@@ -49,10 +49,12 @@ pub type Command =
   | set_reading(day: Day, reading: Reading)
   | tag(label: Label, count: Bunches)
   | recount(label: Label, count: Bunches)
-  | report(report: Report, slip: Name?)
-  | color_loss(loss: ColorLoss, slip: Name?)
+  | report(entry: Entry, slip: Name?)
   | cancel(shipment: Name)
   | harvest(shipment: Name, day: Day, count: Int?)
+
+// A LOSS or a FOUND as it was entered, apart from its slip.
+pub type Entry = with_week(Report) | by_color(ColorLoss)
 
 // What a cursor lists.
 pub type Query =
@@ -124,14 +126,8 @@ pub fn parse(verb: Verb, words: [Str]) -> Request {
       :change(:tag(arguments.label(field, week, color), arguments.bunches(count)))
     (:recount, [field, week, color, count]) =>
       :change(:recount(arguments.label(field, week, color), arguments.bunches(count, least: 0)))
-    (:loss | :found, _) => {
-      (rest, slip) = split_slip(words)
-      if verb is :loss and leaves_week_out(rest) {
-        :change(:color_loss(parse_color_loss(rest), slip.map(word => arguments.name(word))))
-      } else {
-        :change(:report(parse_report(verb, rest), slip.map(word => arguments.name(word))))
-      }
-    }
+    (:loss, _) => :change(parse_with_slip(words, parse_loss))
+    (:found, _) => :change(parse_with_slip(words, parse_found))
     (:count, _) => :count(arguments.filter(words))
     (:draft, [name, day, boxes, voyage]) =>
       :draft(arguments.name(name), arguments.terms(day, boxes, voyage))
@@ -140,13 +136,9 @@ pub fn parse(verb: Verb, words: [Str]) -> Request {
     (:rollback, []) => :rollback
     (:commit, [name]) => :commit(arguments.name(name))
     (:cancel, [name]) => :change(:cancel(arguments.name(name)))
-    (:harvest, [name, day] | [name, day, _]) => :change(
-      :harvest(
-        arguments.name(name),
-        arguments.day(day),
-        words.get(2).map(word => arguments.shipment_bunches(word)),
-      )
-    )
+    (:harvest, [name, day]) => :change(:harvest(arguments.name(name), arguments.day(day), none))
+    (:harvest, [name, day, count]) =>
+      :change(:harvest(arguments.name(name), arguments.day(day), arguments.shipment_bunches(count)))
     (:open, [cursor, kind, ..]) => :open(arguments.name(cursor), parse_query(kind, words[2..]))
     (:fetch, [cursor, count]) =>
       :fetch(arguments.name(cursor), arguments.whole_number(count, 1, cursors.max_fetch, "rows"))
@@ -161,23 +153,34 @@ fn parse_rotation(week: Str, colors: [Str]) -> Rotation {
   Rotation { first_week: arguments.week(week), colors: arguments.colors(colors) }
 }
 
-// Takes any "slip=name" off the end of some arguments.
-fn split_slip(words: [Str]) -> ([Str], Str?) {
-  slip = words.last()?.strip_prefix("slip=") else return (words, none)
-  (words[..words.size - 1], slip)
+// Reads a LOSS or a FOUND, and then any "slip=name" that it ends with.
+fn parse_with_slip(words: [Str], parse_entry: fn([Str]) -> Entry fails SyntaxError) -> Command {
+  slip = words.last()?.strip_prefix("slip=") else return :report(parse_entry(words), none)
+  :report(parse_entry(words[..words.size - 1]), arguments.name(slip))
 }
 
-fn parse_report(verb: Verb, words: [Str]) -> Report {
-  if not (4 <= words.size <= 5) { fail SyntaxError { expected: verb.usage } }
-  label = arguments.label(words[0], words[1], words[2])
-  count = arguments.bunches(words[3])
-  kind: reports.Kind = match words.get(4) {
-    some(shipment) if verb is :loss => :assigned_loss(arguments.name(shipment))
-    some(shipment) => :assigned_found(arguments.name(shipment))
-    none => if verb is :loss { :standing_loss } else { :found }
-  }
+fn parse_loss(words: [Str]) -> Entry {
+  if leaves_week_out(words) { return :by_color(parse_color_loss(words)) }
+  (label, count, shipment) = parse_bunches(words, Verb.loss.usage)
+  kind: Kind = if shipment is some(name) { :assigned_loss(name) } else { :standing_loss }
+  :with_week(Report { label, count, kind })
+}
 
-  Report { label, count, kind }
+fn parse_found(words: [Str]) -> Entry {
+  (label, count, shipment) = parse_bunches(words, Verb.found.usage)
+  kind: Kind = if shipment is some(name) { :assigned_found(name) } else { :found }
+  :with_week(Report { label, count, kind })
+}
+
+// Reads "field week color bunches [shipment]".
+fn parse_bunches(words: [Str], usage: Str) -> (Label, Bunches, Name?) {
+  match words {
+    [field, week, color, count] =>
+      (arguments.label(field, week, color), arguments.bunches(count), none)
+    [field, week, color, count, shipment] =>
+      (arguments.label(field, week, color), arguments.bunches(count), arguments.name(shipment))
+    else => fail SyntaxError { expected: usage }
+  }
 }
 
 // A week is never a name, since it has a capital W. Looking for the number as well means that a
