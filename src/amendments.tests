@@ -1,13 +1,16 @@
 import tasks
 import server/scenarios { power_loss, set_disk_fault, start }
-import ./scenes { load, manager_token, outcome, restart_on, rows, send, sign_in, with_spare_blue }
+import ./scenes {
+  load, manager_token, outcome, restart_on, rows, send, sign_in,
+  with_red_white_antwerp_and_spare_blue,
+}
 
 with scenarios
 
 const as_committed = "antwerp waiting 2027-01-08 200 9 98 160 200.00 0.00 2027-01-11 0 0"
 
 test "an amendment replaces lost bunches, and changes nothing until it's committed" {
-  with_spare_blue(() => {
+  with_red_white_antwerp_and_spare_blue(() => {
     amend = "AMEND antwerp 2027-01-08 200 9"
     expect send("manager", amend).ends_with(" kept=160 added=0 freed=0")
     load("clerk", ["LOSS north 2026-W41 red 20 antwerp"])
@@ -26,7 +29,7 @@ test "an amendment replaces lost bunches, and changes nothing until it's committ
 }
 
 test "a late ship's fruit that's too old is replaced, and is standing again" {
-  with_spare_blue(() => {
+  with_red_white_antwerp_and_spare_blue(() => {
     restart_on("2027-01-12")
     expect outcome("manager", "AMEND antwerp 2027-01-08 200 9") == "past"
     expect send("manager", "AMEND antwerp 2027-01-12 200 9")
@@ -48,7 +51,7 @@ test "a late ship's fruit that's too old is replaced, and is standing again" {
 }
 
 test "a longer voyage has its own limit, and a short amendment can't be committed" {
-  with_spare_blue(() => {
+  with_red_white_antwerp_and_spare_blue(() => {
     expect send("manager", "AMEND antwerp 2027-01-08 200 15")
       == "OK max_age=87 orders=1 bunches=120 boxes=150.00 short=50.00 unread_days=80 "
         + "kept=60 added=60 freed=100"
@@ -62,7 +65,7 @@ test "a longer voyage has its own limit, and a short amendment can't be committe
 }
 
 test "a shipment with no orders left can be amended to an earlier day, and keeps its slips" {
-  with_spare_blue(() => {
+  with_red_white_antwerp_and_spare_blue(() => {
     loss = "LOSS north 2026-W41 red 100 antwerp slip=a1"
     load("clerk", [loss, "LOSS north 2026-W43 white 60 antwerp"])
     expect send("manager", "AMEND antwerp 2027-01-07 100 9").ends_with(" kept=0 added=80 freed=0")
@@ -73,7 +76,7 @@ test "a shipment with no orders left can be amended to an earlier day, and keeps
 }
 
 test "another manager's commit makes an amendment stale, and a loss of other fruit doesn't" {
-  with_spare_blue(() => {
+  with_red_white_antwerp_and_spare_blue(() => {
     sign_in("other", manager_token)
     load("manager", ["AMEND antwerp 2027-01-08 100 9"])
     expect send("other", "AMEND antwerp 2027-01-09 200 9").ends_with(" added=0 freed=0")
@@ -91,7 +94,7 @@ test "another manager's commit makes an amendment stale, and a loss of other fru
 }
 
 test "a commit is refused as the AMEND would be, or else if the old or new shipment would differ" {
-  with_spare_blue(() => {
+  with_red_white_antwerp_and_spare_blue(() => {
     (change, reason) = each(
       ("LIMITS 10:98", "no_limit"),
       ("LIMITS 10:99 20:87", "stale"),
@@ -107,7 +110,7 @@ test "a commit is refused as the AMEND would be, or else if the old or new shipm
 }
 
 test "a refused AMEND ends the last draft, and closes its cursors" {
-  with_spare_blue(() => {
+  with_red_white_antwerp_and_spare_blue(() => {
     last = each("DRAFT ghent 2027-01-08 10 9", "AMEND antwerp 2028-01-07 10 9")
     for (arguments, reason) in [
       ("antwerp", "syntax"),
@@ -126,7 +129,7 @@ test "a refused AMEND ends the last draft, and closes its cursors" {
 }
 
 test "a clerk can amend but not commit, and ROLLBACK drops an amendment" {
-  with_spare_blue(() => {
+  with_red_white_antwerp_and_spare_blue(() => {
     load("clerk", ["AMEND antwerp 2027-01-08 100 9"])
     expect outcome("clerk", "COMMIT antwerp") == "forbidden"
     load("manager", ["AMEND antwerp 2027-01-08 100 9", "ROLLBACK"])
@@ -136,7 +139,7 @@ test "a clerk can amend but not commit, and ROLLBACK drops an amendment" {
 }
 
 test "when two amendments and a loss race, the shipment ends up whole" {
-  with_spare_blue(() => {
+  with_red_white_antwerp_and_spare_blue(() => {
     sign_in("other", manager_token)
     load("manager", ["AMEND antwerp 2027-01-08 100 9"])
     load("other", ["AMEND antwerp 2027-01-09 50 9"])
@@ -160,7 +163,7 @@ test "when two amendments and a loss race, the shipment ends up whole" {
 }
 
 test "no other draft is offered the kept bunches while an amendment is being committed" {
-  with_spare_blue(() => {
+  with_red_white_antwerp_and_spare_blue(() => {
     load("manager", ["AMEND antwerp 2027-01-08 100 9"])
     draft_all = "DRAFT ghent 2027-01-08 1000 9"
     (committed, offers) = simulate(
@@ -184,7 +187,7 @@ fn records(connection: Str) -> List<Text> {
 
 test "whatever fails, a shipment is all old or all new, and a confirmed amendment is kept" {
   set_time_limit(120s)
-  with_spare_blue(() => {
+  with_red_white_antwerp_and_spare_blue(() => {
     before = records("clerk")
     load("manager", ["AMEND antwerp 2027-01-09 150 15"])
     reply = simulate(() => outcome("manager", "COMMIT antwerp"))
@@ -209,7 +212,7 @@ test "whatever fails, a shipment is all old or all new, and a confirmed amendmen
 }
 
 test "an amendment that couldn't be saved frees nothing, and can be committed later" {
-  with_spare_blue(() => {
+  with_red_white_antwerp_and_spare_blue(() => {
     before = records("clerk")
     load("manager", ["AMEND antwerp 2027-01-08 100 9"])
     set_disk_fault(:full)

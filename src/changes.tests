@@ -1,12 +1,12 @@
 import server/scenarios
-import ./scenes { load, outcome, restart_on, rows, send, with_spare_blue }
+import ./scenes { load, outcome, restart_on, rows, send, with_red_white_antwerp_and_spare_blue }
 
 with scenarios
 
 const same_terms = "AMEND antwerp 2027-01-08 200 9"
 
 test "CHANGES lists just the groups whose number of bunches changes" {
-  with_spare_blue(() => {
+  with_red_white_antwerp_and_spare_blue(() => {
     load("clerk", [same_terms])
     expect send("clerk", "OPEN c CHANGES")
       == "OK total=0 columns=week,color,field,before,after,reason"
@@ -16,7 +16,7 @@ test "CHANGES lists just the groups whose number of bunches changes" {
 }
 
 test "a late ship's oldest fruit is too old" {
-  with_spare_blue(() => {
+  with_red_white_antwerp_and_spare_blue(() => {
     restart_on("2027-01-12")
     load("clerk", ["AMEND antwerp 2027-01-12 200 9"])
     expect rows("clerk", "CHANGES") == [
@@ -28,7 +28,7 @@ test "a late ship's oldest fruit is too old" {
 }
 
 test "a smaller order leaves a surplus" {
-  with_spare_blue(() => {
+  with_red_white_antwerp_and_spare_blue(() => {
     expect send("clerk", "AMEND antwerp 2027-01-08 100 9").ends_with(" kept=80 added=0 freed=80")
     expect rows("clerk", "CHANGES")
       == ["2026-W41 red north 100 80 surplus", "2026-W43 white north 60 0 surplus"]
@@ -36,7 +36,7 @@ test "a smaller order leaves a surplus" {
 }
 
 test "an amendment goes by the current target and yield" {
-  with_spare_blue(() => {
+  with_red_white_antwerp_and_spare_blue(() => {
     load("manager", ["MATURITY 14 1000 26", "FIELD north 1.5"])
     reply = send("manager", same_terms)
     expect reply.contains(" bunches=134 boxes=201.00 ")
@@ -47,7 +47,7 @@ test "an amendment goes by the current target and yield" {
 }
 
 test "a heavier bunch displaces a later one, and amending again moves nothing" {
-  with_spare_blue(() => {
+  with_red_white_antwerp_and_spare_blue(() => {
     amend = "AMEND antwerp 2027-01-08 201 9"
     load("manager", ["FIELD east 3", "TAG east 2026-W42 blue 10"])
     expect send("manager", amend).contains(" boxes=201.75 ")
@@ -59,7 +59,7 @@ test "a heavier bunch displaces a later one, and amending again moves nothing" {
 }
 
 test "a reason is the first that applies when the cursor is opened" {
-  with_spare_blue(() => {
+  with_red_white_antwerp_and_spare_blue(() => {
     load("manager", ["AMEND antwerp 2027-01-08 125 9", "MATURITY 14 1000 26"])
     expect rows("manager", "CHANGES") == ["2026-W43 white north 60 0 immature"]
 
@@ -73,7 +73,7 @@ test "a reason is the first that applies when the cursor is opened" {
 }
 
 test "if the date is set back, fruit from after the new cutting day is immature" {
-  with_spare_blue(() => {
+  with_red_white_antwerp_and_spare_blue(() => {
     restart_on("2026-10-12")
     load("clerk", ["AMEND antwerp 2026-10-12 200 9"])
     expect rows("clerk", "CHANGES")
@@ -83,7 +83,7 @@ test "if the date is set back, fruit from after the new cutting day is immature"
 }
 
 test "all of an ordinary draft is added, and its CHANGES end with it" {
-  with_spare_blue(() => {
+  with_red_white_antwerp_and_spare_blue(() => {
     load("clerk", ["DRAFT ghent 2027-01-08 10 9", "OPEN c CHANGES"])
     expect rows("clerk", "CHANGES") == ["2026-W42 blue north 0 8 added"]
     expect outcome("clerk", "AMEND ghent 2027-01-08 10 9") == "no_shipment"
@@ -93,7 +93,7 @@ test "all of an ordinary draft is added, and its CHANGES end with it" {
 }
 
 test "HELP tells a clerk of AMEND and CHANGES" {
-  with_spare_blue(() => {
+  with_red_white_antwerp_and_spare_blue(() => {
     help = send("clerk", "HELP")
     expect help.contains("\nAMEND shipment cutting-date boxes voyage-days\n")
     expect help.contains(" CHANGES, ")

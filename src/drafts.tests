@@ -1,6 +1,6 @@
 import server/scenarios { write_bytes }
 import ./plain { date_of }
-import ./scenes { load, outcome, rows, send, with_fruit, with_two_reds }
+import ./scenes { load, outcome, rows, send, with_fruit, with_red_blue_antwerp_and_young_red }
 
 with scenarios
 
@@ -138,7 +138,7 @@ test "a new yield, a cold day or a new maturity makes a draft stale, until it's 
 }
 
 test "a draft with no orders counts its guesses from the oldest week that it could have had" {
-  with_two_reds(() => {
+  with_red_blue_antwerp_and_young_red(() => {
     expect send("manager", "DRAFT ghent 2027-01-08 10 15")
       == "OK max_age=87 orders=0 bunches=0 boxes=0.00 short=10.00 unread_days=66"
 
@@ -163,7 +163,7 @@ test "no day that a draft leaves out of its guesses could have ripened any fruit
   days_ahead: u8,
   voyage: u8,
 ) {
-  with_two_reds(() => {
+  with_red_blue_antwerp_and_young_red(() => {
     today = 94  // as `date_of` counts, from the oldest group's Monday
     load("manager", ["MATURITY 14 {900 + 2 * Int(target)} 26"])
     subject = if is_amendment { "AMEND antwerp" } else { "DRAFT ghent" }

@@ -1,5 +1,5 @@
 import server/scenarios
-import ./scenes { load, outcome, rows, with_fruit, with_spare_blue }
+import ./scenes { load, outcome, rows, with_fruit, with_red_white_antwerp_and_spare_blue }
 
 with scenarios
 
@@ -41,7 +41,7 @@ test "a higher target makes each week's fruit ready later" {
 }
 
 test "the fruit that an amendment frees is standing after it" {
-  with_spare_blue(() => {
+  with_red_white_antwerp_and_spare_blue(() => {
     load("manager", ["AMEND antwerp 2027-01-08 100 9"])
 
     // The ticket's first row leaves out the 20 red bunches that are freed. See NOTES.md.
@@ -54,7 +54,7 @@ test "the fruit that an amendment frees is standing after it" {
 }
 
 test "immature fruit that's freed is ready in a later week, at its field's current yield" {
-  with_spare_blue(() => {
+  with_red_white_antwerp_and_spare_blue(() => {
     // This frees the 60 white bunches, and adds 34 of the 50 blue ones.
     load("manager", ["MATURITY 14 1000 26", "FIELD north 1.5", "AMEND antwerp 2027-01-09 200 9"])
     expect rows("manager", "OUTLOOK 2")

@@ -1,8 +1,8 @@
 import tasks
 import server/scenarios { kill, power_loss, set_disk_fault, start }
 import ./scenes {
-  clerk_token, load, outcome, restart_on, rows, send, sign_in, with_antwerp, with_server,
-  with_two_reds,
+  clerk_token, load, outcome, restart_on, rows, send, sign_in, with_red_blue_antwerp_and_east_field,
+  with_red_blue_antwerp_and_young_red, with_red_white_antwerp,
 }
 
 with scenarios
@@ -10,7 +10,7 @@ with scenarios
 const loss = "LOSS north 2026-W43 white 4 slip=a1"
 
 test "a loss that's sent again with its slip counts once" {
-  with_antwerp(() => {
+  with_red_white_antwerp(() => {
     expect send("clerk", loss) == "OK"
     expect send("clerk", loss) == "OK repeated=yes"
 
@@ -31,7 +31,7 @@ test "a loss that's sent again with its slip counts once" {
 }
 
 test "a refused request doesn't use its slip up" {
-  with_antwerp(() => {
+  with_red_white_antwerp(() => {
     expect outcome("clerk", "LOSS north 2026-W43 white 61 slip=a2") == "too_few"
     for reply in ["OK", "OK repeated=yes"] {
       expect send("clerk", "LOSS north 2026-W43 white 6 slip=a2") == reply
@@ -43,7 +43,7 @@ test "a refused request doesn't use its slip up" {
 }
 
 test "a slip outlasts its shipment and its group" {
-  with_antwerp(() => {
+  with_red_white_antwerp(() => {
     assigned_loss = "LOSS north 2026-W41 red 100 antwerp slip=a4"
     expect send("clerk", assigned_loss) == "OK"
     expect rows("clerk", "SHIPMENTS")[0].ends_with(" 60 75.00 125.00 2027-01-25 0 0")
@@ -58,7 +58,7 @@ test "a slip outlasts its shipment and its group" {
 }
 
 test "a slip is one name at the end of a LOSS or a FOUND, as HELP shows" {
-  with_antwerp(() => {
+  with_red_white_antwerp(() => {
     load("clerk", [loss])
     for request in [
       "LOSS north 2026-W43 white 4 slip=",
@@ -81,7 +81,7 @@ test "a slip is one name at the end of a LOSS or a FOUND, as HELP shows" {
 }
 
 test "when a slip is sent on several connections at once, one request uses it" {
-  with_antwerp(() => {
+  with_red_white_antwerp(() => {
     sign_in("other", clerk_token)
     requests = [
       ("clerk", loss),
@@ -114,7 +114,7 @@ fn expect_one_loss_after_power_cut(is_confirmed: Bool, request: Str = loss, repl
 
 test "whatever fails, a slip counts once at most, and exactly once after any OK" {
   set_time_limit(120s)
-  with_antwerp(() => {
+  with_red_white_antwerp(() => {
     var outcomes = simulate(() => tasks.map(["clerk", "manager"], who => outcome(who, loss)))
     if not outcomes.has("OK") {
       sign_in("later", clerk_token)
@@ -126,7 +126,7 @@ test "whatever fails, a slip counts once at most, and exactly once after any OK"
 }
 
 test "a repeat isn't confirmed while the first request is waiting for the disk" {
-  with_antwerp(() => {
+  with_red_white_antwerp(() => {
     set_disk_fault(:slow(25s))
     expect outcome("clerk", loss) == "no reply"
     expect outcome("manager", loss) == "no reply"
@@ -135,7 +135,7 @@ test "a repeat isn't confirmed while the first request is waiting for the disk" 
 }
 
 test "a slip that's confirmed after maybe_saved and a restart is really on the disk" {
-  with_antwerp(() => {
+  with_red_white_antwerp(() => {
     set_disk_fault(:error)
     expect outcome("clerk", loss) == "maybe_saved"
     expect outcome("manager", loss) != "OK"
@@ -151,24 +151,6 @@ test "a slip that's confirmed after maybe_saved and a restart is really on the d
 
 // ## Losses that leave their week out
 
-// antwerp has all 100 of north's red bunches, and 20 of its 120 blue ones. east has 30 white ones.
-fn with_three_colors(scenario: fn()) {
-  with_server(() => {
-    load("manager", [
-      "FIELD north 1.25",
-      "FIELD east 1.5",
-      "RIBBONS 2026-W41 red blue white green",
-      "LIMITS 10:98 20:87",
-      "TAG north 2026-W41 red 100",
-      "TAG north 2026-W42 blue 120",
-      "TAG east 2026-W43 white 30",
-      "DRAFT antwerp 2027-01-08 150 9",
-      "COMMIT antwerp",
-    ])
-    scenario()
-  })
-}
-
 // Expects each request to be refused for one reason, and to leave the counts and orders alone.
 fn expect_refused(reason: Str, requests: [Str]) {
   before = (rows("clerk", "HISTORY"), rows("clerk", "SHIPMENTS"))
@@ -180,7 +162,7 @@ fn expect_refused(reason: Str, requests: [Str]) {
 }
 
 test "a loss of standing bunches may leave its week out, and no other write may" {
-  with_three_colors(() => {
+  with_red_blue_antwerp_and_east_field(() => {
     expect send("clerk", "LOSS north blue 4") == "OK week=2026-W42"
     expect send("clerk", "COUNT")
       == "OK groups=3 tagged=250 standing=126 assigned=120 harvested=0 lost=4"
@@ -191,7 +173,7 @@ test "a loss of standing bunches may leave its week out, and no other write may"
 }
 
 test "a loss by color only takes assigned bunches if it names their shipment" {
-  with_three_colors(() => {
+  with_red_blue_antwerp_and_east_field(() => {
     expect_refused("too_few", ["LOSS north red 1"])
     expect send("clerk", "LOSS north red 20 antwerp") == "OK week=2026-W41"
     expect rows("clerk", "SHIPMENTS")
@@ -200,7 +182,7 @@ test "a loss by color only takes assigned bunches if it names their shipment" {
 }
 
 test "a loss by color that finds no bunches is refused" {
-  with_three_colors(() => {
+  with_red_blue_antwerp_and_east_field(() => {
     expect_refused("no_group", [
       "LOSS north white 1",
       "LOSS west red 1",
@@ -217,7 +199,7 @@ test "a loss by color that finds no bunches is refused" {
 }
 
 test "a loss by color with a bad number or form is refused" {
-  with_three_colors(() => {
+  with_red_blue_antwerp_and_east_field(() => {
     expect_refused("too_few", ["LOSS north blue 101", "LOSS north blue 21 antwerp"])
     expect_refused("syntax", [
       "LOSS north blue 0",
@@ -239,7 +221,7 @@ test "a loss by color with a bad number or form is refused" {
 }
 
 test "a color or a shipment may have a number for its name" {
-  with_three_colors(() => {
+  with_red_blue_antwerp_and_east_field(() => {
     load("manager", ["RIBBONS 2026-W44 7", "TAG north 2026-W44 7 50"])
     load("manager", [
       "DRAFT 5 2027-01-15 130 9",
@@ -255,7 +237,7 @@ test "a color or a shipment may have a number for its name" {
 }
 
 test "with a slip, a line with a week and a line without one are different requests" {
-  with_three_colors(() => {
+  with_red_blue_antwerp_and_east_field(() => {
     expect_refused("too_few", ["LOSS east white 31 slip=luis-1"])
     expect send("clerk", "LOSS east white 3 slip=luis-1") == "OK week=2026-W43"
     expect send("clerk", "LOSS north 2026-W42 blue 3 slip=luis-2") == "OK"
@@ -275,7 +257,7 @@ test "with a slip, a line with a week and a line without one are different reque
 }
 
 test "a loss by color doesn't find bunches that have been cut" {
-  with_three_colors(() => {
+  with_red_blue_antwerp_and_east_field(() => {
     restart_on("2027-01-08")
     load("clerk", ["HARVEST antwerp 2027-01-08"])
     expect_refused("no_group", ["LOSS north red 1"])
@@ -285,7 +267,7 @@ test "a loss by color doesn't find bunches that have been cut" {
 }
 
 test "a week that was cut makes a loss by color ambiguous, through the seventh day after" {
-  with_two_reds(() => {
+  with_red_blue_antwerp_and_young_red(() => {
     restart_on("2027-01-08")
     load("clerk", ["HARVEST antwerp 2027-01-08"])
     expect send("clerk", "LOSS north red 4")
@@ -301,7 +283,7 @@ test "a week that was cut makes a loss by color ambiguous, through the seventh d
 }
 
 test "a week that was cut only counts in its own field, and while that color is on the plants" {
-  with_two_reds(() => {
+  with_red_blue_antwerp_and_young_red(() => {
     load("manager", ["FIELD east 1.5", "TAG east 2026-W45 red 10"])
     restart_on("2027-01-08")
     load("clerk", ["HARVEST antwerp 2027-01-08"])
@@ -312,7 +294,7 @@ test "a week that was cut only counts in its own field, and while that color is 
 }
 
 test "a cut counts from its harvest's date, even one that's still to come, but not for a shipment" {
-  with_two_reds(() => {
+  with_red_blue_antwerp_and_young_red(() => {
     load("manager", ["DRAFT ghent 2027-01-20 10 9", "COMMIT ghent"])
     restart_on("2027-01-18")
     load("clerk", ["HARVEST antwerp 2027-01-11"])
@@ -328,7 +310,7 @@ test "a cut counts from its harvest's date, even one that's still to come, but n
 }
 
 test "a week that was cut for two shipments is one week" {
-  with_two_reds(() => {
+  with_red_blue_antwerp_and_young_red(() => {
     load("manager", ["DRAFT ghent 2027-01-08 25 9", "COMMIT ghent"])
     restart_on("2027-01-08")
     load("clerk", ["HARVEST antwerp 2027-01-08 120", "HARVEST ghent 2027-01-08 20"])
@@ -341,7 +323,7 @@ test "a week that was cut for two shipments is one week" {
 }
 
 test "an order that was emptied before its harvest wasn't just cut" {
-  with_two_reds(() => {
+  with_red_blue_antwerp_and_young_red(() => {
     load("clerk", ["LOSS north red 100 antwerp"])
     restart_on("2027-01-08")
     load("clerk", ["HARVEST antwerp 2027-01-08 20"])
@@ -353,7 +335,7 @@ test "an order that was emptied before its harvest wasn't just cut" {
 }
 
 test "a loss by color that races with a harvest is ambiguous, whichever comes first" {
-  with_two_reds(() => {
+  with_red_blue_antwerp_and_young_red(() => {
     restart_on("2027-01-08")
     requests = [("clerk", "LOSS north red 4"), ("manager", "HARVEST antwerp 2027-01-08")]
     outcomes =
@@ -363,7 +345,7 @@ test "a loss by color that races with a harvest is ambiguous, whichever comes fi
 }
 
 test "a loss by color never chooses between weeks, even if only one has enough bunches standing" {
-  with_three_colors(() => {
+  with_red_blue_antwerp_and_east_field(() => {
     load("clerk", ["TAG north 2026-W45 red 10", "TAG north 2026-W46 blue 5"])
     expect_refused("ambiguous", [
       "LOSS north blue 1",
@@ -383,7 +365,7 @@ test "a loss by color never chooses between weeks, even if only one has enough b
 }
 
 test "a loss by color never chooses between two of a shipment's orders" {
-  with_three_colors(() => {
+  with_red_blue_antwerp_and_east_field(() => {
     load("manager", ["MATURITY 14 600 26", "TAG north 2026-W45 red 10"])
     load("manager", ["AMEND antwerp 2027-01-08 325 9", "COMMIT antwerp"])
     expect_refused("ambiguous", ["LOSS north red 1 antwerp", "LOSS north red 50 antwerp"])
@@ -393,7 +375,7 @@ test "a loss by color never chooses between two of a shipment's orders" {
 }
 
 test "a resent loss by color is a repeat, whichever weeks it would now find" {
-  with_three_colors(() => {
+  with_red_blue_antwerp_and_east_field(() => {
     request = "LOSS east white 30 slip=a1"
     expect send("clerk", request) == "OK week=2026-W43"
     expect send("clerk", request) == "OK repeated=yes"
@@ -410,7 +392,7 @@ test "a resent loss by color is a repeat, whichever weeks it would now find" {
 }
 
 test "a loss by color that races with a second week's TAG comes out of the first, or is refused" {
-  with_three_colors(() => {
+  with_red_blue_antwerp_and_east_field(() => {
     sign_in("other", clerk_token)
     requests = [
       ("clerk", "LOSS east white 30 slip=a1"),
@@ -432,7 +414,7 @@ test "a loss by color that races with a second week's TAG comes out of the first
 
 test "whatever fails, a loss by color with a slip counts exactly once after any OK" {
   set_time_limit(120s)
-  with_antwerp(() => {
+  with_red_white_antwerp(() => {
     request = "LOSS north white 4 slip=a1"
     outcomes = simulate(() => tasks.map(["clerk", "manager"], who => outcome(who, request)))
     expect_one_loss_after_power_cut(outcomes.has("OK"), request, "OK week=2026-W43")
@@ -442,7 +424,7 @@ test "whatever fails, a loss by color with a slip counts exactly once after any 
 // ## Losses that are put back in their shipment
 
 test "a mistyped loss can be put back after the cutting day, and is then harvested" {
-  with_two_reds(() => {
+  with_red_blue_antwerp_and_young_red(() => {
     restart_on("2027-01-09")
     load("clerk", ["LOSS north red 40 antwerp"])
     expect_refused("too_few", ["FOUND north 2026-W41 red 41 antwerp"])
@@ -468,7 +450,7 @@ test "a mistyped loss can be put back after the cutting day, and is then harvest
 }
 
 test "a shipment only gets back what it has lost since its last commit" {
-  with_two_reds(() => {
+  with_red_blue_antwerp_and_young_red(() => {
     load("clerk", ["LOSS north 2026-W42 blue 10", "LOSS north blue 5 antwerp"])
     expect_refused("too_few", ["FOUND north 2026-W42 blue 6 antwerp"])
     load("clerk", ["FOUND north 2026-W42 blue 2 antwerp"])
@@ -484,7 +466,7 @@ test "a shipment only gets back what it has lost since its last commit" {
 }
 
 test "two shipments each get back their own losses from one group" {
-  with_two_reds(() => {
+  with_red_blue_antwerp_and_young_red(() => {
     load("manager", ["DRAFT ghent 2027-01-08 25 9", "COMMIT ghent"])
     load("clerk", ["LOSS north blue 5 antwerp", "LOSS north blue 3 ghent"])
     expect send("clerk", "FOUND north 2026-W42 blue 4 ghent")
@@ -499,7 +481,7 @@ test "two shipments each get back their own losses from one group" {
 }
 
 test "a shipment's loss outlasts its group" {
-  with_two_reds(() => {
+  with_red_blue_antwerp_and_young_red(() => {
     load("clerk", ["LOSS north red 100 antwerp", "FOUND north 2026-W41 red 100"])
     load("clerk", ["RECOUNT north 2026-W41 red 0"])
     expect send("clerk", "FOUND north 2026-W41 red 1 antwerp")
@@ -513,7 +495,7 @@ test "a shipment's loss outlasts its group" {
 }
 
 test "a shipment's losses and their slips outlast a restart" {
-  with_two_reds(() => {
+  with_red_blue_antwerp_and_young_red(() => {
     requests = ["LOSS north red 40 antwerp slip=a1", "FOUND north 2026-W41 red 6 antwerp slip=a2"]
     for request in requests { load("clerk", [request]) }
 
@@ -526,7 +508,7 @@ test "a shipment's losses and their slips outlast a restart" {
 }
 
 test "a shipment doesn't get back the losses of a canceled one that had its name" {
-  with_two_reds(() => {
+  with_red_blue_antwerp_and_young_red(() => {
     load("manager", ["LOSS north red 4 antwerp", "CANCEL antwerp"])
     load("manager", ["DRAFT antwerp 2027-01-08 150 9", "COMMIT antwerp"])
     expect_refused("too_few", ["FOUND north 2026-W41 red 1 antwerp"])
@@ -534,7 +516,7 @@ test "a shipment doesn't get back the losses of a canceled one that had its name
 }
 
 test "an emptied order comes back in its place, at its old yield, if it's within the limit" {
-  with_two_reds(() => {
+  with_red_blue_antwerp_and_young_red(() => {
     load("manager", ["LOSS north red 100 antwerp", "FIELD north 2", "LIMITS 10:90 20:87"])
     expect_refused("too_old", ["FOUND north 2026-W41 red 90 antwerp"])
     load("manager", ["LIMITS 10:98 20:87", "FOUND north 2026-W41 red 90 antwerp"])
@@ -546,7 +528,7 @@ test "an emptied order comes back in its place, at its old yield, if it's within
 }
 
 test "a FOUND with a shipment is refused in a LOSS's order, and last by the planned date's limit" {
-  with_two_reds(() => {
+  with_red_blue_antwerp_and_young_red(() => {
     load("manager", ["LOSS north red 100 antwerp", "LIMITS 10:94 20:87"])
     restart_on("2027-01-20")
     expect_refused("syntax", ["FOUND north red 1 antwerp", "FOUND north 2026-W41 red 0 ghent"])
@@ -565,7 +547,7 @@ test "a FOUND with a shipment is refused in a LOSS's order, and last by the plan
 }
 
 test "an amendment is stale while its shipment's orders differ, whatever that has lost" {
-  with_two_reds(() => {
+  with_red_blue_antwerp_and_young_red(() => {
     load("manager", ["AMEND antwerp 2027-01-08 100 9", "LOSS north blue 20 antwerp"])
     expect outcome("manager", "COMMIT antwerp") == "stale"
     load("manager", ["FOUND north 2026-W42 blue 20 antwerp", "COMMIT antwerp"])
@@ -581,7 +563,7 @@ test "an amendment is stale while its shipment's orders differ, whatever that ha
 }
 
 test "when two clerks put a loss back while it's being made up, the shipment gets it once" {
-  with_two_reds(() => {
+  with_red_blue_antwerp_and_young_red(() => {
     sign_in("other", clerk_token)
     load("clerk", ["LOSS north 2026-W42 blue 10", "LOSS north blue 5 antwerp"])
     load("manager", ["AMEND antwerp 2027-01-08 150 9"])
@@ -600,7 +582,7 @@ test "when two clerks put a loss back while it's being made up, the shipment get
 
 test "whatever fails, a FOUND with a shipment and a slip counts exactly once after any OK" {
   set_time_limit(120s)
-  with_two_reds(() => {
+  with_red_blue_antwerp_and_young_red(() => {
     load("clerk", ["LOSS north red 40 antwerp"])
     request = "FOUND north 2026-W41 red 36 antwerp slip=a1"
     outcomes = simulate(() => tasks.map(["clerk", "manager"], who => outcome(who, request)))
@@ -615,7 +597,7 @@ test "any loss from a shipment can be taken back exactly, on any day, whatever t
   first_part: u8,
   days_late: u8,
 ) {
-  with_two_reds(() => {
+  with_red_blue_antwerp_and_young_red(() => {
     scenarios.move_clock(24h * Int(days_late))
     (label, ordered) = if is_red { ("2026-W41 red", 100) } else { ("2026-W42 blue", 20) }
     lost = ordered - Int(size) % ordered

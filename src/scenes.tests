@@ -51,45 +51,50 @@ pub fn with_fruit(scenario: fn()) {
   })
 }
 
-// One shipment is waiting to be cut on 2027-01-08, with a limit of 98 days. It has all 100 of the
-// red bunches, and 60 of the 120 white ones.
-pub fn with_antwerp(scenario: fn()) {
+// Commits the shipment antwerp, which is to be cut on 2027-01-08 and has a limit of 98 days. It
+// takes all 100 of north's red bunches from 2026-W41, and the rest of its boxes from
+// `second_group`.
+fn with_antwerp(boxes: Int, second_group: Str, scenario: fn()) {
   with_server(() => {
     load("manager", [
       "FIELD north 1.25",
       "RIBBONS 2026-W41 red blue white green",
       "LIMITS 10:98 20:87",
       "TAG north 2026-W41 red 100",
-      "TAG north 2026-W43 white 120",
-      "DRAFT antwerp 2027-01-08 200 9",
+      "TAG north {second_group}",
+      "DRAFT antwerp 2027-01-08 {boxes} 9",
       "COMMIT antwerp",
     ])
     scenario()
   })
 }
 
+// antwerp has the 100 red bunches, and 60 of 120 white ones.
+pub fn with_red_white_antwerp(scenario: fn()) { with_antwerp(200, "2026-W43 white 120", scenario) }
+
 // The same, with 50 blue bunches standing that are older than the shipment's white ones.
-pub fn with_spare_blue(scenario: fn()) {
-  with_antwerp(() => {
+pub fn with_red_white_antwerp_and_spare_blue(scenario: fn()) {
+  with_red_white_antwerp(() => {
     load("manager", ["TAG north 2026-W42 blue 50"])
     scenario()
   })
 }
 
-// antwerp is waiting to be cut on 2027-01-08. It has all 100 of 2026-W41's red bunches, and 20 of
-// the 120 blue ones. 2026-W45 has 110 more red ones, which aren't mature yet.
-pub fn with_two_reds(scenario: fn()) {
-  with_server(() => {
-    load("manager", [
-      "FIELD north 1.25",
-      "RIBBONS 2026-W41 red blue white green",
-      "LIMITS 10:98 20:87",
-      "TAG north 2026-W41 red 100",
-      "TAG north 2026-W42 blue 120",
-      "TAG north 2026-W45 red 110",
-      "DRAFT antwerp 2027-01-08 150 9",
-      "COMMIT antwerp",
-    ])
+// antwerp has the 100 red bunches, and 20 of 120 blue ones.
+fn with_red_blue_antwerp(scenario: fn()) { with_antwerp(150, "2026-W42 blue 120", scenario) }
+
+// The same, with 110 more red bunches in north, which aren't mature yet.
+pub fn with_red_blue_antwerp_and_young_red(scenario: fn()) {
+  with_red_blue_antwerp(() => {
+    load("manager", ["TAG north 2026-W45 red 110"])
+    scenario()
+  })
+}
+
+// Or else with a second field, which has 30 white bunches. No two weeks share a color.
+pub fn with_red_blue_antwerp_and_east_field(scenario: fn()) {
+  with_red_blue_antwerp(() => {
+    load("manager", ["FIELD east 1.5", "TAG east 2026-W43 white 30"])
     scenario()
   })
 }

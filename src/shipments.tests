@@ -1,8 +1,8 @@
 import tasks
 import server/scenarios
 import ./scenes {
-  load, manager_token, outcome, restart_on, rows, send, set_clock, sign_in, with_antwerp,
-  with_fruit, with_server, with_two_reds,
+  load, manager_token, outcome, restart_on, rows, send, set_clock, sign_in, with_fruit,
+  with_red_blue_antwerp_and_young_red, with_red_white_antwerp, with_server,
 }
 
 with scenarios
@@ -108,7 +108,7 @@ test "a harvest is final, and later limits don't apply to it" {
 }
 
 test "harvested bunches stay harvested, and a later loss comes out of those still standing" {
-  with_two_reds(() => {
+  with_red_blue_antwerp_and_young_red(() => {
     restart_on("2027-01-08")
     load("clerk", ["HARVEST antwerp 2027-01-08 120"])
     expect outcome("clerk", "LOSS north 2026-W41 red 4") == "too_few"
@@ -150,7 +150,7 @@ test "later yields, temperatures and targets don't change a committed shipment" 
 }
 
 test "an overdue shipment's orders show its fruit as it is today, until it's harvested" {
-  with_antwerp(() => {
+  with_red_white_antwerp(() => {
     expect rows("clerk", "ORDERS antwerp") == [
       "2026-W41 red north 95 1140.00 100 125.00 0 none",
       "2026-W43 white north 81 972.00 60 75.00 0 none",
@@ -181,7 +181,7 @@ test "an overdue shipment's orders show its fruit as it is today, until it's har
 }
 
 test "fruit that a cold spell leaves immature has a warning, and may still be harvested" {
-  with_antwerp(() => {
+  with_red_white_antwerp(() => {
     for day in 1..=6 { load("clerk", ["TEMP 2027-01-0{day} 10 18"]) }
 
     expect rows("clerk", "ORDERS antwerp")[1] == "2026-W43 white north 81 900.00 60 75.00 0 none"
@@ -199,7 +199,7 @@ test "fruit that a cold spell leaves immature has a warning, and may still be ha
 }
 
 test "fruit that's both too old and immature only counts as too old" {
-  with_antwerp(() => {
+  with_red_white_antwerp(() => {
     restart_on("2027-01-12")
     load("manager", ["MATURITY 14 1200 26"])
     expect rows("clerk", "ORDERS antwerp") == [
@@ -214,7 +214,7 @@ test "fruit that's both too old and immature only counts as too old" {
 }
 
 test "a shipment's last day and warnings are for the orders that it has left" {
-  with_antwerp(() => {
+  with_red_white_antwerp(() => {
     restart_on("2027-01-12")
     load("clerk", ["LOSS north 2026-W41 red 100 antwerp"])
     expect rows("clerk", "SHIPMENTS")[0].ends_with(" 2027-01-25 0 0")
@@ -229,7 +229,7 @@ test "a shipment's last day and warnings are for the orders that it has left" {
 // ## Harvests that give the number cut
 
 test "a harvest with a number is refused if an amendment has changed the orders' total" {
-  with_two_reds(() => {
+  with_red_blue_antwerp_and_young_red(() => {
     restart_on("2027-01-08")
     load("manager", ["AMEND antwerp 2027-01-08 100 9", "COMMIT antwerp"])
     for count in [120, 0] {
@@ -248,7 +248,7 @@ test "a harvest with a number is refused if an amendment has changed the orders'
 }
 
 test "wrong_count comes after every other refusal, and a shipment with no orders has 0" {
-  with_two_reds(() => {
+  with_red_blue_antwerp_and_young_red(() => {
     restart_on("2027-01-12")
     for (arguments, reason) in [
       ("ghent 2027-01-08 -1", "syntax"),
@@ -285,7 +285,7 @@ test "a harvest may give the most bunches that a shipment can have" {
 }
 
 test "when a harvest races with an amendment, it records its number or nothing" {
-  with_two_reds(() => {
+  with_red_blue_antwerp_and_young_red(() => {
     restart_on("2027-01-08")
     load("manager", ["AMEND antwerp 2027-01-08 100 9"])
     requests = [("manager", "COMMIT antwerp"), ("clerk", "HARVEST antwerp 2027-01-08 120")]
