@@ -1,7 +1,7 @@
 import tasks
 import server/scenarios { power_loss, set_disk_fault, start }
 import ./scenes {
-  load, manager_token, outcome, restart_on, rows, send, sign_in,
+  load, manager_token, outcome, race_outcomes, restart_on, rows, send, sign_in,
   with_red_white_antwerp_and_spare_blue,
 }
 
@@ -143,13 +143,11 @@ test "when two amendments and a loss race, the shipment ends up whole" {
     sign_in("other", manager_token)
     load("manager", ["AMEND antwerp 2027-01-08 100 9"])
     load("other", ["AMEND antwerp 2027-01-09 50 9"])
-    requests = [
+    outcomes = race_outcomes([
       ("manager", "COMMIT antwerp"),
       ("other", "COMMIT antwerp"),
       ("clerk", "LOSS north 2026-W43 white 1 antwerp"),
-    ]
-    outcomes =
-      simulate(only: [], () => tasks.map(requests, ((who, request)) => outcome(who, request)))
+    ])
     (terms, bunches) = match outcomes.join(" ")[..] {
       "OK stale too_few" => ("2027-01-08 100", 80)
       "stale OK too_few" => ("2027-01-09 50", 40)

@@ -1,6 +1,7 @@
-import tasks
 import server/scenarios
-import ./scenes { clerk_token, load, outcome, send, set_clock, sign_in, with_plantation }
+import ./scenes {
+  clerk_token, load, outcome, race_outcomes, send, set_clock, sign_in, with_plantation,
+}
 
 with scenarios
 
@@ -73,10 +74,8 @@ test "two clerks can't lose the same bunches at once" {
   with_plantation(() => {
     load("clerk", ["TAG north 2026-W41 red 100"])
     sign_in("other", clerk_token)
-    outcomes = simulate(only: [], () => {
-      tasks.map(["clerk", "other"], clerk => outcome(clerk, "LOSS north 2026-W41 red 60"))
-    })
-
+    loss = "LOSS north 2026-W41 red 60"
+    outcomes = race_outcomes([("clerk", loss), ("other", loss)])
     expect outcomes.sorted() == ["OK", "too_few"]
   })
 }

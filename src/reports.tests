@@ -1,8 +1,8 @@
 import tasks
 import server/scenarios { kill, power_loss, set_disk_fault, start }
 import ./scenes {
-  clerk_token, load, outcome, restart_on, rows, send, sign_in, with_red_blue_antwerp_and_east_field,
-  with_red_blue_antwerp_and_young_red, with_red_white_antwerp,
+  clerk_token, load, outcome, race, race_outcomes, restart_on, rows, send, sign_in,
+  with_red_blue_antwerp_and_east_field, with_red_blue_antwerp_and_young_red, with_red_white_antwerp,
 }
 
 with scenarios
@@ -83,12 +83,8 @@ test "a slip is one name at the end of a LOSS or a FOUND, as HELP shows" {
 test "when a slip is sent on several connections at once, one request uses it" {
   with_red_white_antwerp(() => {
     sign_in("other", clerk_token)
-    requests = [
-      ("clerk", loss),
-      ("manager", loss),
-      ("other", "LOSS north 2026-W43 white 5 slip=a1"),
-    ]
-    replies = simulate(only: [], () => tasks.map(requests, ((who, request)) => send(who, request)))
+    replies =
+      race([("clerk", loss), ("manager", loss), ("other", "LOSS north 2026-W43 white 5 slip=a1")])
     is_refused = replies.map(reply => reply.starts_with("ERR slip_used "))
     if replies[2] == "OK" {
       expect is_refused[0] and is_refused[1] and send("clerk", "COUNT").ends_with(" lost=5")
@@ -337,9 +333,8 @@ test "an order that was emptied before its harvest wasn't just cut" {
 test "a loss by color that races with a harvest is ambiguous, whichever comes first" {
   with_red_blue_antwerp_and_young_red(() => {
     restart_on("2027-01-08")
-    requests = [("clerk", "LOSS north red 4"), ("manager", "HARVEST antwerp 2027-01-08")]
     outcomes =
-      simulate(only: [], () => tasks.map(requests, ((who, request)) => outcome(who, request)))
+      race_outcomes([("clerk", "LOSS north red 4"), ("manager", "HARVEST antwerp 2027-01-08")])
     expect outcomes == ["ambiguous", "OK"]
   })
 }
@@ -394,12 +389,11 @@ test "a resent loss by color is a repeat, whichever weeks it would now find" {
 test "a loss by color that races with a second week's TAG comes out of the first, or is refused" {
   with_red_blue_antwerp_and_east_field(() => {
     sign_in("other", clerk_token)
-    requests = [
+    replies = race([
       ("clerk", "LOSS east white 30 slip=a1"),
       ("manager", "LOSS east white 30 slip=a1"),
       ("other", "TAG east 2026-W47 white 40"),
-    ]
-    replies = simulate(only: [], () => tasks.map(requests, ((who, request)) => send(who, request)))
+    ])
     history = rows("clerk", "HISTORY field=east")
     expect history[1] == "2026-W47 white east 40 40 0 0 0"
     if replies[0].starts_with("OK") {
@@ -567,13 +561,11 @@ test "when two clerks put a loss back while it's being made up, the shipment get
     sign_in("other", clerk_token)
     load("clerk", ["LOSS north 2026-W42 blue 10", "LOSS north blue 5 antwerp"])
     load("manager", ["AMEND antwerp 2027-01-08 150 9"])
-    requests = [
+    outcomes = race_outcomes([
       ("clerk", "FOUND north 2026-W42 blue 5 antwerp"),
       ("other", "FOUND north 2026-W42 blue 5 antwerp"),
       ("manager", "COMMIT antwerp"),
-    ]
-    outcomes =
-      simulate(only: [], () => tasks.map(requests, ((who, request)) => outcome(who, request)))
+    ])
     expect outcomes.sorted()
       == if outcomes[2] == "OK" { ["OK", "too_few", "too_few"] } else { ["OK", "stale", "too_few"] }
     expect send("clerk", "COUNT").contains(" assigned=120 ")

@@ -1,4 +1,5 @@
 // Helpers for tests that run the real main on a simulated network, disk and clock.
+import tasks
 import time
 import server/scenarios { close, move_clock, send_sigterm, start, write_bytes }
 import ./main
@@ -124,13 +125,25 @@ pub fn load(connection: Str, requests: [Str]) {
   }
 }
 
+pub fn outcome(connection: Str, request: Str) -> Text { outcome_of(send(connection, request)) }
+
 // Returns "OK", or the word that follows "ERR".
-pub fn outcome(connection: Str, request: Str) -> Text {
-  match send(connection, request).words().list()[..] {
+fn outcome_of(reply: Str) -> Text {
+  match reply.words().list()[..] {
     ["OK", ..] => "OK"
     ["ERR", word, ..] => word
     else => "no reply"
   }
+}
+
+// Sends each (connection, request) at the same moment, and returns the replies in the same order.
+// The test is run again for other orders of arrival, with no faults.
+pub fn race(requests: [(Str, Str)]) -> List<Text> {
+  simulate(only: [], () => tasks.map(requests, ((connection, line)) => send(connection, line)))
+}
+
+pub fn race_outcomes(requests: [(Str, Str)]) -> List<Text> {
+  race(requests).map(reply => outcome_of(reply))
 }
 
 // Returns all of a query's rows.

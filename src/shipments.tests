@@ -1,8 +1,7 @@
-import tasks
 import server/scenarios
 import ./scenes {
-  load, manager_token, outcome, restart_on, rows, send, set_clock, sign_in, with_fruit,
-  with_red_blue_antwerp_and_young_red, with_red_white_antwerp, with_server,
+  load, manager_token, outcome, race_outcomes, restart_on, rows, send, set_clock, sign_in,
+  with_fruit, with_red_blue_antwerp_and_young_red, with_red_white_antwerp, with_server,
 }
 
 with scenarios
@@ -66,13 +65,11 @@ test "when managers and a clerk want the same bunches at once, only one gets the
     sign_in("other", manager_token)
     load("manager", ["DRAFT a 2027-01-07 100 10"])
     load("other", ["DRAFT b 2027-01-07 100 10"])
-    requests = [
+    outcomes = race_outcomes([
       ("manager", "COMMIT a"),
       ("other", "COMMIT b"),
       ("clerk", "LOSS north 2026-W41 red 80"),
-    ]
-    outcomes =
-      simulate(only: [], () => tasks.map(requests, ((who, request)) => outcome(who, request)))
+    ])
     expect outcomes.sorted() == ["OK", "stale", "stale"]
       or outcomes.sorted() == ["OK", "stale", "too_few"]
     expect send("clerk", "COUNT field=north color=red").contains(" standing=120 ")
@@ -288,9 +285,8 @@ test "when a harvest races with an amendment, it records its number or nothing" 
   with_red_blue_antwerp_and_young_red(() => {
     restart_on("2027-01-08")
     load("manager", ["AMEND antwerp 2027-01-08 100 9"])
-    requests = [("manager", "COMMIT antwerp"), ("clerk", "HARVEST antwerp 2027-01-08 120")]
     outcomes =
-      simulate(only: [], () => tasks.map(requests, ((who, request)) => outcome(who, request)))
+      race_outcomes([("manager", "COMMIT antwerp"), ("clerk", "HARVEST antwerp 2027-01-08 120")])
     if outcomes[0] == "OK" {
       expect outcomes[1] == "wrong_count"
       expect send("clerk", "COUNT").contains(" assigned=80 harvested=0 ")
