@@ -44,7 +44,7 @@ test "the fruit that an amendment frees is standing after it" {
   with_red_white_antwerp_and_spare_blue(() => {
     load("manager", ["AMEND antwerp 2027-01-08 100 9"])
 
-    // The ticket's first row leaves out the 20 red bunches that are freed. See NOTES.md.
+    // It frees 60 white bunches, and 20 red ones that are too old a week later.
     expect rows("manager", "OUTLOOK 2")
       == ["2027-01-08 137.50 237.50 0.00 25.00", "2027-01-15 137.50 212.50 62.50 62.50"]
 
