@@ -1,7 +1,7 @@
 import tasks
 import server/scenarios { power_loss, set_disk_fault, start }
 import ./scenes {
-  load, manager_token, outcome, race_outcomes, restart_on, rows, send, sign_in,
+  load, manager_token, outcome, race_outcomes, records, restart_on, rows, send, sign_in,
   with_red_white_antwerp_and_spare_blue,
 }
 
@@ -179,10 +179,6 @@ test "no other draft is offered the kept bunches while an amendment is being com
   })
 }
 
-fn records(connection: Str) -> List<Text> {
-  ["SHIPMENTS", "ORDERS antwerp", "HISTORY"].flat_map(query => rows(connection, query))
-}
-
 test "whatever fails, a shipment is all old or all new, and a confirmed amendment is kept" {
   set_time_limit(120s)
   with_red_white_antwerp_and_spare_blue(() => {
@@ -198,9 +194,10 @@ test "whatever fails, a shipment is all old or all new, and a confirmed amendmen
       expect reply != "OK"
     } else {
       expect reply != "not_saved"
-      expect after == [
-        "antwerp waiting 2027-01-09 150 15 87 120 150.00 0.00 2027-01-14 0 0",
-        "2026-W43 white north 82 984.00 120 150.00 0 none",
+      expect after.shipments
+        == ["antwerp waiting 2027-01-09 150 15 87 120 150.00 0.00 2027-01-14 0 0"]
+      expect after.orders == ["2026-W43 white north 82 984.00 120 150.00 0 none"]
+      expect after.history == [
         "2026-W41 red north 100 100 0 0 0",
         "2026-W42 blue north 50 50 0 0 0",
         "2026-W43 white north 120 0 120 0 0",

@@ -3,7 +3,7 @@ import server/scenarios {
   close, kill, power_loss, send_sigterm, start_command, set_disk_fault, start, wait, write_bytes,
 }
 import ./scenes {
-  clerk_token, load, outcome, rows, send, set_clock, sign_in, with_fruit, with_server,
+  clerk_token, load, outcome, records, rows, send, set_clock, sign_in, with_fruit, with_server,
 }
 
 with scenarios
@@ -64,21 +64,16 @@ test "a write that got no reply is in the records by the time that a later one i
   })
 }
 
-fn everything(connection: Str) -> List<Text> {
-  queries = ["HISTORY", "BUNCHES", "SHIPMENTS", "ORDERS ship", "FIELDS", "SETTINGS"]
-  queries.flat_map(query => rows(connection, query))
-}
-
 test "confirmed writes survive a power failure" {
   with_fruit(() => {
     load("manager", ["MATURITY 13 950 25", "TEMP 2027-01-05 20 31", "DRAFT ship 2027-01-07 150 10"])
     load("manager", ["COMMIT ship", "LOSS north 2026-W41 red 3 ship"])
-    before = everything("clerk")
+    before = records("clerk")
 
     power_loss()
     start([])
     sign_in("later", clerk_token)
-    expect everything("later") == before
+    expect records("later") == before
   })
 }
 

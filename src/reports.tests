@@ -1,8 +1,9 @@
 import tasks
 import server/scenarios { kill, power_loss, set_disk_fault, start }
 import ./scenes {
-  clerk_token, load, outcome, race, race_outcomes, restart_on, rows, send, sign_in,
-  with_red_blue_antwerp_and_east_field, with_red_blue_antwerp_and_young_red, with_red_white_antwerp,
+  clerk_token, load, outcome, race, race_outcomes, records, Records, restart_on, rows, send,
+  sign_in, with_red_blue_antwerp_and_east_field, with_red_blue_antwerp_and_young_red,
+  with_red_white_antwerp,
 }
 
 with scenarios
@@ -147,14 +148,14 @@ test "a slip that's confirmed after maybe_saved and a restart is really on the d
 
 // ## Losses that leave their week out
 
-// Expects each request to be refused for one reason, and to leave the counts and orders alone.
+// Expects each request to be refused for one reason, and to leave the records alone.
 fn expect_refused(reason: Str, requests: [Str]) {
-  before = (rows("clerk", "HISTORY"), rows("clerk", "SHIPMENTS"))
+  before = records("clerk")
   for request in requests {
     expect (request, outcome("clerk", request)) == (request, reason)
   }
 
-  expect (rows("clerk", "HISTORY"), rows("clerk", "SHIPMENTS")) == before
+  expect records("clerk") == before
 }
 
 test "a loss of standing bunches may leave its week out, and no other write may" {
@@ -594,14 +595,13 @@ test "any loss from a shipment can be taken back exactly, on any day, whatever t
     (label, ordered) = if is_red { ("2026-W41 red", 100) } else { ("2026-W42 blue", 20) }
     lost = ordered - Int(size) % ordered
     first = Int(first_part) % lost
-    queries = ["HISTORY", "SHIPMENTS", "ORDERS antwerp"]
-    before = queries.map(query => rows("clerk", query))
+    before = records("clerk")
 
     load("manager", ["LOSS north {label} {lost} antwerp", "FIELD north 2"])
     for count in [first, lost - first] {
       if count > 0 { load("clerk", ["FOUND north {label} {count} antwerp"]) }
     }
 
-    expect queries.map(query => rows("clerk", query)) == before
+    expect records("clerk") == Records { ..before, fields: ["north 2.00"] }
   })
 }

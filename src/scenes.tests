@@ -153,3 +153,25 @@ pub fn rows(connection: Str, query: Str) -> List<Text> {
   load(connection, ["CLOSE all"])
   reply.lines()[1..].map(line => "{line}")
 }
+
+// The rows of each query that shows what's saved. The readings show in the bunches' warmth.
+pub data Records {
+  fields: List<Text>,
+  settings: List<Text>,
+  history: List<Text>,
+  bunches: List<Text>,
+  shipments: List<Text>,
+  orders: List<Text>,  // each shipment's in turn
+}
+
+pub fn records(connection: Str) -> Records {
+  shipments = rows(connection, "SHIPMENTS")
+  Records {
+    fields: rows(connection, "FIELDS"),
+    settings: rows(connection, "SETTINGS"),
+    history: rows(connection, "HISTORY"),
+    bunches: rows(connection, "BUNCHES"),
+    orders: shipments.flat_map(row => rows(connection, "ORDERS {row.cut(' ').0}")),
+    shipments,
+  }
+}
