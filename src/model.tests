@@ -2,8 +2,8 @@
 import sim
 import server/scenarios { move_clock, power_loss, start }
 import ./plain {
-  all_places, Ask, Bunch, color_names, date_of, Draft, field_names, Limit, Model, Place, Refusal,
-  Report, Ship, week_name, weeks,
+  all_places, Ask, Bunch, color_names, date_of, Draft, field_names, Limit, Model, Pick, Place,
+  Refusal, Report, Ship, week_name, weeks,
 }
 import ./scenes { load, manager_token, outcome, rows, send, sign_in, with_plantation }
 
@@ -83,15 +83,33 @@ fn lose_by_color(edit model: Model) {
   send_report(edit model, report, draw_slip())
 }
 
-// Loses some of a shipment's bunches or puts some back, usually of a group that it was given.
-fn correct_shipment(edit model: Model) {
-  ship = sim.one_of(model.shipments.keys() + [sim.one_of(Ship.all)])
-  picks = model.committed.get(ship) else []
-  place = sim.one_of(picks.map(pick => pick.place) + [sim.one_of(all_places())])
+// It's usually a saved one.
+fn draw_ship(model: Model) -> Ship { sim.one_of(model.shipments.keys() + [sim.one_of(Ship.all)]) }
+
+// It's usually that of one of the picks.
+fn draw_place(picks: [Pick]) -> Place {
+  sim.one_of(picks.map(pick => pick.place) + [sim.one_of(all_places())])
+}
+
+fn report_for_shipment(edit model: Model, ship: Ship, place: Place, is_loss: Bool) {
+  report = Report { is_loss, place, color: draw_color(model, place), count: between(1, 3), ship }
+  send_report(edit model, report, draw_slip())
+}
+
+// One LOSS, from a group that the shipment has now.
+fn lose_from_orders(edit model: Model) {
+  ship = draw_ship(model)
+  place = draw_place(model.shipments.get(ship)?.picks else [])
+  report_for_shipment(edit model, ship, place, is_loss: true)
+}
+
+// Three reports for one group, so that a FOUND often follows its LOSS. The group is one that the
+// shipment was committed with, so its order may be empty by now.
+fn lose_and_regain_committed(edit model: Model) {
+  ship = draw_ship(model)
+  place = draw_place(model.committed.get(ship) else [])
   for _ in 0..3 {
-    is_loss = Sim.below(2) == 0
-    report = Report { is_loss, place, color: draw_color(model, place), count: between(1, 3), ship }
-    send_report(edit model, report, draw_slip())
+    report_for_shipment(edit model, ship, place, is_loss: Sim.below(2) == 0)
   }
 }
 
@@ -170,20 +188,12 @@ fn harvest(edit model: Model, ship: Ship, day: Int) {
   expect_same(request, () => model.harvest(ship, day, count))
 }
 
-fn change_shipment(edit model: Model) {
-  ship = sim.one_of(model.shipments.keys() + [sim.one_of(Ship.all)])
-  match Sim.below(4) {
-    0 => {
-      picks = model.shipments.get(ship)?.picks else []
-      place = sim.one_of(picks.map(pick => pick.place) + [sim.one_of(all_places())])
-      color = draw_color(model, place)
-      count = between(1, 3)
-      send_report(edit model, Report { is_loss: true, place, color, count, ship }, draw_slip())
-    }
-    1 => expect_same("CANCEL {ship.name}", () => model.cancel(ship))
-    else => harvest(edit model, ship, model.today + sim.one_of([0, 0, 0, -1, -3, 1]))
-  }
+fn cancel(edit model: Model, ship: Ship) {
+  expect_same("CANCEL {ship.name}", () => model.cancel(ship))
 }
+
+// It's usually today.
+fn draw_harvest_day(model: Model) -> Int { model.today + sim.one_of([0, 0, 0, -1, -3, 1]) }
 
 fn draw_ask(model: Model) -> Ask {
   Ask {
@@ -251,27 +261,47 @@ fn compare_records(model: Model, connection: Str) {
   expect send(connection, "COLOR {week_name(week)}") == "OK color={model.colors[week]}"
 }
 
-// A draft that isn't committed at once is held through the writes that follow.
+// Each kind of step is drawn in proportion to its weight.
+table Step                  | weight: Size {
+  draft                     | 16
+  amend                     | 16
+  commit                    | 8
+  cancel                    | 3
+  harvest                   | 6
+  change_count              | 12
+  lose_by_color             | 12
+  lose_from_orders          | 3
+  lose_and_regain_committed | 12
+  reuse_slip                | 8
+  change_setting            | 8
+  load_temperature          | 4
+  pass_days                 | 4
+}
+
+fn draw_step() -> Step {
+  sim.one_of(Step.all.flat_map(step => List.filled(step.weight, step)))
+}
+
 fn take_step(edit model: Model, edit desk: Desk) {
-  match Sim.below(28) {
-    0..=3 => {
-      desk.ask_for(model, "DRAFT", draw_ask(model))
-      if Sim.below(3) == 0 { desk.commit(edit model) }
-    }
-    4..=5 => desk.commit(edit model)
-    6..=8 => change_shipment(edit model)
-    9..=11 => change_count(edit model)
-    12..=13 => change_setting(edit model)
-    14 => load_temperature(edit model)
-    15..=16 => reuse_slip(edit model)
-    17..=20 => {
-      desk.ask_for(model, "AMEND", draw_amendment(model))
-      if Sim.below(3) == 0 { desk.commit(edit model) }
-    }
-    21..=23 => lose_by_color(edit model)
-    24..=26 => correct_shipment(edit model)
-    else => pass_days(edit model)
+  step = draw_step()
+  match step {
+    :draft => desk.ask_for(model, "DRAFT", draw_ask(model))
+    :amend => desk.ask_for(model, "AMEND", draw_amendment(model))
+    :commit => desk.commit(edit model)
+    :cancel => cancel(edit model, draw_ship(model))
+    :harvest => harvest(edit model, draw_ship(model), draw_harvest_day(model))
+    :change_count => change_count(edit model)
+    :lose_by_color => lose_by_color(edit model)
+    :lose_from_orders => lose_from_orders(edit model)
+    :lose_and_regain_committed => lose_and_regain_committed(edit model)
+    :reuse_slip => reuse_slip(edit model)
+    :change_setting => change_setting(edit model)
+    :load_temperature => load_temperature(edit model)
+    :pass_days => pass_days(edit model)
   }
+
+  // A draft that isn't committed at once is held through the writes that follow.
+  if step is :draft | :amend and Sim.below(3) == 0 { desk.commit(edit model) }
 }
 
 test "the server agrees with the model" (_seed: u8) with scenarios {
