@@ -304,51 +304,72 @@ fn take_step(edit model: Model, edit desk: Desk) {
   if step is :draft | :amend and Sim.below(3) == 0 { desk.commit(edit model) }
 }
 
+// ## The test, a stage at a time
+
+// The last two weeks begin untagged, so that their colors can change.
+fn tag_first_weeks(edit model: Model) {
+  for place in all_places().filter(place => place.week < weeks - 2) {
+    color = model.colors[place.week]
+    count = between(1, 6)
+    expect_same("TAG {label(place, color)} {count}", () => model.tag(place, color, count))
+  }
+}
+
+fn take_random_steps(edit model: Model, edit desks: [Desk]) {
+  for _ in 0..108 {
+    take_step(edit model, edit desks[Sim.below(desks.size)])
+    compare_records(model, "clerk")
+    for desk in desks { desk.compare_draft(model) }
+  }
+}
+
+// Random steps seldom leave committed fruit immature, and a long cold spell does.
+fn load_cold_spell(edit model: Model) {
+  for days_ago in 1..=21 {
+    load("clerk", ["TEMP {date_of(model.today - days_ago)} 10 10"])
+    model.means[model.today - days_ago] = 10
+    if days_ago % 7 == 0 { compare_records(model, "clerk") }
+  }
+}
+
+fn amend_each_shipment_to_today(model: Model, edit desk: Desk) {
+  for _, plan in model.shipments {
+    desk.ask_for(model, "AMEND", Ask { ..plan.ask, cutting_day: model.today })
+    desk.compare_draft(model)
+  }
+}
+
+// Random steps seldom report a loss in the days after a cut.
+fn harvest_and_report_late_losses(edit model: Model) {
+  for ship in model.shipments.keys() { harvest(edit model, ship, model.today) }
+
+  for _ in 0..5 {
+    pass_days(edit model)
+    for _ in 0..4 { lose_by_color(edit model) }
+  }
+}
+
+fn compare_after_power_loss(model: Model) {
+  power_loss()
+  start([])
+  sign_in("later", manager_token)
+  compare_records(model, "later")
+}
+
 test "the server agrees with the model" (_seed: u8) with scenarios {
   set_time_limit(120s)
   with_plantation(() => {
     var model = Model {}
     load("manager", ["LIMITS 10:98 20:87"])
-
-    // The last two weeks begin untagged, so that their colors can change.
-    for place in all_places().filter(place => place.week < weeks - 2) {
-      color = model.colors[place.week]
-      count = between(1, 6)
-      expect_same("TAG {label(place, color)} {count}", () => model.tag(place, color, count))
-    }
+    tag_first_weeks(edit model)
 
     var desks = [Desk { connection: "first" }, Desk { connection: "second" }]
     for desk in desks { sign_in(desk.connection, manager_token) }
 
-    for _ in 0..108 {
-      take_step(edit model, edit desks[Sim.below(2)])
-      compare_records(model, "clerk")
-      for desk in desks { desk.compare_draft(model) }
-    }
-
-    // The steps above seldom leave committed fruit immature, and a long cold spell does.
-    for days_ago in 1..=21 {
-      load("clerk", ["TEMP {date_of(model.today - days_ago)} 10 10"])
-      model.means[model.today - days_ago] = 10
-      if days_ago % 7 == 0 { compare_records(model, "clerk") }
-    }
-
-    for _, plan in model.shipments {
-      desks[0].ask_for(model, "AMEND", Ask { ..plan.ask, cutting_day: model.today })
-      desks[0].compare_draft(model)
-    }
-
-    // Nor do they often report a loss in the days after a cut.
-    for ship in model.shipments.keys() { harvest(edit model, ship, model.today) }
-
-    for _ in 0..5 {
-      pass_days(edit model)
-      for _ in 0..4 { lose_by_color(edit model) }
-    }
-
-    power_loss()
-    start([])
-    sign_in("later", manager_token)
-    compare_records(model, "later")
+    take_random_steps(edit model, edit desks)
+    load_cold_spell(edit model)
+    amend_each_shipment_to_today(model, edit desks[0])
+    harvest_and_report_late_losses(edit model)
+    compare_after_power_loss(model)
   })
 }
