@@ -1,17 +1,24 @@
 # Banana Ribbon Harvest Drafts
 
-A plantation server that keeps count of bunches by field and weekly ribbon. Clerks load counts, losses and daily temperatures. A session drafts a shipment, and the server picks mature bunches, oldest first, within the grower's age limit for that voyage. Cursors show the cutting orders and the effect on the coming weeks, and then a manager commits. Until it's cut, a shipment can be amended in the same way.
+This is a server that helps a banana plantation decide which bunches to cut for each shipment.
+
+Growers tie a colored ribbon on each new bunch to mark its week, and reuse the colors in rotation. Clerks tell the server how many bunches were tagged in each field, how many were lost, and how warm each day was. From those it drafts a shipment, by picking mature bunches, oldest first, within the grower's age limit for that voyage. A manager can look at the cutting orders and their effect on the coming weeks, and then commit the draft. A shipment can be amended until it's cut, and then a clerk records its harvest.
 
 ## Running it
 
-Build it with `stet build`, and then:
+These commands build the server, make a token for a manager called ana, and start a practice plantation on a fixed date:
 
+    stet build
     ANA=$(od -An -N16 -tx1 /dev/urandom | tr -d ' \n'); echo "$ANA"
     TOKENS="ana:$ANA" tmp/main --listen 127.0.0.1:7070 --managers ana --data practice --today 2027-01-07
 
 `TOKENS` has a `name:token` for each of the staff, separated by commas, and those who aren't in `--managers` are clerks. Records are kept in `./data`, or in the folder that `--data` names. `--today` fixes the date, for practice. It needs `--data`, or the server exits with 2, so name a folder that isn't the real one. Without `--today`, the date is the machine's, in its time zone. Nothing is encrypted, so use a network that you trust, or a tunnel.
 
-Connect with `nc 127.0.0.1 7070`, and type the lines that begin with `>`:
+## A first shipment
+
+In another terminal, connect with `nc 127.0.0.1 7070`, and type what follows each `>`. The other lines are the server's replies. To run the example again, stop the server and remove the folder `practice` first.
+
+Sign in, and give the grower's settings. Here a bunch from the field north fills 1.25 boxes, and four colors take turns. Fruit may be 98 days old for a voyage of up to 10 days, and 87 days old for one of up to 20.
 
     > LOGIN the-token-that-was-printed
     OK role=manager today=2027-01-07
@@ -21,6 +28,9 @@ Connect with `nc 127.0.0.1 7070`, and type the lines that begin with `>`:
     OK
     > LIMITS 10:98 20:87
     OK
+
+Load three weeks' bunches, a loss of four, and one day's low and high temperatures. Then open a cursor on the red bunches, and fetch its rows. The two red weeks are kept apart.
+
     > TAG north 2026-W41 red 100
     OK
     > TAG north 2026-W42 blue 120
@@ -37,6 +47,9 @@ Connect with `nc 127.0.0.1 7070`, and type the lines that begin with `>`:
     OK rows=2 left=0
     2026-W41 red north 94 1128.75 96 0
     2026-W45 red north 66 792.75 110 0
+
+Draft a shipment called antwerp, of 200 boxes, to be cut tomorrow for a voyage of 9 days. `unread_days` is the number of past days whose temperatures the server had to guess. Look at the cutting orders, and at the boxes that would be left for the coming weeks, and then commit.
+
     > DRAFT antwerp 2027-01-08 200 9
     OK max_age=98 orders=2 bunches=160 boxes=200.00 short=0.00 unread_days=93
     > OPEN cut ORDERS
@@ -54,11 +67,12 @@ Connect with `nc 127.0.0.1 7070`, and type the lines that begin with `>`:
     2027-01-22 137.50 137.50 0.00 0.00
     > COMMIT antwerp
     OK
-    > COUNT
-    OK groups=3 tagged=330 standing=166 assigned=160 harvested=0 lost=4
+
+Now 20 of the shipment's red bunches fall, and the ship comes a day early. Record the loss, and amend the shipment to be cut today. The amendment makes up the loss with blue bunches.
+
     > LOSS north red 20 antwerp slip=ana-2
     OK week=2026-W41
-    > AMEND antwerp 2027-01-09 200 9
+    > AMEND antwerp 2027-01-07 200 9
     OK max_age=98 orders=2 bunches=160 boxes=200.00 short=0.00 unread_days=93 kept=140 added=20 freed=0
     > OPEN news CHANGES
     OK total=1 columns=week,color,field,before,after,reason
@@ -67,6 +81,13 @@ Connect with `nc 127.0.0.1 7070`, and type the lines that begin with `>`:
     2026-W42 blue north 64 84 added
     > COMMIT antwerp
     OK
+
+The crew cuts 160 bunches. Record the harvest with that number, and every bunch that was tagged is accounted for.
+
+    > HARVEST antwerp 2027-01-07 160
+    OK
+    > COUNT
+    OK groups=3 tagged=330 standing=146 assigned=0 harvested=160 lost=24
     > QUIT
     OK
 
