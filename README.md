@@ -185,7 +185,17 @@ The reply is `DRAFT`'s, followed by the bunches `kept`, `added` and `freed`. The
 
 ## What's proved
 
-The proofs cover the records, and the operations that plan and change them. **Reading a request, passing it to the right operation with the right values, and printing the answer are only tested.** So is which refusal is given, apart from `slip_used`.
+A grower can rely on these things, which are proved for all records and all requests:
+
+- **Every bunch is accounted for.** It's standing, assigned, harvested or lost, and it's never promised to two shipments.
+- **Weeks that share a color are kept apart.** A count changes only the week and field that it's for. A loss without a week changes nothing if the records show two weeks that it could be from.
+- **No shipment has fruit that's over its age limit** on its recorded cutting date.
+- **A draft takes the oldest fruit** that's within the limit and expected to be mature, and no more than it needs. Nothing is saved until a manager commits, and then it's exactly that draft.
+- **A `LOSS` or `FOUND` with a slip counts once at most,** however often it's sent.
+
+The proofs cover the records, and the operations that plan and change them. They don't cover reading a request or printing its answer. The proved rules follow in full. After them come [where the proofs stop](#where-the-proofs-stop) and [what's only tested](#whats-only-tested).
+
+### The records
 
 These hold for a new plantation and after every write, including any kind that's added later:
 
@@ -197,41 +207,58 @@ These hold for a new plantation and after every write, including any kind that's
 - A harvested shipment has the limit that was in force when its harvest was recorded, and never changes.
 - A used slip is never freed, or given to another request.
 
-These hold for planning. Fruit is *fit* if it's within the limit on the cutting date, and expected to be mature by then. That counts the `usual` temperature for each day with no reading, so a cold spell can still leave it immature.
+The rules here on orders and counts, colors, the grower's limit, harvested shipments and keeping slips are also checked at run time, on the rows that each write affects. Nothing is saved if one is broken, and a test trips each check.
+
+### Drafts and amendments
+
+Fruit is *fit* if it's within the limit on the cutting date, and expected to be mature by then. That counts the `usual` temperature for each day with no reading, so a cold spell can still leave it immature.
 
 - **A draft** has the grower's limit, and takes only fit, standing fruit, at the current yields. It goes by week and then by field, and passes over none. It's short only if there's no more, and stops at the bunch that fills the shipment.
-- **An amendment** has the grower's limit, and only fit fruit that's standing or is the shipment's own, at the current yields. Its orders go by week and then by field, with one for each group and none empty. It's short only if there's no more, and would be short without its last bunch.
-- **What an amendment moves.** It adds fruit oldest first. It frees a fit bunch only from the end of its orders, and only if it's full without it. It also stops adding as soon as it's full, rather than swap kept fruit for older, but that's only tested.
-- **Refusals.** Either is refused only for a date out of range, a voyage with no limit, or its name, which must be new for a `DRAFT` and a waiting shipment's for an `AMEND`. The session then holds no draft. Otherwise it holds one for the terms that it asked for.
+- **An amendment** has the grower's limit, and only fit fruit that's standing or is the shipment's own, at the current yields. Its orders go by week and then by field, with one for each group and none empty. It's short only if there's no more, and would be short without its last bunch. It adds fruit oldest first. It frees a fit bunch only from the end of its orders, and only if it's full without it.
+- **Either one is refused** only for a date out of range, a voyage with no limit, or its name, which must be new for a `DRAFT` and a waiting shipment's for an `AMEND`. The session then holds no draft. Otherwise it holds one for the terms that it asked for.
 - **A commit** saves the session's draft or amendment exactly, assigns just its bunches, frees the rest of the old shipment's, and changes nothing else. What it saves is full, and meets the rules above by the records at that moment. A full one that would be planned the same again is accepted.
 - **An amendment's commit** replaces a shipment only if that has the terms, limit and orders that it had at the `AMEND`. Amending straight afterward on the same terms gives the same orders.
 
-These hold for the other operations:
+### Counts and losses
 
-- **Counts.** `TAG` and `RECOUNT` set the number tagged, and `LOSS` and `FOUND` move just the number given. No other week or field changes, whatever the colors. A loss of assigned bunches also comes out of that shipment's order, and a `FOUND` that names the shipment goes back into it, at the same yield. That an emptied order returns to its place in the list is only tested.
-- **No more than was committed.** No write but a commit leaves a shipment with more of a group than its manager last committed.
-- **When a count is accepted.** `TAG` needs a known field, a week that has begun, that week's color and no such group yet. `RECOUNT`, `FOUND` and a `LOSS` with a week need that group, its color and enough bunches to move. A `FOUND` that names a shipment also needs it to have lost that many since its last commit, and not got them back, and the fruit to be within its limit on its planned date. Nothing else stops them but a used slip.
-- **A `LOSS` without a week** is accepted exactly when just one week has such bunches, on the plants or in the named shipment's orders, and the loss would be accepted with that week. If it names no shipment, no other week of that field and color may have been just cut, either. It leaves the same counts and orders as if that week had been typed. If it could be from two weeks, nothing changes. A used slip comes before all this.
+- **`TAG`** sets the number tagged. It's accepted exactly when the field is known, the week has begun and has that color, and there's no such group yet.
+- **`RECOUNT`** sets the number tagged, and **`LOSS`** and **`FOUND`** move just the number given. With a week, each needs that group, its color and enough bunches to move. Apart from the next rule, nothing else stops them but a used slip.
+- **A report that names a shipment** needs it to be waiting. A `LOSS` comes out of its order, and a `FOUND` goes back in at the same yield. For a `FOUND`, the shipment must have lost that many since its last commit and not got them back, and the fruit must be within its limit on its planned date.
+- **No other week or field changes** by any of these, whatever the colors.
+- **A `LOSS` without a week** could be from any week with such bunches in the named shipment's orders. If it names none, it could be from any that's on the plants or was just cut. If there are two such weeks, nothing changes. It's accepted exactly when there's one, and the loss would be accepted with that week, and it then leaves the same counts and orders as if that week had been typed. A used slip comes before all this.
 - **A slip** is used up by the `LOSS` or `FOUND` that's accepted with it, and not by one that's refused. A request with a used slip changes nothing. It succeeds as a repeat if it's the same as the first, and is otherwise refused as `slip_used`.
-- **Warnings.** A waiting shipment's order has none exactly when its fruit is fit on the cutting date or today, whichever is later. It's `too_old` exactly when the fruit is over the limit then. A harvested order has none, and `cut_by` is the last date for which the limit allows a harvest. Adding up the warned bunches for `SHIPMENTS` is only tested.
+
+### Shipments, settings and the server
+
+- **No write but a commit** leaves a shipment with more of a group than its manager last committed.
+- **A waiting shipment's order has no warning** exactly when its fruit is fit on the cutting date or today, whichever is later. It's `too_old` exactly when the fruit is over the limit then. A harvested order has none, and `cut_by` is the last date for which the limit allows a harvest.
 - **A cancel or a harvest** frees or harvests just that shipment's bunches. Each is accepted exactly when the shipment is waiting and, for a harvest, the date given isn't early, in the future or past the limit, and any number given is the orders' total. A harvest that's accepted with a number records exactly that many bunches.
 - **`LIMITS`** is refused exactly when it would leave a waiting shipment with no limit, or over its limit on its planned date. So it can be accepted even though it makes an overdue shipment too old to cut today.
 - **`RIBBONS`** is refused exactly when it would change a tagged week's color, **`FIELD`** only for a 1,001st field, and **`TEMP`** only for a day that's still to come. Neither these nor `LIMITS` changes any counts or orders.
-- **Who may write.** A request to commit, cancel or change the grower's settings is only run for a manager.
-- **Practice.** With `--today`, the only records that the server opens are those in the folder that `--data` names. How it refuses to start without one is only tested.
-- **Saving.** Drafts and queries save nothing, and a write only succeeds once the store has confirmed it.
+- **Only a manager's request** to commit, cancel or change the grower's settings is run.
+- **With `--today`,** the only records that the server opens are those in the folder that `--data` names.
+- **A write only succeeds** once the store has confirmed it, and drafts and queries save nothing.
 
-The proofs stop here:
+### Where the proofs stop
 
 - They take the store's word for what its tables hold, and that it keeps what it confirms and discards what's refused.
-- "Accepted" means that the plantation's rules don't refuse it. The proofs don't rule out a panic, a failed save, or a false alarm from one of the checks below. Each of those fails the request.
+- "Accepted" means that the plantation's rules don't refuse it. The proofs don't rule out a panic, a failed save, or a false alarm from one of the checks that are made at run time. Each of those fails the request.
 - They start from an empty plantation. Records that an earlier version saved aren't compared with each other at startup.
 - They trust today's date, the role that sign-in found, and what the staff enter, such as the date of a cut.
 
-## What's checked or tested
+## What's only tested
 
-The rules above on orders and counts, colors, the grower's limit, harvested shipments and keeping slips are also checked at run time, on the rows that each write affects. Nothing is saved if one is broken, and a test trips each check.
+Whatever isn't listed above is only tested. That includes:
 
-The rest is only tested. That includes sign-in, what `MATURITY` changes, what replies and cursors show (including `CHANGES`, `unread_days` and the bunches kept, added and freed), the calendar, the outlook, sessions that act at once, and that a crash leaves a shipment all old or all new and loses no confirmed write or slip.
+- **Reading a request,** and passing it to the right operation with the right values.
+- **What replies and cursors show,** including the outlook, `CHANGES`, `unread_days`, the bunches kept, added and freed, and the totals of warned bunches in `SHIPMENTS`.
+- **Which refusal is given,** apart from `slip_used`.
+- **Crashes and races.** The tests have sessions act at once, and check that a crash leaves a shipment all old or all new, and loses no confirmed write or slip.
+- **Two details of orders.** An amendment stops adding as soon as it's full, rather than swap kept fruit for older. An emptied order that's put back returns to its place in the list.
+- **Sign-in, the calendar and what `MATURITY` changes,** and how the server refuses to start with `--today` and no `--data`.
 
-One test sends every kind of write, at random, to the server and to a model that follows each bunch, while two managers hold drafts and amendments. After each step it compares the reason for any refusal, `HISTORY`, `BUNCHES`, `SHIPMENTS`, `ORDERS`, `CHANGES` and `OUTLOOK`, and it compares the records again after a power failure. test/largest.py runs a shipment of 52,000 orders through the built server, amends it, records losses from it with and without their weeks, puts some back, and harvests it. test/practice.py checks which folders the server makes.
+One test sends every kind of write, at random, to the server and to a model that follows each bunch, while two managers hold drafts and amendments. After each step it compares the reason for any refusal, `HISTORY`, `BUNCHES`, `SHIPMENTS`, `ORDERS`, `CHANGES` and `OUTLOOK`, and it compares the records again after a power failure.
+
+Three scripts run the built server. test/largest.py runs a shipment of 52,000 orders through it, amends it, records losses from it with and without their weeks, puts some back, and harvests it. test/practice.py checks which folders it makes, and test/readme.py types in the first shipment above.
+
+To check all this yourself, run `stet prove --thorough`, and then `stet test --thorough --scripts`.
