@@ -95,13 +95,13 @@ The crew cuts 160 bunches. Record the harvest with that number, and every bunch 
 
 A request is a line of words, and the first has to be `LOGIN token`. The reply is `OK …` or `ERR word explanation`. If it has `rows=N`, that many lines follow. A refused request changes no records.
 
-**Clerks should end every `LOSS` and `FOUND` with a new slip,** as in `slip=luis-17`. After `ERR maybe_saved` or no reply, send the same line again. It counts once, and the reply is `OK repeated=yes` if it was already saved. Any other request with that slip gets `ERR slip_used`. A refused request doesn't use its slip up. Both commands and all the staff share one set of slips, which is kept for good, so begin yours with your name.
+**Clerks should end every `LOSS` and `FOUND` with a new slip,** as in `slip=luis-17`. After `ERR maybe_saved` or no reply, send the same line again. It counts once, and the reply is `OK repeated=yes` if it was already saved. That's so whatever has since become of its group or shipment. Any other request with that slip gets `ERR slip_used`, which comes ahead of every refusal but `syntax`. A refused request doesn't use its slip up. Both commands and all the staff share one set of slips, which is kept for good, so begin yours with your name.
 
 Without a slip, a `LOSS` or `FOUND` that's sent twice counts twice. So after `ERR maybe_saved` or no reply to any write that has no slip, check the records before you send it again. A write that got no reply may still be waiting for the disk, so first get an `OK` for a harmless one, such as repeating a `TEMP`.
 
 You may send many lines at once. Each is answered before the next is run, and one that's refused doesn't stop the rest. Read all the replies before you hang up, or you won't know which lines were run.
 
-A *group* is the bunches that were tagged in one field in one ISO week. Names have 1 to 32 of `a-z`, `0-9`, `-` and `_`. Ages and voyages are in days, and temperatures in °C.
+A *group* is the bunches that were tagged in one field in one ISO week. Groups are listed and cut by week, and then by the name of their field. Names have 1 to 32 of `a-z`, `0-9`, `-` and `_`. Ages and voyages are in days, and temperatures in °C.
 
 | For managers | |
 |-|-|
@@ -109,7 +109,7 @@ A *group* is the bunches that were tagged in one field in one ISO week. Names ha
 | `RIBBONS first-week color...` | Sets the rotation of colors from that week on |
 | `MATURITY base degree-days usual` | A day's warmth is its mean's excess over `base`, and fruit is mature at `degree-days`. `usual` is the mean of a day with no reading. It starts as `14 900 26` |
 | `LIMITS voyage:age...` | Sets the oldest fruit for voyages of up to each length |
-| `COMMIT shipment` | Saves the draft or amendment, and assigns its bunches. It's refused as `stale` if planning it again would give other orders or another limit |
+| `COMMIT shipment` | Saves the draft or amendment, and assigns its bunches. It's refused as `stale` if planning it again would give other orders or another limit, and as `short` if it doesn't fill the shipment |
 | `CANCEL shipment` | Removes a shipment that isn't cut yet, and frees its bunches |
 
 | For everyone | |
@@ -132,7 +132,7 @@ A *group* is the bunches that were tagged in one field in one ISO week. Names ha
 | `BUNCHES [filters]` | The groups that are on the plants, with today's age and warmth. The filters are `color=`, `field=`, `from=week` and `through=week` |
 | `HISTORY [filters]` | What has become of each group |
 | `ORDERS [shipment]` | The cutting orders of the draft, or of a shipment. Age and warmth are for the cutting date or today, whichever is later, or for the day that a harvested shipment was cut. `lookalikes` warns the crew of how many other weeks hang in that field with that color. A waiting shipment's `warning` is `too_old` if the age is over its limit, or else `immature` if the warmth is under the current `MATURITY` target. Any other order's is `none` |
-| `CHANGES` | Each group whose number of bunches the draft changes, `before` and `after`. The `reason` is `added` for an increase, and otherwise the first that applies of `too_old`, `immature` and `surplus`. All of an ordinary draft is `added` |
+| `CHANGES` | Each group whose number of bunches the draft changes, `before` and `after`. The `reason` is `added` for an increase, and otherwise the first of `too_old`, `immature` and `surplus` that applies when the cursor is opened. All of an ordinary draft is `added` |
 | `OUTLOOK weeks` | For the draft's cutting day and each week after it, the boxes that are `ready` for such a voyage and those `expiring` within a week, before and after the draft. "Before" is what's standing now, and "after" includes the fruit that an amendment frees. It supposes that nothing else is cut |
 | `SHIPMENTS [first-date]` | Each shipment's terms and totals. `cut_by` is the last date on which all its fruit is within its limit, and `too_old` and `immature` count the bunches in orders with each warning. They read `- 0 0` if it's harvested or has no orders left |
 | `TEMPS first-date last-date`, `FIELDS`, `SETTINGS` | Those records |
@@ -141,7 +141,7 @@ A *group* is the bunches that were tagged in one field in one ISO week. Names ha
 
 `LOSS north blue 4` looks for the week among north's blue bunches that are still on the plants, standing or assigned. If a shipment is named, it looks in that shipment's orders instead. The loss is recorded as if that week had been typed, and the reply is `OK week=2026-W42`. `TAG`, `RECOUNT` and `FOUND` always need the week.
 
-Colors come round again, and the server never guesses. If it finds more than one week, the loss is refused, even if only one of them has enough bunches. Find out which it was, and send the line with that week, unless the fallen bunches are already recorded as harvested:
+Colors come round again, and the server never guesses. If it finds more than one week, the loss is refused, even if only one of them has enough bunches, or any standing, since the fallen ones may be the other's. Find out which it was, and send the line with that week, unless the fallen bunches are already recorded as harvested:
 
     > LOSS north red 4
     ERR ambiguous give the week, which could be 2026-W41 or 2026-W45
@@ -181,7 +181,7 @@ Fruit is *fit* if it will be mature on the new date, and within the current limi
 
 The reply is `DRAFT`'s, followed by the bunches `kept`, `added` and `freed`. The amendment is now the session's draft, which `ORDERS`, `CHANGES` and `OUTLOOK` show. `ORDERS shipment` and `SHIPMENTS` show the old shipment until a manager's `COMMIT` replaces it, in one step. Freed bunches are then standing again, even if they're too old.
 
-`COMMIT` and the draft's queries are refused as sending that `AMEND` again would be. Otherwise they're `stale` if the saved shipment's terms, limit or orders have changed, or if amending again would give other orders or another limit. `COMMIT` then refuses a `short` amendment, and the shipment stays as it was.
+`COMMIT` and the draft's queries are refused as sending that `AMEND` again would be. Otherwise they're `stale` if the saved shipment's terms, limit or orders have changed, or if amending again would give other orders or another limit. An order's yield is part of it, so a new yield for one of them is enough. `COMMIT` then refuses a `short` amendment, and the shipment stays as it was.
 
 ## What's proved
 
