@@ -146,7 +146,7 @@ Colors come round again, and the server never guesses. If it finds more than one
     > LOSS north red 4
     ERR ambiguous give the week, which could be 2026-W41 or 2026-W45
 
-A report can come in after its fruit was cut. So when no shipment is named, a week that was *just cut* counts as one of those weeks too. That's one with bunches of that field and color in a shipment whose harvest is dated seven days ago or later. **A report that's later than that needs its week,** or it will be taken from the next week with that color.
+A report can come in after its fruit was cut. So when no shipment is named, a week that was *just cut* counts as one of those weeks too. That's one with bunches of that field and color in a shipment whose harvest is dated seven days ago or later. **A report that's later than that needs its week,** or it will be taken from the next week with that color. If the bunches that fell are already recorded as harvested, don't enter the loss at all.
 
 After `syntax` and `slip_used`, it's refused as `no_shipment`, `harvested`, `no_group` (no such bunches on the plants, or in that shipment), `ambiguous` or `too_few`, in that order. Without a shipment, only standing bunches can be lost.
 
@@ -167,6 +167,8 @@ After `syntax` and `slip_used`, it's refused as `no_shipment`, `harvested`, `no_
 
 Only the total is compared, so it won't notice an amendment that swapped some bunches for as many others. The number may be 0, and `wrong_count` comes after every other refusal. Without a number, the orders are recorded as they stand.
 
+### A loss that's reported after its harvest
+
 **Enter a shipment's losses before its harvest.** Bunches that are recorded as harvested stay so, and a loss of them that's reported afterward isn't entered. Clerks shouldn't send it. A `LOSS` with its week would come out of that week's standing bunches, and write off good fruit. It's only refused, as `too_few`, if there aren't enough of those.
 
 ### Amending a shipment
@@ -181,16 +183,16 @@ Fruit is *fit* if it will be mature on the new date, and within the current limi
 
 The reply is `DRAFT`'s, followed by the bunches `kept`, `added` and `freed`. The amendment is now the session's draft, which `ORDERS`, `CHANGES` and `OUTLOOK` show. `ORDERS shipment` and `SHIPMENTS` show the old shipment until a manager's `COMMIT` replaces it, in one step. Freed bunches are then standing again, even if they're too old.
 
-`COMMIT` and the draft's queries are refused as sending that `AMEND` again would be. Otherwise they're `stale` if the saved shipment's terms, limit or orders have changed, or if amending again would give other orders or another limit. An order's yield is part of it, so a new yield for one of them is enough. `COMMIT` then refuses a `short` amendment, and the shipment stays as it was.
+`COMMIT` and the draft's queries are refused as sending that `AMEND` again would be. Otherwise they're `stale` if the saved shipment's terms, limit or orders have changed, or if amending again would give other orders or another limit. An order's yield is part of it, so a new yield for one of them is enough. After those checks, `COMMIT` refuses a `short` amendment, and the shipment stays as it was.
 
 ## What's proved
 
-A grower can rely on these things, which are proved for all records and all requests:
+A grower can rely on these things, which are proved for any series of counts, losses and shipments:
 
 - **Every bunch is accounted for.** It's standing, assigned, harvested or lost, and it's never promised to two shipments.
 - **Weeks that share a color are kept apart.** A count changes only the week and field that it's for. A loss without a week changes nothing if the records show two weeks that it could be from.
 - **No shipment has fruit that's over its age limit** on its recorded cutting date.
-- **A draft takes the oldest fruit** that's within the limit and expected to be mature, and no more than it needs. Nothing is saved until a manager commits, and then it's exactly that draft.
+- **A draft takes the oldest fruit** that's within the limit and expected to be mature, and no more than it needs. It holds no bunches until a manager commits it, and it's then saved exactly as it was drafted.
 - **A `LOSS` or `FOUND` with a slip counts once at most,** however often it's sent.
 
 The proofs cover the records, and the operations that plan and change them. They don't cover reading a request or printing its answer. The proved rules follow in full. After them come [where the proofs stop](#where-the-proofs-stop) and [what's only tested](#whats-only-tested).
@@ -223,7 +225,7 @@ Fruit is *fit* if it's within the limit on the cutting date, and expected to be 
 
 - **`TAG`** sets the number tagged. It's accepted exactly when the field is known, the week has begun and has that color, and there's no such group yet.
 - **`RECOUNT`** sets the number tagged, and **`LOSS`** and **`FOUND`** move just the number given. With a week, each needs that group, its color and enough bunches to move. Apart from the next rule, nothing else stops them but a used slip.
-- **A report that names a shipment** needs it to be waiting. A `LOSS` comes out of its order, and a `FOUND` goes back in at the same yield. For a `FOUND`, the shipment must have lost that many since its last commit and not got them back, and the fruit must be within its limit on its planned date.
+- **Naming a shipment** needs it to be waiting. A `LOSS` comes out of its order, and a `FOUND` goes back in at the same yield. For a `FOUND`, the shipment must have lost that many since its last commit and not got them back, and the fruit must be within its limit on its planned date.
 - **No other week or field changes** by any of these, whatever the colors.
 - **A `LOSS` without a week** could be from any week with such bunches in the named shipment's orders. If it names none, it could be from any that's on the plants or was just cut. If there are two such weeks, nothing changes. It's accepted exactly when there's one, and the loss would be accepted with that week, and it then leaves the same counts and orders as if that week had been typed. A used slip comes before all this.
 - **A slip** is used up by the `LOSS` or `FOUND` that's accepted with it, and not by one that's refused. A request with a used slip changes nothing. It succeeds as a repeat if it's the same as the first, and is otherwise refused as `slip_used`.
